@@ -1,0 +1,15 @@
+# Notes
+
+## Open questions about the spec
+- **Does priority beat being at home?** The spec says both "by priority" and "fills home periods first". Here home comes first: spilled work only gets the room that a period's own amounts left. So an urgent amount can go unserved while a less urgent one is served in its own home period.
+- **Is there only one direction?** The caller chooses later, earlier, or one and then the other. With a single direction, the limits on the other side are ignored, and "every period it could reach" means those on the chosen side.
+- **Has an amount expired when the periods run out before its shelf life does?** Here it hasn't. It's listed as unserved but not expired, and stays in the last period's backlog.
+
+## Rules that must always hold
+1. No unit is lost or made up: each amount's placed and unserved parts add up exactly to the original.
+2. No period is given more than its capacity.
+3. Nothing moves beyond its limits, or against the chosen direction.
+4. An amount that can't be split is placed whole or not at all.
+5. Nothing is turned away while there's room for it: a divisible amount is left unserved only when every period it could reach is full, and any other only when none of them has room for all of it.
+6. Nobody jumps the queue: a period serves its own amounts before spilled ones, and within each of those groups, higher priorities first.
+7. The backlog after a period is exactly the work that's due by then, and is neither done nor expired.
