@@ -6,6 +6,11 @@
 
 pub module
 
+import ./rooms { Rooms }
+
+// For a `max_early` or a `max_late` that sets no limit.
+pub const unlimited: Int = Int.max_value()
+
 // Something that needs capacity, such as an order's hours of work.
 pub data Amount {
   quantity: Int,
@@ -16,9 +21,18 @@ pub data Amount {
   // A higher number is served first.
   priority: Int = 0,
 
+  // How many periods before its home it may be served.
+  max_early: Int = 0,
+
+  // How many periods after its home it may be served. This is its shelf life.
+  max_late: Int = 0,
+
   // Whether it may be spread over several periods, or served only in part.
   is_divisible: Bool = false,
 }
+
+// Where the excess goes. On each side, the period nearest to home is tried first.
+pub type Direction = later | earlier | later_then_earlier | earlier_then_later
 
 // Some or all of an amount, served in one period.
 pub data Placement { amount: Size, period: Size, quantity: Int }
@@ -38,29 +52,38 @@ pub data Plan {
 }
 
 // Why the input was refused. A case holds the position of the period or the amount at fault.
-pub type Problem = negative_capacity(Size) | negative_quantity(Size) | no_such_home(Size)
+pub type Problem =
+  | negative_capacity(Size)
+  | negative_quantity(Size)
+  | negative_limit(Size)
+  | no_such_home(Size)
 
 Problem is Shown {
   fn text(self) -> Text {
     match self {
       :negative_capacity(period) => "period {period} has a negative capacity"
       :negative_quantity(amount) => "amount {amount} has a negative quantity"
+      :negative_limit(amount) => "amount {amount} has a negative max_early or max_late"
       :no_such_home(amount) => "the home of amount {amount} isn't one of the periods"
     }
   }
 }
 
-// Fills each period with its own amounts, by priority.
-pub fn spill(capacities: [Int], amounts: [Amount]) -> Plan fails Problem {
+// Fills each period with its own amounts, and then spills the excess into the room that's left.
+pub fn spill(capacities: [Int], amounts: [Amount], direction: Direction) -> Plan fails Problem {
   check_input(capacities, amounts)
 
+  order = serving_order(amounts, direction)
   var draft = Draft.new(capacities, amounts)
-  for index in serving_order(amounts) { draft.place_at_home(index, amounts[index]) }
+  for index in order { draft.fill(index, amounts[index], :home) }
+  for index in order {
+    for side in direction.sides() { draft.fill(index, amounts[index], side) }
+  }
 
   Plan {
     placements: draft.placements.sorted_by(placement => placement.period),
     unserved: list_unserved(draft.left),
-    spare: draft.spare,
+    spare: draft.rooms.spare,
   }
 }
 
@@ -71,15 +94,52 @@ fn check_input(capacities: [Int], amounts: [Amount]) fails Problem {
 
   for index, amount in amounts {
     if amount.quantity < 0 { fail :negative_quantity(index) }
+    if amount.max_early < 0 or amount.max_late < 0 { fail :negative_limit(index) }
     if amount.home < 0 or amount.home >= capacities.size { fail :no_such_home(index) }
   }
 }
 
+// Where a period is, as seen from an amount's home.
+type Side = earlier | home | later
+
+// The sides that the excess spills to, in the order that they're tried.
+fn Direction.sides(self) -> List<Side> {
+  match self {
+    :later => [:later]
+    :earlier => [:earlier]
+    :later_then_earlier => [:later, :earlier]
+    :earlier_then_later => [:earlier, :later]
+  }
+}
+
+// The periods that it may use on one side, as the start and the end of a range.
+fn Amount.reach(self, side: Side, period_count: Size) -> (Size, Size) {
+  match side {
+    :earlier => (@home - min(@max_early, @home), @home)
+    :home => (@home, @home + 1)
+    :later => (@home + 1, @home + 1 + min(@max_late, period_count - @home - 1))
+  }
+}
+
 // The positions of the amounts, in the order that they get to choose.
-fn serving_order(amounts: [Amount]) -> List<Size> {
+fn serving_order(amounts: [Amount], direction: Direction) -> List<Size> {
   var order: List<Size> = List.filled_by(amounts.size, index => index)
-  order.sort_by(index => -i128(amounts[index].priority))
+  order.sort_by(index => amounts[index].rank(direction))
   order
+}
+
+// A lower rank chooses first. Among equal priorities, that's the amount whose limit is reached
+// soonest, so that one which can move further doesn't take another's last chance.
+fn Amount.rank(self, direction: Direction) -> (i128, i128, i128) {
+  urgency = -i128(@priority)
+  latest = i128(@home) + @max_late
+  earliest = i128(@home) - @max_early
+  match direction {
+    :later => (urgency, latest, 0)
+    :earlier => (urgency, -earliest, 0)
+    :later_then_earlier => (urgency, latest, -earliest)
+    :earlier_then_later => (urgency, -earliest, latest)
+  }
 }
 
 fn list_unserved(left: [Int]) -> List<Unserved> {
@@ -92,23 +152,32 @@ fn list_unserved(left: [Int]) -> List<Unserved> {
 }
 
 // A plan that's being made. `left` has the part of each amount that isn't placed yet.
-type Draft { spare: List<Int>, left: List<Int>, placements: List<Placement> }
+type Draft { rooms: Rooms, left: List<Int>, placements: List<Placement> }
 
 fn Draft.new(capacities: [Int], amounts: [Amount]) -> Draft {
-  Draft { spare: copy capacities, left: amounts.map(amount => amount.quantity), placements: [] }
+  left = amounts.map(amount => amount.quantity)
+  Draft { rooms: Rooms.new(capacities), left, placements: [] }
 }
 
-fn Draft.place_at_home(edit self, index: Size, amount: Amount) {
-  if @left[index] > 0 and @spare[amount.home] >= amount.smallest_part() {
-    @place(index, amount.home)
+// Places as much of an amount as there's room for on one side, starting nearest to its home.
+fn Draft.fill(edit self, index: Size, amount: Amount, side: Side) {
+  (start, end) = amount.reach(side, @rooms.spare.size)
+  while @left[index] > 0 {
+    nearest = match side {
+      :earlier => @rooms.last_with(amount.smallest_part(), start, end)
+      :home | :later => @rooms.first_with(amount.smallest_part(), start, end)
+    }
+
+    period = nearest else return
+    @place(index, period)
   }
 }
 
 // Places as much of an amount as the period has room for.
 fn Draft.place(edit self, index: Size, period: Size) {
-  quantity = min(@left[index], @spare[period])
+  quantity = min(@left[index], @rooms.spare[period])
   @left[index] -= quantity
-  @spare[period] -= quantity
+  @rooms.use(period, quantity)
   @placements.push(Placement { amount: index, period, quantity })
 }
 

@@ -9,7 +9,7 @@ fn Plan.missed(self) -> List<(Int, Int)> {
 }
 
 test "amounts that fit stay at home" {
-  plan = spill([5, 5], [Amount { quantity: 5, home: 1 }, Amount { quantity: 2, home: 0 }])
+  plan = spill([5, 5], [Amount { quantity: 5, home: 1 }, Amount { quantity: 2, home: 0 }], :later)
   expect plan.placed() == [(1, 0, 2), (0, 1, 5)]
   expect plan.unserved.is_empty() and plan.spare == [3, 0]
 }
@@ -19,41 +19,118 @@ test "a higher priority is served first, and a tie goes to the first in the list
     Amount { quantity: 1, home: 0, priority }
   })
 
-  plan = spill([2], amounts)
+  plan = spill([2], amounts, :later)
   expect plan.placed() == [(2, 0, 1), (1, 0, 1)]
   expect plan.missed() == [(0, 1), (3, 1)]
 }
 
 test "a divisible amount is served in part" {
-  plan = spill([3], [Amount { quantity: 5, home: 0, is_divisible: true }])
+  plan = spill([3], [Amount { quantity: 5, home: 0, is_divisible: true }], :later)
   expect plan.placed() == [(0, 0, 3)] and plan.missed() == [(0, 2)]
 }
 
 test "a whole amount that doesn't fit leaves the room to a smaller one" {
-  plan = spill([3], [Amount { quantity: 5, home: 0, priority: 1 }, Amount { quantity: 2, home: 0 }])
+  plan = spill(
+    [3],
+    [Amount { quantity: 5, home: 0, priority: 1 }, Amount { quantity: 2, home: 0 }],
+    :later,
+  )
   expect plan.placed() == [(1, 0, 2)] and plan.missed() == [(0, 5)]
 }
 
+test "the excess goes in the chosen direction, nearest period first" {
+  amounts = [Amount { quantity: 5, home: 2, max_early: 2, max_late: 2, is_divisible: true }]
+  capacities = [9, 1, 1, 2, 9]
+  expect spill(capacities, amounts, :later).placed() == [(0, 2, 1), (0, 3, 2), (0, 4, 2)]
+  expect spill(capacities, amounts, :earlier).placed() == [(0, 0, 3), (0, 1, 1), (0, 2, 1)]
+}
+
+test "the second direction only gets what the first has no room for" {
+  amounts = [Amount { quantity: 5, home: 1, max_early: 1, max_late: 1, is_divisible: true }]
+  expect spill([3, 1, 3], amounts, :later_then_earlier).spare == [2, 0, 0]
+  expect spill([3, 1, 3], amounts, :earlier_then_later).spare == [0, 0, 2]
+}
+
+test "nothing moves beyond its limits" {
+  amounts = [Amount { quantity: 9, home: 3, max_early: 2, max_late: 1, is_divisible: true }]
+  plan = spill([1, 1, 1, 1, 1, 1], amounts, each(:later_then_earlier, :earlier_then_later))
+  expect plan.spare == [1, 0, 0, 0, 0, 1] and plan.missed() == [(0, 5)]
+}
+
+test "an unlimited amount reaches both ends of the plan" {
+  amount = Amount {
+    quantity: 9,
+    home: 1,
+    max_early: unlimited,
+    max_late: unlimited,
+    is_divisible: true,
+  }
+
+  plan = spill([1, 1, 1, 1], [amount], each(:later_then_earlier, :earlier_then_later))
+  expect plan.spare == [0, 0, 0, 0] and plan.missed() == [(0, 5)]
+}
+
+test "a whole amount passes over periods that are too small" {
+  amounts = [Amount { quantity: 4, home: 2, max_early: 2, max_late: 2 }]
+  expect spill([4, 3, 3, 3, 5], amounts, :later).placed() == [(0, 4, 4)]
+  expect spill([4, 3, 3, 3, 5], amounts, :earlier).placed() == [(0, 0, 4)]
+}
+
+test "a period serves its own amounts before a spilled one of higher priority" {
+  urgent = Amount { quantity: 5, home: 0, priority: 9, max_late: 1, is_divisible: true }
+  plan = spill([1, 3], [urgent, Amount { quantity: 2, home: 1 }], :later)
+  expect plan.placed() == [(0, 0, 1), (1, 1, 2), (0, 1, 1)] and plan.missed() == [(0, 3)]
+}
+
+test "spare room goes to the higher priority, even from further away" {
+  near = Amount { quantity: 1, home: 1, max_late: 1 }
+  far = Amount { quantity: 1, home: 0, priority: 1, max_late: 2 }
+  expect spill([0, 0, 1], [near, far], :later).placed() == [(1, 2, 1)]
+}
+
+test "among equal priorities, an amount that can move gives way to one that can't" {
+  fixed = Amount { quantity: 1, home: 1 }
+  movable = Amount { ..fixed, max_early: each(0, 1), max_late: each(0, 1) }
+  direction = each(Direction.all)
+  can_move = match direction {
+    :later => movable.max_late > 0
+    :earlier => movable.max_early > 0
+    :later_then_earlier | :earlier_then_later => movable.max_early + movable.max_late > 0
+  }
+
+  expect spill([1, 1, 1], [movable, fixed], direction).unserved.is_empty() == can_move
+}
+
+test "among equal priorities, spare room goes to the amount that expires first" {
+  lasting = Amount { quantity: 1, home: 1, max_late: 2 }
+  perishable = Amount { quantity: 1, home: 0, max_late: 2 }
+  expect spill([0, 0, 1, 1], [lasting, perishable], :later).placed() == [(1, 2, 1), (0, 3, 1)]
+}
+
 test "an amount of nothing is neither placed nor unserved" {
-  plan = spill([each(0, 1)], [Amount { quantity: 0, home: 0, is_divisible: each(false, true) }])
+  plan =
+    spill([each(0, 1)], [Amount { quantity: 0, home: 0, is_divisible: each(false, true) }], :later)
   expect plan.placements.is_empty() and plan.unserved.is_empty()
 }
 
 test "there may be no amounts, and no periods" {
-  expect spill([4], []).spare == [4]
-  expect spill([], []).spare.is_empty()
+  expect spill([4], [], :later).spare == [4]
+  expect spill([], [], :later).spare.is_empty()
 }
 
 test "bad input is refused, with its position" {
   good = Amount { quantity: 1, home: 0 }
-  expect spill([1, -1], [good]) fails :negative_capacity(1)
-  expect spill([1], [good, Amount { ..good, quantity: -1 }]) fails :negative_quantity(1)
-  expect spill([1], [good, Amount { ..good, home: each(-1, 1) }]) fails :no_such_home(1)
-  expect spill([], [good]) fails :no_such_home(0)
+  expect spill([1, -1], [good], :later) fails :negative_capacity(1)
+  expect spill([1], [good, Amount { ..good, quantity: -1 }], :later) fails :negative_quantity(1)
+  expect spill([1], [good, Amount { ..good, home: each(-1, 1) }], :later) fails :no_such_home(1)
+  expect spill([1], [good, Amount { ..good, max_early: -1 }], :later) fails :negative_limit(1)
+  expect spill([1], [good, Amount { ..good, max_late: -1 }], :later) fails :negative_limit(1)
+  expect spill([], [good], :later) fails :no_such_home(0)
 }
 
 test "a problem says what's wrong" {
   expect "{Problem.negative_capacity(2)}" == "period 2 has a negative capacity"
   expect "{Problem.negative_quantity(3)}" == "amount 3 has a negative quantity"
+  expect "{Problem.negative_limit(1)}" == "amount 1 has a negative max_early or max_late"
   expect "{Problem.no_such_home(4)}" == "the home of amount 4 isn't one of the periods"
 }
