@@ -6,6 +6,7 @@
 
 pub module
 
+import ./backlog { Wait }
 import ./rooms { Rooms }
 
 // For a `max_early` or a `max_late` that sets no limit.
@@ -38,7 +39,13 @@ pub type Direction = later | earlier | later_then_earlier | earlier_then_later
 pub data Placement { amount: Size, period: Size, quantity: Int }
 
 // The part of an amount that no period had room for.
-pub data Unserved { amount: Size, quantity: Int }
+pub data Unserved {
+  amount: Size,
+  quantity: Int,
+
+  // The last period that could have served it, or none if it can wait beyond the end of the plan.
+  expired_after: Size?,
+}
 
 pub data Plan {
   // In order of period, and within a period, in the order that they were given room.
@@ -46,6 +53,9 @@ pub data Plan {
 
   // In the order of the amounts. One that was served in full isn't listed.
   unserved: List<Unserved>,
+
+  // For each period, the quantity that's due by its end, and is neither served nor expired.
+  backlog: List<Int>,
 
   // The capacity that each period has left.
   spare: List<Int>,
@@ -57,6 +67,7 @@ pub type Problem =
   | negative_quantity(Size)
   | negative_limit(Size)
   | no_such_home(Size)
+  | total_too_large
 
 Problem is Shown {
   fn text(self) -> Text {
@@ -65,6 +76,7 @@ Problem is Shown {
       :negative_quantity(amount) => "amount {amount} has a negative quantity"
       :negative_limit(amount) => "amount {amount} has a negative max_early or max_late"
       :no_such_home(amount) => "the home of amount {amount} isn't one of the periods"
+      :total_too_large => "the amounts add up to more than an Int can hold"
     }
   }
 }
@@ -80,9 +92,13 @@ pub fn spill(capacities: [Int], amounts: [Amount], direction: Direction) -> Plan
     for side in direction.sides() { draft.fill(index, amounts[index], side) }
   }
 
+  placements = draft.placements.sorted_by(placement => placement.period)
+  unserved = list_unserved(amounts, draft.left, direction, capacities.size)
+  waits = list_waits(amounts, placements, unserved, capacities.size)
   Plan {
-    placements: draft.placements.sorted_by(placement => placement.period),
-    unserved: list_unserved(draft.left),
+    placements,
+    unserved,
+    backlog: backlog.totals(waits, capacities.size),
     spare: draft.rooms.spare,
   }
 }
@@ -92,10 +108,13 @@ fn check_input(capacities: [Int], amounts: [Amount]) fails Problem {
     if capacity < 0 { fail :negative_capacity(period) }
   }
 
+  // A backlog can hold all of the amounts at once, so their total has to fit in an Int.
+  var total = 0
   for index, amount in amounts {
     if amount.quantity < 0 { fail :negative_quantity(index) }
     if amount.max_early < 0 or amount.max_late < 0 { fail :negative_limit(index) }
     if amount.home < 0 or amount.home >= capacities.size { fail :no_such_home(index) }
+    total = total.checked_add(amount.quantity) else fail :total_too_large
   }
 }
 
@@ -142,13 +161,46 @@ fn Amount.rank(self, direction: Direction) -> (i128, i128, i128) {
   }
 }
 
-fn list_unserved(left: [Int]) -> List<Unserved> {
+fn list_unserved(
+  amounts: [Amount],
+  left: [Int],
+  direction: Direction,
+  period_count: Size,
+) -> List<Unserved> {
   var unserved = List<Unserved>()
   for index, quantity in left {
-    if quantity > 0 { unserved.push(Unserved { amount: index, quantity }) }
+    if quantity > 0 {
+      expired_after = amounts[index].expiry(direction, period_count)
+      unserved.push(Unserved { amount: index, quantity, expired_after })
+    }
   }
 
   unserved
+}
+
+// The last period that may serve it, or none if that's beyond the end of the plan.
+fn Amount.expiry(self, direction: Direction, period_count: Size) -> Size? {
+  shelf_life = if direction is :earlier { 0 } else { @max_late }
+  if shelf_life < period_count - @home { @home + shelf_life } else { none }
+}
+
+// Every part of an amount waits from its home until it's served, it expires or the plan ends.
+fn list_waits(
+  amounts: [Amount],
+  placements: [Placement],
+  unserved: [Unserved],
+  period_count: Size,
+) -> List<Wait> {
+  served = placements.map(part => Wait {
+    quantity: part.quantity,
+    start: amounts[part.amount].home,
+    end: part.period,
+  })
+
+  served + unserved.map(part => {
+    end = part.expired_after else period_count
+    Wait { quantity: part.quantity, start: amounts[part.amount].home, end }
+  })
 }
 
 // A plan that's being made. `left` has the part of each amount that isn't placed yet.

@@ -107,6 +107,39 @@ test "among equal priorities, spare room goes to the amount that expires first" 
   expect spill([0, 0, 1, 1], [lasting, perishable], :later).placed() == [(1, 2, 1), (0, 3, 1)]
 }
 
+test "late work is in the backlog until it's served, and early work never is" {
+  amounts = [Amount { quantity: 9, home: 1, max_early: 1, max_late: 2, is_divisible: true }]
+  expect spill([2, 1, 2, 9], amounts, :earlier_then_later).backlog == [0, 6, 4, 0]
+}
+
+test "unserved work is in the backlog until it expires" {
+  plan =
+    spill([0, 1, 1, 9], [Amount { quantity: 5, home: 0, max_late: 2, is_divisible: true }], :later)
+  expect plan.backlog == [5, 4, 0, 0]
+  expect plan.unserved == [Unserved { amount: 0, quantity: 3, expired_after: 2 }]
+}
+
+test "work that can only move earlier expires at home" {
+  plan = spill([0, 0, 9], [Amount { quantity: 5, home: 1, max_early: 1, max_late: 1 }], :earlier)
+  expect plan.backlog == [0, 0, 0]
+  expect plan.unserved == [Unserved { amount: 0, quantity: 5, expired_after: 1 }]
+}
+
+test "work that outlasts the plan stays in the backlog" {
+  ending = Amount { quantity: 2, home: 0, max_late: 1 }
+  lasting = Amount { quantity: 3, home: 1, max_late: each(1, unlimited) }
+  plan = spill([0, 0], [ending, lasting], :later)
+  expect plan.backlog == [2, 3]
+  expect plan.unserved.map(part => part.expired_after) == [some(1), none]
+}
+
+test "the amounts may add up to the largest Int, and no further" {
+  most = Int.max_value()
+  large = Amount { quantity: most - 1, home: 0, max_late: 1 }
+  expect spill([0, most], [large, Amount { ..large, quantity: 1 }], :later).backlog == [most, 0]
+  expect spill([0, most], [large, Amount { ..large, quantity: 2 }], :later) fails :total_too_large
+}
+
 test "an amount of nothing is neither placed nor unserved" {
   plan =
     spill([each(0, 1)], [Amount { quantity: 0, home: 0, is_divisible: each(false, true) }], :later)
@@ -133,4 +166,5 @@ test "a problem says what's wrong" {
   expect "{Problem.negative_quantity(3)}" == "amount 3 has a negative quantity"
   expect "{Problem.negative_limit(1)}" == "amount 1 has a negative max_early or max_late"
   expect "{Problem.no_such_home(4)}" == "the home of amount 4 isn't one of the periods"
+  expect "{Problem.total_too_large}" == "the amounts add up to more than an Int can hold"
 }
