@@ -99,7 +99,7 @@ pub fn spill(capacities: [Int], amounts: [Amount], direction: Direction) -> Plan
     placements,
     unserved,
     backlog: backlog.totals(waits, capacities.size),
-    spare: draft.rooms.spare,
+    spare: draft.rooms.spare(),
   }
 }
 
@@ -213,7 +213,7 @@ fn Draft.new(capacities: [Int], amounts: [Amount]) -> Draft {
 
 // Places as much of an amount as there's room for on one side, starting nearest to its home.
 fn Draft.fill(edit self, index: Size, amount: Amount, side: Side) {
-  (start, end) = amount.reach(side, @rooms.spare.size)
+  (start, end) = amount.reach(side, @rooms.spare().size)
   while @left[index] > 0 {
     nearest = match side {
       :earlier => @rooms.last_with(amount.smallest_part(), start, end)
@@ -227,7 +227,7 @@ fn Draft.fill(edit self, index: Size, amount: Amount, side: Side) {
 
 // Places as much of an amount as the period has room for.
 fn Draft.place(edit self, index: Size, period: Size) {
-  quantity = min(@left[index], @rooms.spare[period])
+  quantity = min(@left[index], @rooms.spare()[period])
   @left[index] -= quantity
   @rooms.use(period, quantity)
   @placements.push(Placement { amount: index, period, quantity })
