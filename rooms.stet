@@ -8,10 +8,26 @@ const group_size = 16
 
 // Level 0 has each period's room. Each level above has the largest of each group in the one below.
 pub type Rooms { levels: List<List<Int>> }
+  claim is_stacked(@levels)
+
+spec fn is_stacked(levels: [List<Int>]) -> Bool {
+  levels.size > 0 and every level in 1..levels.size { covers(levels[level], levels[level - 1]) }
+}
+
+// Nothing has more room than its group's entry says.
+spec fn covers(above: [Int], below: [Int]) -> Bool {
+  above.size == below.size.ceil_div(group_size)
+    and every at in 0..below.size { below[at] <= above[at / group_size] }
+}
 
 pub fn Rooms.new(capacities: [Int]) -> Rooms {
+  claim result.spare() == capacities
+
   var levels: List<List<Int>> = [copy capacities]
   while levels[levels.size - 1].size > group_size {
+    invariant is_stacked(levels) and levels[0] == capacities
+    decreases levels[levels.size - 1].size
+
     below = levels[levels.size - 1]
     levels.push(List.filled_by(below.size.ceil_div(group_size), group => largest_in(below, group)))
   }
@@ -22,10 +38,16 @@ pub fn Rooms.new(capacities: [Int]) -> Rooms {
 pub fn Rooms.spare(self) -> [Int] { @levels[0] }
 
 pub fn Rooms.use(edit self, period: Size, quantity: Int) {
+  require period < @spare().size and 0 <= quantity <= @spare()[period]
+  claim @spare() == (old self).spare().with_item_at(period, (old self).spare()[period] - quantity)
+
   @levels[0][period] -= quantity
 
   var group = period
   for level in 1..@levels.size {
+    invariant is_stacked(@levels) and group < @levels[level - 1].size
+    invariant @levels[0] == (old @levels[0]).with_item_at(period, old @levels[0][period] - quantity)
+
     group /= group_size
     largest = largest_in(@levels[level - 1], group)
     if largest == @levels[level][group] { return }
@@ -34,6 +56,10 @@ pub fn Rooms.use(edit self, period: Size, quantity: Int) {
 }
 
 fn largest_in(rooms: [Int], group: Size) -> Int {
+  claim every at, room in rooms {
+    if at / group_size == group { room <= result }
+  }
+
   var largest = 0
   for at in group * group_size..min((group + 1) * group_size, rooms.size) {
     largest = max(largest, rooms[at])
@@ -44,20 +70,33 @@ fn largest_in(rooms: [Int], group: Size) -> Int {
 
 // The first period in start..end that has at least this much room.
 pub fn Rooms.first_with(self, room: Int, start: Size, end: Size) -> Size? {
+  require end <= @spare().size
+  claim is_first(@spare(), room, start, end, result)
+
   @first_on_level(0, room, start, end)
 }
 
 // The last period in start..end that has at least this much room.
 pub fn Rooms.last_with(self, room: Int, start: Size, end: Size) -> Size? {
+  require end <= @spare().size
+  claim is_last(@spare(), room, start, end, result)
+
   @last_on_level(0, room, start, end)
 }
 
 fn Rooms.first_on_level(self, level: Size, room: Int, start: Size, end: Size) -> Size? {
+  proved require level < @levels.size and end <= @levels[level].size
+  claim is_first(@levels[level], room, start, end, result)
+  decreases @levels.size - level
+
   var at = start
   while at < end {
+    invariant start <= at and all_smaller(@levels[level], room, start, min(at, end))
+
     if @levels[level][at] >= room { return at }
     at += 1
     if at % group_size == 0 and level + 1 < @levels.size {
+      // allow(deep-input): it goes one call deeper for each level, and there are at most 14.
       group = try @first_on_level(level + 1, room, at / group_size, end.ceil_div(group_size))
       at = group * group_size
     }
@@ -67,15 +106,38 @@ fn Rooms.first_on_level(self, level: Size, room: Int, start: Size, end: Size) ->
 }
 
 fn Rooms.last_on_level(self, level: Size, room: Int, start: Size, end: Size) -> Size? {
+  proved require level < @levels.size and end <= @levels[level].size
+  claim is_last(@levels[level], room, start, end, result)
+  decreases @levels.size - level
+
   var at = end
   while at > start {
+    invariant at <= end and all_smaller(@levels[level], room, max(at, start), end)
+
     at -= 1
     if @levels[level][at] >= room { return at }
     if at % group_size == 0 and level + 1 < @levels.size {
+      // allow(deep-input): it goes one call deeper for each level, and there are at most 14.
       group = try @last_on_level(level + 1, room, start / group_size, at / group_size)
       at = (group + 1) * group_size
     }
   }
 
   none
+}
+
+pub spec fn all_smaller(rooms: [Int], room: Int, start: Int, end: Int) -> Bool {
+  every at, each in rooms {
+    if start <= at < end { each < room }
+  }
+}
+
+pub spec fn is_first(rooms: [Int], room: Int, start: Int, end: Int, found: Size?) -> Bool {
+  at = found else return all_smaller(rooms, room, start, end)
+  start <= at < min(end, rooms.size) and rooms[at] >= room and all_smaller(rooms, room, start, at)
+}
+
+pub spec fn is_last(rooms: [Int], room: Int, start: Int, end: Int, found: Size?) -> Bool {
+  at = found else return all_smaller(rooms, room, start, end)
+  start <= at < min(end, rooms.size) and rooms[at] >= room and all_smaller(rooms, room, at + 1, end)
 }
