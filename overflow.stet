@@ -6,6 +6,8 @@
 
 pub module
 
+part draft
+
 import ./backlog { Wait }
 import ./rooms { Rooms }
 
@@ -86,11 +88,9 @@ pub fn spill(capacities: [Int], amounts: [Amount], direction: Direction) -> Plan
   check_input(capacities, amounts)
 
   order = serving_order(amounts, direction)
-  var draft = Draft.new(capacities, amounts)
-  for index in order { draft.fill(index, amounts[index], :home) }
-  for index in order {
-    for side in direction.sides() { draft.fill(index, amounts[index], side) }
-  }
+  var draft = Draft.new(capacities, amounts, direction)
+  draft.fill_homes(order)
+  draft.spill_excess(order)
 
   placements = draft.placements.sorted_by(placement => placement.period)
   unserved = list_unserved(amounts, draft.left, direction, capacities.size)
@@ -115,49 +115,6 @@ fn check_input(capacities: [Int], amounts: [Amount]) fails Problem {
     if amount.max_early < 0 or amount.max_late < 0 { fail :negative_limit(index) }
     if amount.home < 0 or amount.home >= capacities.size { fail :no_such_home(index) }
     total = total.checked_add(amount.quantity) else fail :total_too_large
-  }
-}
-
-// Where a period is, as seen from an amount's home.
-type Side = earlier | home | later
-
-// The sides that the excess spills to, in the order that they're tried.
-fn Direction.sides(self) -> List<Side> {
-  match self {
-    :later => [:later]
-    :earlier => [:earlier]
-    :later_then_earlier => [:later, :earlier]
-    :earlier_then_later => [:earlier, :later]
-  }
-}
-
-// The periods that it may use on one side, as the start and the end of a range.
-fn Amount.reach(self, side: Side, period_count: Size) -> (Size, Size) {
-  match side {
-    :earlier => (@home - min(@max_early, @home), @home)
-    :home => (@home, @home + 1)
-    :later => (@home + 1, @home + 1 + min(@max_late, period_count - @home - 1))
-  }
-}
-
-// The positions of the amounts, in the order that they get to choose.
-fn serving_order(amounts: [Amount], direction: Direction) -> List<Size> {
-  var order: List<Size> = List.filled_by(amounts.size, index => index)
-  order.sort_by(index => amounts[index].rank(direction))
-  order
-}
-
-// A lower rank chooses first. Among equal priorities, that's the amount whose limit is reached
-// soonest, so that one which can move further doesn't take another's last chance.
-fn Amount.rank(self, direction: Direction) -> (i128, i128, i128) {
-  urgency = -i128(@priority)
-  latest = i128(@home) + @max_late
-  earliest = i128(@home) - @max_early
-  match direction {
-    :later => (urgency, latest, 0)
-    :earlier => (urgency, -earliest, 0)
-    :later_then_earlier => (urgency, latest, -earliest)
-    :earlier_then_later => (urgency, -earliest, latest)
   }
 }
 
@@ -201,39 +158,4 @@ fn list_waits(
     end = part.expired_after else period_count
     Wait { quantity: part.quantity, start: amounts[part.amount].home, end }
   })
-}
-
-// A plan that's being made. `left` has the part of each amount that isn't placed yet.
-type Draft { rooms: Rooms, left: List<Int>, placements: List<Placement> }
-
-fn Draft.new(capacities: [Int], amounts: [Amount]) -> Draft {
-  left = amounts.map(amount => amount.quantity)
-  Draft { rooms: Rooms.new(capacities), left, placements: [] }
-}
-
-// Places as much of an amount as there's room for on one side, starting nearest to its home.
-fn Draft.fill(edit self, index: Size, amount: Amount, side: Side) {
-  (start, end) = amount.reach(side, @rooms.spare().size)
-  while @left[index] > 0 {
-    nearest = match side {
-      :earlier => @rooms.last_with(amount.smallest_part(), start, end)
-      :home | :later => @rooms.first_with(amount.smallest_part(), start, end)
-    }
-
-    period = nearest else return
-    @place(index, period)
-  }
-}
-
-// Places as much of an amount as the period has room for.
-fn Draft.place(edit self, index: Size, period: Size) {
-  quantity = min(@left[index], @rooms.spare()[period])
-  @left[index] -= quantity
-  @rooms.use(period, quantity)
-  @placements.push(Placement { amount: index, period, quantity })
-}
-
-// The least room that's of any use to it.
-fn Amount.smallest_part(self) -> Int {
-  if @is_divisible { 1 } else { @quantity }
 }
