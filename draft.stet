@@ -11,24 +11,48 @@ type Draft {
   left: List<Int>,
   placements: List<Placement>,
 }
+  claim is_valid_input(@capacities, @amounts)
+  claim @left.size == @amounts.size and @rooms.spare().size == @capacities.size
+  claim every part in @placements { is_allowed(part, @amounts, @capacities.size, @direction) }
+  claim every index, amount in @amounts {
+    @left[index] >= 0
+      and placed_of(@placements, index) + @left[index] == amount.quantity
+      and (amount.is_divisible or @left[index] == 0 or @left[index] == amount.quantity)
+  }
+  claim every period, room in @rooms.spare() {
+    room >= 0 and load(@placements, period) + room == @capacities[period]
+  }
+
+// A later state of the same draft.
+spec fn Draft.follows(self, before: Draft) -> Bool {
+  @capacities == before.capacities and @amounts == before.amounts and @direction == before.direction
+}
 
 // Where a period is, as seen from an amount's home.
 type Side = earlier | home | later
 
 fn Draft.new(capacities: [Int], amounts: [Amount], direction: Direction) -> Draft {
+  proved require is_valid_input(capacities, amounts)
+
   left = amounts.map(amount => amount.quantity)
   Draft { capacities, amounts, direction, rooms: Rooms.new(capacities), left, placements: [] }
 }
 
 fn Draft.fill_homes(edit self, order: [Size]) {
+  claim @follows(old self)
+
   for index in order { @fill(index, :home) }
 }
 
 fn Draft.spill_excess(edit self, order: [Size]) {
+  claim @follows(old self)
+
   for index in order { @spill_one(index) }
 }
 
 fn Draft.spill_one(edit self, index: Size) {
+  claim @follows(old self)
+
   match @direction {
     :later => @fill(index, :later)
     :earlier => @fill(index, :earlier)
@@ -45,6 +69,10 @@ fn Draft.spill_one(edit self, index: Size) {
 
 // Places as much of an amount as there's room for on one side, starting nearest to its home.
 fn Draft.fill(edit self, index: Size, side: Side) {
+  proved require not (side is :later and @direction is :earlier)
+  proved require not (side is :earlier and @direction is :later)
+  claim @follows(old self)
+
   amount = @amounts[index]
   (start, end) = amount.reach(side, @capacities.size)
   while @left[index] > 0 {
@@ -60,6 +88,11 @@ fn Draft.fill(edit self, index: Size, side: Side) {
 
 // Places as much of an amount as the period has room for.
 fn Draft.place(edit self, index: Size, period: Size) {
+  proved require index < @amounts.size and period < @capacities.size
+  proved require can_reach(@amounts[index], period, @direction)
+  proved require @left[index] > 0 and @rooms.spare()[period] >= @amounts[index].smallest_part()
+  claim @follows(old self)
+
   quantity = min(@left[index], @rooms.spare()[period])
   @left[index] -= quantity
   @rooms.use(period, quantity)

@@ -6,7 +6,7 @@
 
 pub module
 
-part draft
+part draft, rules
 
 import ./backlog { Wait }
 import ./rooms { Rooms }
@@ -85,6 +85,32 @@ Problem is Shown {
 
 // Fills each period with its own amounts, and then spills the excess into the room that's left.
 pub fn spill(capacities: [Int], amounts: [Amount], direction: Direction) -> Plan fails Problem {
+  claim succeeds == is_valid_input(capacities, amounts)
+
+  // No unit is lost or made up.
+  claim if succeeds {
+    every index, amount in amounts {
+      placed_of(result.placements, index) + unserved_of(result.unserved, index) == amount.quantity
+    }
+  }
+
+  claim if succeeds {
+    every part in result.unserved { part.amount < amounts.size and part.quantity > 0 }
+  }
+
+  // No period is given more than its capacity, and the rest of that is spare.
+  claim if succeeds {
+    result.spare.size == capacities.size and every period, capacity in capacities {
+      load(result.placements, period) <= capacity
+        and load(result.placements, period) + result.spare[period] == capacity
+    }
+  }
+
+  // Nothing moves beyond its limits, or is split without leave.
+  claim if succeeds {
+    every part in result.placements { is_allowed(part, amounts, capacities.size, direction) }
+  }
+
   check_input(capacities, amounts)
 
   order = serving_order(amounts, direction)
@@ -92,7 +118,7 @@ pub fn spill(capacities: [Int], amounts: [Amount], direction: Direction) -> Plan
   draft.fill_homes(order)
   draft.spill_excess(order)
 
-  placements = draft.placements.sorted_by(placement => placement.period)
+  placements = by_period(draft.placements)
   unserved = list_unserved(amounts, draft.left, direction, capacities.size)
   waits = list_waits(amounts, placements, unserved, capacities.size)
   Plan {
@@ -104,6 +130,8 @@ pub fn spill(capacities: [Int], amounts: [Amount], direction: Direction) -> Plan
 }
 
 fn check_input(capacities: [Int], amounts: [Amount]) fails Problem {
+  claim succeeds == is_valid_input(capacities, amounts)
+
   for period, capacity in capacities {
     if capacity < 0 { fail :negative_capacity(period) }
   }
@@ -111,11 +139,19 @@ fn check_input(capacities: [Int], amounts: [Amount]) fails Problem {
   // A backlog can hold all of the amounts at once, so their total has to fit in an Int.
   var total = 0
   for index, amount in amounts {
+    invariant total == amounts[..index].sum(each => each.quantity)
+
     if amount.quantity < 0 { fail :negative_quantity(index) }
     if amount.max_early < 0 or amount.max_late < 0 { fail :negative_limit(index) }
     if amount.home < 0 or amount.home >= capacities.size { fail :no_such_home(index) }
     total = total.checked_add(amount.quantity) else fail :total_too_large
   }
+}
+
+fn by_period(placements: [Placement]) -> List<Placement> {
+  claim is_permutation(result, placements)
+
+  placements.sorted_by(part => part.period)
 }
 
 fn list_unserved(
@@ -124,8 +160,17 @@ fn list_unserved(
   direction: Direction,
   period_count: Size,
 ) -> List<Unserved> {
+  claim every index, quantity in left { unserved_of(result, index) == max(quantity, 0) }
+  claim every part in result {
+    part.amount < left.size and part.quantity == left[part.amount] and part.quantity > 0
+  }
+
   var unserved = List<Unserved>()
   for index, quantity in left {
+    invariant every other, rest in left {
+      unserved_of(unserved, other) == if other < index { max(rest, 0) } else { 0 }
+    }
+
     if quantity > 0 {
       expired_after = amounts[index].expiry(direction, period_count)
       unserved.push(Unserved { amount: index, quantity, expired_after })

@@ -1,0 +1,52 @@
+// The terms that the claims on `spill` are written in. None of this is compiled, and it calls none
+// of the code that it judges.
+
+part of overflow
+
+pub spec fn is_valid_input(capacities: [Int], amounts: [Amount]) -> Bool {
+  (every capacity in capacities { capacity >= 0 })
+    and (every amount in amounts { is_valid_amount(amount, capacities.size) })
+    and amounts.sum(amount => amount.quantity) <= Int.max_value()
+}
+
+pub spec fn is_valid_amount(amount: Amount, period_count: Int) -> Bool {
+  amount.quantity >= 0
+    and amount.max_early >= 0
+    and amount.max_late >= 0
+    and 0 <= amount.home < period_count
+}
+
+// How much of an amount is placed, in all periods together.
+pub spec fn placed_of(placements: [Placement], amount: Int) -> Int {
+  placements.sum(part => if part.amount == amount { part.quantity } else { 0 })
+}
+
+pub spec fn unserved_of(unserved: [Unserved], amount: Int) -> Int {
+  unserved.sum(part => if part.amount == amount { part.quantity } else { 0 })
+}
+
+// How much is placed in a period.
+pub spec fn load(placements: [Placement], period: Int) -> Int {
+  placements.sum(part => if part.period == period { part.quantity } else { 0 })
+}
+
+pub spec fn can_reach(amount: Amount, period: Int, direction: Direction) -> Bool {
+  period == amount.home
+    or (direction is not :later and amount.home - amount.max_early <= period < amount.home)
+    or (direction is not :earlier and amount.home < period <= amount.home + amount.max_late)
+}
+
+// A placement is of a real amount, in a real period within its reach, and splits it only if that's
+// allowed.
+pub spec fn is_allowed(
+  part: Placement,
+  amounts: [Amount],
+  period_count: Int,
+  direction: Direction,
+) -> Bool {
+  amount = amounts.get(part.amount) else return false
+  part.period < period_count
+    and can_reach(amount, part.period, direction)
+    and part.quantity > 0
+    and (amount.is_divisible or part.quantity == amount.quantity)
+}
