@@ -23,9 +23,29 @@ type Draft {
     room >= 0 and load(@placements, period) + room == @capacities[period]
   }
 
-// A later state of the same draft.
+// A later state of the same draft, in which nothing has been taken back.
 spec fn Draft.follows(self, before: Draft) -> Bool {
-  @capacities == before.capacities and @amounts == before.amounts and @direction == before.direction
+  @capacities == before.capacities
+    and @amounts == before.amounts
+    and @direction == before.direction
+    and @left.size == before.left.size
+    and @rooms.spare().size == before.rooms.spare().size
+    and (every index, quantity in @left { quantity <= before.left[index] })
+    and (every period, room in @rooms.spare() { room <= before.rooms.spare()[period] })
+}
+
+// Nothing more of an amount could be placed on one side.
+spec fn Draft.is_done(self, index: Int, side: Side) -> Bool {
+  amount = @amounts.get(index) else return false
+  @left.get(index) == 0 or every period, room in @rooms.spare() {
+    if can_reach(amount, period, @direction) and side_of(amount, period) == side {
+      not is_enough(room, amount)
+    }
+  }
+}
+
+spec fn side_of(amount: Amount, period: Int) -> Side {
+  if period < amount.home { :earlier } else if period == amount.home { :home } else { :later }
 }
 
 // Where a period is, as seen from an amount's home.
@@ -40,18 +60,29 @@ fn Draft.new(capacities: [Int], amounts: [Amount], direction: Direction) -> Draf
 
 fn Draft.fill_homes(edit self, order: [Size]) {
   claim @follows(old self)
+  claim every index in order { @is_done(index, :home) }
 
-  for index in order { @fill(index, :home) }
+  for at, index in order {
+    invariant @follows(old self) and every done in order[..at] { @is_done(done, :home) }
+
+    @fill(index, :home)
+  }
 }
 
 fn Draft.spill_excess(edit self, order: [Size]) {
   claim @follows(old self)
+  claim every index in order { @is_done(index, :earlier) and @is_done(index, :later) }
 
-  for index in order { @spill_one(index) }
+  for at, index in order {
+    invariant @follows(old self)
+    invariant every done in order[..at] { @is_done(done, :earlier) and @is_done(done, :later) }
+
+    @spill_one(index)
+  }
 }
 
 fn Draft.spill_one(edit self, index: Size) {
-  claim @follows(old self)
+  claim @follows(old self) and @is_done(index, :earlier) and @is_done(index, :later)
 
   match @direction {
     :later => @fill(index, :later)
@@ -71,7 +102,7 @@ fn Draft.spill_one(edit self, index: Size) {
 fn Draft.fill(edit self, index: Size, side: Side) {
   proved require not (side is :later and @direction is :earlier)
   proved require not (side is :earlier and @direction is :later)
-  claim @follows(old self)
+  claim @follows(old self) and @is_done(index, side)
 
   amount = @amounts[index]
   (start, end) = amount.reach(side, @capacities.size)
@@ -115,6 +146,8 @@ fn Amount.reach(self, side: Side, period_count: Size) -> (Size, Size) {
 
 // The positions of the amounts, in the order that they get to choose.
 fn serving_order(amounts: [Amount], direction: Direction) -> List<Size> {
+  claim every index in 0..amounts.size { result.has(index) }
+
   var order: List<Size> = List.filled_by(amounts.size, index => index)
   order.sort_by(index => amounts[index].rank(direction))
   order

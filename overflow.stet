@@ -111,12 +111,35 @@ pub fn spill(capacities: [Int], amounts: [Amount], direction: Direction) -> Plan
     every part in result.placements { is_allowed(part, amounts, capacities.size, direction) }
   }
 
+  // Nothing is turned away while there's room for it.
+  claim if succeeds {
+    every part in result.unserved {
+      every period, room in result.spare {
+        if can_reach(amounts[part.amount], period, direction) {
+          not is_enough(room, amounts[part.amount])
+        }
+      }
+    }
+  }
+
   check_input(capacities, amounts)
 
   order = serving_order(amounts, direction)
   var draft = Draft.new(capacities, amounts, direction)
   draft.fill_homes(order)
   draft.spill_excess(order)
+  prove every index in 0..amounts.size { draft.is_done(index, :home) }
+  prove every index in 0..amounts.size {
+    draft.is_done(index, :earlier) and draft.is_done(index, :later)
+  }
+
+  prove every index, amount in amounts {
+    every period, room in draft.rooms.spare() {
+      if draft.left[index] > 0 and can_reach(amount, period, direction) {
+        not is_enough(room, amount)
+      }
+    }
+  }
 
   placements = by_period(draft.placements)
   unserved = list_unserved(amounts, draft.left, direction, capacities.size)

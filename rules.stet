@@ -50,3 +50,8 @@ pub spec fn is_allowed(
     and part.quantity > 0
     and (amount.is_divisible or part.quantity == amount.quantity)
 }
+
+// Whether this much room could serve any of an amount.
+pub spec fn is_enough(room: Int, amount: Amount) -> Bool {
+  if amount.is_divisible { room > 0 } else { room >= amount.quantity }
+}
