@@ -22,6 +22,9 @@ type Draft {
   claim every period, room in @rooms.spare() {
     room >= 0 and load(@placements, period) + room == @capacities[period]
   }
+  claim every part in @placements {
+    is_home_or_crowded_out(part, @capacities, @amounts, @placements)
+  }
 
 // A later state of the same draft, in which nothing has been taken back.
 spec fn Draft.follows(self, before: Draft) -> Bool {
@@ -32,6 +35,12 @@ spec fn Draft.follows(self, before: Draft) -> Bool {
     and @rooms.spare().size == before.rooms.spare().size
     and (every index, quantity in @left { quantity <= before.left[index] })
     and (every period, room in @rooms.spare() { room <= before.rooms.spare()[period] })
+    and every amount in @amounts {
+      every period in 0..@capacities.size {
+        load_ahead(@placements, period, @amounts, amount)
+          >= load_ahead(before.placements, period, @amounts, amount)
+      }
+    }
 }
 
 // Nothing more of an amount could be placed on one side.
@@ -40,8 +49,33 @@ spec fn Draft.is_done(self, index: Int, side: Side) -> Bool {
   @left.get(index) == 0 or every period, room in @rooms.spare() {
     if can_reach(amount, period, @direction) and side_of(amount, period) == side {
       not is_enough(room, amount)
+        and is_crowded_out(amount, period, @capacities, @amounts, @placements)
     }
   }
+}
+
+// Nothing that should come after this priority has been placed yet, in this pass or a later one.
+spec fn Draft.is_turn_of(self, priority: Int, is_spilling: Bool) -> Bool {
+  every part in @placements {
+    @amounts.get(part.amount) is some(rival)
+      and if part.period == rival.home {
+        is_spilling or rival.priority >= priority
+      } else {
+        is_spilling and rival.priority >= priority
+      }
+  }
+}
+
+spec fn is_by_priority(order: [Size], amounts: [Amount]) -> Bool {
+  (every index in order { index < amounts.size }) and every j in 0..order.size {
+    every i in 0..j { amounts[order[i]].priority >= amounts[order[j]].priority }
+  }
+}
+
+proof fn all_are_ahead(draft: Draft, amount: Amount, period: Int) {
+  require draft.is_turn_of(amount.priority, period != amount.home)
+  claim load_ahead(draft.placements, period, draft.amounts, amount)
+    == load(draft.placements, period)
 }
 
 spec fn side_of(amount: Amount, period: Int) -> Side {
@@ -59,29 +93,38 @@ fn Draft.new(capacities: [Int], amounts: [Amount], direction: Direction) -> Draf
 }
 
 fn Draft.fill_homes(edit self, order: [Size]) {
+  proved require @placements.is_empty() and is_by_priority(order, @amounts)
+  claim every part in @placements { part.period == @amounts[part.amount].home }
   claim @follows(old self)
   claim every index in order { @is_done(index, :home) }
 
   for at, index in order {
     invariant @follows(old self) and every done in order[..at] { @is_done(done, :home) }
+    invariant every part in @placements { part.period == @amounts[part.amount].home }
+    invariant if at < order.size { @is_turn_of(@amounts[order[at]].priority, false) }
 
     @fill(index, :home)
   }
 }
 
 fn Draft.spill_excess(edit self, order: [Size]) {
+  proved require is_by_priority(order, @amounts) and every index in order { @is_done(index, :home) }
+  proved require every part in @placements { part.period == @amounts[part.amount].home }
   claim @follows(old self)
   claim every index in order { @is_done(index, :earlier) and @is_done(index, :later) }
 
   for at, index in order {
     invariant @follows(old self)
     invariant every done in order[..at] { @is_done(done, :earlier) and @is_done(done, :later) }
+    invariant if at < order.size { @is_turn_of(@amounts[order[at]].priority, true) }
 
     @spill_one(index)
   }
 }
 
 fn Draft.spill_one(edit self, index: Size) {
+  proved require @is_done(index, :home) and @is_turn_of(@amounts[index].priority, true)
+  claim @is_turn_of(@amounts[index].priority, true)
   claim @follows(old self) and @is_done(index, :earlier) and @is_done(index, :later)
 
   match @direction {
@@ -102,11 +145,22 @@ fn Draft.spill_one(edit self, index: Size) {
 fn Draft.fill(edit self, index: Size, side: Side) {
   proved require not (side is :later and @direction is :earlier)
   proved require not (side is :earlier and @direction is :later)
+  proved require index < @amounts.size and (side is :home or @is_done(index, :home))
+  proved require @is_turn_of(@amounts[index].priority, side is not :home)
   claim @follows(old self) and @is_done(index, side)
+  claim @is_turn_of(@amounts[index].priority, side is not :home)
 
   amount = @amounts[index]
   (start, end) = amount.reach(side, @capacities.size)
   while @left[index] > 0 {
+    invariant @follows(old self) and @is_turn_of(amount.priority, side is not :home)
+
+    prove every period in start..end {
+      load_ahead(@placements, period, @amounts, amount) == load(@placements, period)
+    } by {
+      all_are_ahead(self, amount, period)
+    }
+
     nearest = match side {
       :earlier => @rooms.last_with(amount.smallest_part(), start, end)
       :home | :later => @rooms.first_with(amount.smallest_part(), start, end)
@@ -122,6 +176,7 @@ fn Draft.place(edit self, index: Size, period: Size) {
   proved require index < @amounts.size and period < @capacities.size
   proved require can_reach(@amounts[index], period, @direction)
   proved require @left[index] > 0 and @rooms.spare()[period] >= @amounts[index].smallest_part()
+  proved require period == @amounts[index].home or @is_done(index, :home)
   claim @follows(old self)
 
   quantity = min(@left[index], @rooms.spare()[period])
@@ -147,6 +202,7 @@ fn Amount.reach(self, side: Side, period_count: Size) -> (Size, Size) {
 // The positions of the amounts, in the order that they get to choose.
 fn serving_order(amounts: [Amount], direction: Direction) -> List<Size> {
   claim every index in 0..amounts.size { result.has(index) }
+  claim is_by_priority(result, amounts)
 
   var order: List<Size> = List.filled_by(amounts.size, index => index)
   order.sort_by(index => amounts[index].rank(direction))

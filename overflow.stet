@@ -122,6 +122,24 @@ pub fn spill(capacities: [Int], amounts: [Amount], direction: Direction) -> Plan
     }
   }
 
+  // Nobody jumps the queue: an amount is only turned away, or moved from its home, by work that has
+  // at least as good a right to the room.
+  claim if succeeds {
+    every part in result.unserved {
+      every period in 0..capacities.size {
+        if can_reach(amounts[part.amount], period, direction) {
+          is_crowded_out(amounts[part.amount], period, capacities, amounts, result.placements)
+        }
+      }
+    }
+  }
+
+  claim if succeeds {
+    every part in result.placements {
+      is_home_or_crowded_out(part, capacities, amounts, result.placements)
+    }
+  }
+
   check_input(capacities, amounts)
 
   order = serving_order(amounts, direction)
@@ -137,11 +155,19 @@ pub fn spill(capacities: [Int], amounts: [Amount], direction: Direction) -> Plan
     every period, room in draft.rooms.spare() {
       if draft.left[index] > 0 and can_reach(amount, period, direction) {
         not is_enough(room, amount)
+          and is_crowded_out(amount, period, capacities, amounts, draft.placements)
       }
     }
   }
 
   placements = by_period(draft.placements)
+  prove every amount in amounts {
+    every period in 0..capacities.size {
+      load_ahead(placements, period, amounts, amount)
+        == load_ahead(draft.placements, period, amounts, amount)
+    }
+  }
+
   unserved = list_unserved(amounts, draft.left, direction, capacities.size)
   waits = list_waits(amounts, placements, unserved, capacities.size)
   Plan {

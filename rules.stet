@@ -55,3 +55,50 @@ pub spec fn is_allowed(
 pub spec fn is_enough(room: Int, amount: Amount) -> Bool {
   if amount.is_divisible { room > 0 } else { room >= amount.quantity }
 }
+
+// Whether a placement has at least as good a right to its period as an amount does. A period's own
+// amounts come before spilled ones, and after that, priority decides.
+pub spec fn is_ahead(part: Placement, amounts: [Amount], amount: Amount) -> Bool {
+  rival = amounts.get(part.amount) else return false
+  if (rival.home == part.period) != (amount.home == part.period) {
+    return rival.home == part.period
+  }
+
+  rival.priority >= amount.priority
+}
+
+// How much is placed in a period, leaving out all that has less right to it than an amount does.
+pub spec fn load_ahead(
+  placements: [Placement],
+  period: Int,
+  amounts: [Amount],
+  amount: Amount,
+) -> Int {
+  placements.sum(part => if part.period == period and is_ahead(part, amounts, amount) {
+    part.quantity
+  } else {
+    0
+  })
+}
+
+// A period would have no room for an amount even if all that has less right to it were taken out.
+pub spec fn is_crowded_out(
+  amount: Amount,
+  period: Int,
+  capacities: [Int],
+  amounts: [Amount],
+  placements: [Placement],
+) -> Bool {
+  capacity = capacities.get(period) else return false
+  not is_enough(capacity - load_ahead(placements, period, amounts, amount), amount)
+}
+
+pub spec fn is_home_or_crowded_out(
+  part: Placement,
+  capacities: [Int],
+  amounts: [Amount],
+  placements: [Placement],
+) -> Bool {
+  amount = amounts.get(part.amount) else return false
+  part.period == amount.home or is_crowded_out(amount, amount.home, capacities, amounts, placements)
+}
