@@ -3,10 +3,21 @@
 // A quantity that's in the backlog after each period in start..end, which may be empty.
 pub data Wait { quantity: Int, start: Size, end: Size }
 
+pub spec fn total_after(waits: [Wait], period: Int) -> Int {
+  waits.sum(wait => if wait.start <= period < wait.end { wait.quantity } else { 0 })
+}
+
 // Each wait is noted only where it starts and ends, so a long one costs no more than a short one.
 pub fn totals(waits: [Wait], period_count: Size) -> List<Int> {
+  claim result.size == period_count
+  claim every period, total in result { total == total_after(waits, period) }
+
   var changes = List.filled(period_count + 1, 0)
-  for wait in waits {
+  for at, wait in waits {
+    invariant every period, change in changes {
+      change == total_after(waits[..at], period) - total_after(waits[..at], period - 1)
+    }
+
     if wait.start < wait.end {
       changes[wait.start] += wait.quantity
       changes[wait.end] -= wait.quantity
@@ -15,6 +26,8 @@ pub fn totals(waits: [Wait], period_count: Size) -> List<Int> {
 
   var backlog = List<Int>(), waiting = 0
   for period in 0..period_count {
+    invariant waiting == total_after(waits, period - 1)
+
     waiting += changes[period]
     backlog.push(waiting)
   }

@@ -140,6 +140,17 @@ pub fn spill(capacities: [Int], amounts: [Amount], direction: Direction) -> Plan
     }
   }
 
+  // The backlog is exactly the work that's due, and is neither done nor expired.
+  claim if succeeds {
+    result.backlog.size == capacities.size and every period, total in result.backlog {
+      total == waiting_after(period, amounts, direction, result.placements, result.unserved)
+    }
+  }
+
+  claim if succeeds {
+    every part in result.unserved { has_true_expiry(part, amounts, capacities.size, direction) }
+  }
+
   check_input(capacities, amounts)
 
   order = serving_order(amounts, direction)
@@ -170,6 +181,11 @@ pub fn spill(capacities: [Int], amounts: [Amount], direction: Direction) -> Plan
 
   unserved = list_unserved(amounts, draft.left, direction, capacities.size)
   waits = list_waits(amounts, placements, unserved, capacities.size)
+  prove every period in 0..capacities.size {
+    backlog.total_after(waits, period)
+      == waiting_after(period, amounts, direction, placements, unserved)
+  }
+
   Plan {
     placements,
     unserved,
@@ -209,6 +225,8 @@ fn list_unserved(
   direction: Direction,
   period_count: Size,
 ) -> List<Unserved> {
+  proved require every amount in amounts { is_valid_amount(amount, period_count) }
+  claim every part in result { has_true_expiry(part, amounts, period_count, direction) }
   claim every index, quantity in left { unserved_of(result, index) == max(quantity, 0) }
   claim every part in result {
     part.amount < left.size and part.quantity == left[part.amount] and part.quantity > 0

@@ -102,3 +102,49 @@ pub spec fn is_home_or_crowded_out(
   amount = amounts.get(part.amount) else return false
   part.period == amount.home or is_crowded_out(amount, amount.home, capacities, amounts, placements)
 }
+
+// The work that's due by the end of a period, and is either served later or unserved but not yet
+// expired.
+pub spec fn waiting_after(
+  period: Int,
+  amounts: [Amount],
+  direction: Direction,
+  placements: [Placement],
+  unserved: [Unserved],
+) -> Int {
+  placements.sum(part => if is_served_after(part, period, amounts) { part.quantity } else { 0 })
+    + unserved.sum(part => if is_alive_after(part, period, amounts, direction) {
+      part.quantity
+    } else {
+      0
+    })
+}
+
+pub spec fn is_served_after(part: Placement, period: Int, amounts: [Amount]) -> Bool {
+  amounts.get(part.amount) is some(amount) and amount.home <= period < part.period
+}
+
+pub spec fn is_alive_after(
+  part: Unserved,
+  period: Int,
+  amounts: [Amount],
+  direction: Direction,
+) -> Bool {
+  amounts.get(part.amount) is some(amount)
+    and amount.home <= period
+    and can_reach(amount, period + 1, direction)
+}
+
+// An unserved part expires after the last period that it can reach, if the plan goes that far.
+pub spec fn has_true_expiry(
+  part: Unserved,
+  amounts: [Amount],
+  period_count: Int,
+  direction: Direction,
+) -> Bool {
+  amount = amounts.get(part.amount) else return false
+  last = part.expired_after else return can_reach(amount, period_count, direction)
+  last < period_count
+    and can_reach(amount, last, direction)
+    and not can_reach(amount, last + 1, direction)
+}
