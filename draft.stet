@@ -25,6 +25,8 @@ type Draft {
   claim every part in @placements {
     is_home_or_crowded_out(part, @capacities, @amounts, @placements)
   }
+  claim @placements.sum(part => part.quantity) + @left.sum()
+    == @amounts.sum(amount => amount.quantity)
 
 // A later state of the same draft, in which nothing has been taken back.
 spec fn Draft.follows(self, before: Draft) -> Bool {
@@ -153,6 +155,7 @@ fn Draft.fill(edit self, index: Size, side: Side) {
   amount = @amounts[index]
   (start, end) = amount.reach(side, @capacities.size)
   while @left[index] > 0 {
+    decreases @left[index]
     invariant @follows(old self) and @is_turn_of(amount.priority, side is not :home)
 
     prove every period in start..end {
@@ -192,6 +195,8 @@ fn Amount.smallest_part(self) -> Int {
 
 // The periods that it may use on one side, as the start and the end of a range.
 fn Amount.reach(self, side: Side, period_count: Size) -> (Size, Size) {
+  proved require is_valid_amount(self, period_count)
+
   match side {
     :earlier => (@home - min(@max_early, @home), @home)
     :home => (@home, @home + 1)

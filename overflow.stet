@@ -6,7 +6,9 @@
 
 pub module
 
-part draft, rules
+part draft, report, rules
+
+must only panic explicitly
 
 import ./backlog { Wait }
 import ./rooms { Rooms }
@@ -85,6 +87,7 @@ Problem is Shown {
 
 // Fills each period with its own amounts, and then spills the excess into the room that's left.
 pub fn spill(capacities: [Int], amounts: [Amount], direction: Direction) -> Plan fails Problem {
+  claim terminates
   claim succeeds == is_valid_input(capacities, amounts)
 
   // No unit is lost or made up.
@@ -179,19 +182,12 @@ pub fn spill(capacities: [Int], amounts: [Amount], direction: Direction) -> Plan
     }
   }
 
-  unserved = list_unserved(amounts, draft.left, direction, capacities.size)
-  waits = list_waits(amounts, placements, unserved, capacities.size)
   prove every period in 0..capacities.size {
-    backlog.total_after(waits, period)
-      == waiting_after(period, amounts, direction, placements, unserved)
+    served_after(placements, period, amounts) == served_after(draft.placements, period, amounts)
   }
 
-  Plan {
-    placements,
-    unserved,
-    backlog: backlog.totals(waits, capacities.size),
-    spare: draft.rooms.spare(),
-  }
+  unserved = draft.unserved()
+  Plan { placements, backlog: draft.backlog(unserved), unserved, spare: draft.rooms.spare() }
 }
 
 fn check_input(capacities: [Int], amounts: [Amount]) fails Problem {
@@ -217,57 +213,4 @@ fn by_period(placements: [Placement]) -> List<Placement> {
   claim is_permutation(result, placements)
 
   placements.sorted_by(part => part.period)
-}
-
-fn list_unserved(
-  amounts: [Amount],
-  left: [Int],
-  direction: Direction,
-  period_count: Size,
-) -> List<Unserved> {
-  proved require every amount in amounts { is_valid_amount(amount, period_count) }
-  claim every part in result { has_true_expiry(part, amounts, period_count, direction) }
-  claim every index, quantity in left { unserved_of(result, index) == max(quantity, 0) }
-  claim every part in result {
-    part.amount < left.size and part.quantity == left[part.amount] and part.quantity > 0
-  }
-
-  var unserved = List<Unserved>()
-  for index, quantity in left {
-    invariant every other, rest in left {
-      unserved_of(unserved, other) == if other < index { max(rest, 0) } else { 0 }
-    }
-
-    if quantity > 0 {
-      expired_after = amounts[index].expiry(direction, period_count)
-      unserved.push(Unserved { amount: index, quantity, expired_after })
-    }
-  }
-
-  unserved
-}
-
-// The last period that may serve it, or none if that's beyond the end of the plan.
-fn Amount.expiry(self, direction: Direction, period_count: Size) -> Size? {
-  shelf_life = if direction is :earlier { 0 } else { @max_late }
-  if shelf_life < period_count - @home { @home + shelf_life } else { none }
-}
-
-// Every part of an amount waits from its home until it's served, it expires or the plan ends.
-fn list_waits(
-  amounts: [Amount],
-  placements: [Placement],
-  unserved: [Unserved],
-  period_count: Size,
-) -> List<Wait> {
-  served = placements.map(part => Wait {
-    quantity: part.quantity,
-    start: amounts[part.amount].home,
-    end: part.period,
-  })
-
-  served + unserved.map(part => {
-    end = part.expired_after else period_count
-    Wait { quantity: part.quantity, start: amounts[part.amount].home, end }
-  })
 }

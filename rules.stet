@@ -112,27 +112,32 @@ pub spec fn waiting_after(
   placements: [Placement],
   unserved: [Unserved],
 ) -> Int {
-  placements.sum(part => if is_served_after(part, period, amounts) { part.quantity } else { 0 })
-    + unserved.sum(part => if is_alive_after(part, period, amounts, direction) {
-      part.quantity
-    } else {
-      0
-    })
+  served_after(placements, period, amounts) + alive_after(unserved, period, amounts, direction)
 }
 
-pub spec fn is_served_after(part: Placement, period: Int, amounts: [Amount]) -> Bool {
-  amounts.get(part.amount) is some(amount) and amount.home <= period < part.period
+pub spec fn served_after(placements: [Placement], period: Int, amounts: [Amount]) -> Int {
+  placements.sum(part => if is_due(amounts, part.amount, period) and period < part.period {
+    part.quantity
+  } else {
+    0
+  })
 }
 
-pub spec fn is_alive_after(
-  part: Unserved,
+pub spec fn alive_after(
+  unserved: [Unserved],
   period: Int,
   amounts: [Amount],
   direction: Direction,
-) -> Bool {
-  amounts.get(part.amount) is some(amount)
-    and amount.home <= period
-    and can_reach(amount, period + 1, direction)
+) -> Int {
+  unserved.sum(part => {
+    is_alive = is_due(amounts, part.amount, period)
+      and can_reach(amounts[part.amount], period + 1, direction)
+    if is_alive { part.quantity } else { 0 }
+  })
+}
+
+pub spec fn is_due(amounts: [Amount], index: Int, period: Int) -> Bool {
+  amounts.get(index) is some(amount) and amount.home <= period
 }
 
 // An unserved part expires after the last period that it can reach, if the plan goes that far.

@@ -1,0 +1,76 @@
+// Works out what a finished draft leaves unserved, and how long each part waits.
+
+part of overflow
+
+fn Draft.unserved(self) -> List<Unserved> {
+  claim every index, quantity in @left { unserved_of(result, index) == quantity }
+  claim result.sum(part => part.quantity) == @left.sum()
+  claim every part in result {
+    has_true_expiry(part, @amounts, @capacities.size, @direction)
+      and part.quantity == @left[part.amount]
+      and part.quantity > 0
+  }
+
+  var unserved = List<Unserved>()
+  for index, quantity in @left {
+    invariant every other, rest in @left {
+      unserved_of(unserved, other) == if other < index { rest } else { 0 }
+    }
+
+    if quantity > 0 {
+      expired_after = @amounts[index].expiry(@direction, @capacities.size)
+      unserved.push(Unserved { amount: index, quantity, expired_after })
+    }
+  }
+
+  unserved
+}
+
+// The last period that may serve it, or none if that's beyond the end of the plan.
+fn Amount.expiry(self, direction: Direction, period_count: Size) -> Size? {
+  proved require is_valid_amount(self, period_count)
+
+  shelf_life = if direction is :earlier { 0 } else { @max_late }
+  if shelf_life < period_count - @home { @home + shelf_life } else { none }
+}
+
+// Every part of an amount waits from its home until it's served, it expires or the plan ends.
+fn Draft.backlog(self, unserved: [Unserved]) -> List<Int> {
+  proved require unserved.sum(part => part.quantity) == @left.sum()
+  proved require every part in unserved {
+    part.quantity > 0 and has_true_expiry(part, @amounts, @capacities.size, @direction)
+  }
+
+  claim result.size == @capacities.size
+  claim every period, total in result {
+    total == waiting_after(period, @amounts, @direction, @placements, unserved)
+  }
+
+  var waits = List<Wait>()
+  for at, part in @placements {
+    invariant waits.sum(wait => wait.quantity) == @placements[..at].sum(each => each.quantity)
+    invariant every period in 0..@capacities.size {
+      backlog.total_after(waits, period) == served_after(@placements[..at], period, @amounts)
+    }
+
+    waits.push(Wait {
+      quantity: part.quantity,
+      start: @amounts[part.amount].home,
+      end: part.period,
+    })
+  }
+
+  for at, part in unserved {
+    invariant waits.sum(wait => wait.quantity)
+      == @placements.sum(each => each.quantity) + unserved[..at].sum(each => each.quantity)
+    invariant every period in 0..@capacities.size {
+      backlog.total_after(waits, period)
+        == waiting_after(period, @amounts, @direction, @placements, unserved[..at])
+    }
+
+    end = part.expired_after else @capacities.size
+    waits.push(Wait { quantity: part.quantity, start: @amounts[part.amount].home, end })
+  }
+
+  backlog.totals(waits, @capacities.size)
+}
