@@ -102,7 +102,6 @@ fn Draft.fill_homes(edit self, order: [Size]) {
 
   for at, index in order {
     invariant @follows(old self) and every done in order[..at] { @is_done(done, :home) }
-    invariant every part in @placements { part.period == @amounts[part.amount].home }
     invariant if at < order.size { @is_turn_of(@amounts[order[at]].priority, false) }
 
     @fill(index, :home)

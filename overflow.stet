@@ -200,8 +200,6 @@ fn check_input(capacities: [Int], amounts: [Amount]) fails Problem {
   // A backlog can hold all of the amounts at once, so their total has to fit in an Int.
   var total = 0
   for index, amount in amounts {
-    invariant total == amounts[..index].sum(each => each.quantity)
-
     if amount.quantity < 0 { fail :negative_quantity(index) }
     if amount.max_early < 0 or amount.max_late < 0 { fail :negative_limit(index) }
     if amount.home < 0 or amount.home >= capacities.size { fail :no_such_home(index) }

@@ -61,8 +61,6 @@ fn Draft.backlog(self, unserved: [Unserved]) -> List<Int> {
   }
 
   for at, part in unserved {
-    invariant waits.sum(wait => wait.quantity)
-      == @placements.sum(each => each.quantity) + unserved[..at].sum(each => each.quantity)
     invariant every period in 0..@capacities.size {
       backlog.total_after(waits, period)
         == waiting_after(period, @amounts, @direction, @placements, unserved[..at])

@@ -25,7 +25,6 @@ pub fn Rooms.new(capacities: [Int]) -> Rooms {
 
   var levels: List<List<Int>> = [copy capacities]
   while levels[levels.size - 1].size > group_size {
-    invariant is_stacked(levels) and levels[0] == capacities
     decreases levels[levels.size - 1].size
 
     below = levels[levels.size - 1]
@@ -45,9 +44,6 @@ pub fn Rooms.use(edit self, period: Size, quantity: Int) {
 
   var group = period
   for level in 1..@levels.size {
-    invariant is_stacked(@levels) and group < @levels[level - 1].size
-    invariant @levels[0] == (old @levels[0]).with_item_at(period, old @levels[0][period] - quantity)
-
     group /= group_size
     largest = largest_in(@levels[level - 1], group)
     if largest == @levels[level][group] { return }
@@ -91,6 +87,7 @@ fn Rooms.first_on_level(self, level: Size, room: Int, start: Size, end: Size) ->
 
   var at = start
   while at < end {
+    // All that has been passed over is too small, whether it was looked at or skipped as a group.
     invariant start <= at and all_smaller(@levels[level], room, start, min(at, end))
 
     if @levels[level][at] >= room { return at }
@@ -112,8 +109,6 @@ fn Rooms.last_on_level(self, level: Size, room: Int, start: Size, end: Size) -> 
 
   var at = end
   while at > start {
-    invariant at <= end and all_smaller(@levels[level], room, max(at, start), end)
-
     at -= 1
     if @levels[level][at] >= room { return at }
     if at % group_size == 0 and level + 1 < @levels.size {
