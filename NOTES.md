@@ -13,3 +13,10 @@
 5. Nothing is turned away while there's room for it: a divisible amount is left unserved only when every period it could reach is full, and any other only when none of them has room for all of it.
 6. Nobody jumps the queue: a period serves its own amounts before spilled ones, and within each of those groups, higher priorities first.
 7. The backlog after a period is exactly the work that's due by then, and is neither done nor expired.
+
+## Other rules that a user would notice
+- An amount of 0 is accepted, and is listed neither as placed nor as unserved.
+- An amount has at most one placement in a period, and at most one entry in `unserved`.
+- With two directions, a tie in priority goes by the limit on the first side, and then by the limit on the second. Limits count in full, even where they reach past an end of the plan.
+- With the direction `:earlier`, unserved work expires after its home period, so the backlog is always 0.
+- If the input has several faults, the first bad capacity is reported, or else the first bad amount.
