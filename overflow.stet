@@ -197,12 +197,15 @@ fn check_input(capacities: [Int], amounts: [Amount]) fails Problem {
     if capacity < 0 { fail :negative_capacity(period) }
   }
 
-  // A backlog can hold all of the amounts at once, so their total has to fit in an Int.
-  var total = 0
   for index, amount in amounts {
     if amount.quantity < 0 { fail :negative_quantity(index) }
     if amount.max_early < 0 or amount.max_late < 0 { fail :negative_limit(index) }
     if amount.home < 0 or amount.home >= capacities.size { fail :no_such_home(index) }
+  }
+
+  // A backlog can hold all of the amounts at once, so their total has to fit in an Int.
+  var total = 0
+  for amount in amounts {
     total = total.checked_add(amount.quantity) else fail :total_too_large
   }
 }

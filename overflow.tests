@@ -161,6 +161,16 @@ test "bad input is refused, with its position" {
   expect spill([], [good], :later) fails :no_such_home(0)
 }
 
+test "a bad amount is reported even after the total has grown too large" {
+  good = Amount { quantity: 1, home: 0 }
+  too_much = [Amount { ..good, quantity: Int.max_value() }, good]
+  negative = Amount { ..good, quantity: -1 }
+  expect spill([1], too_much + [negative], :later) fails :negative_quantity(2)
+  expect spill([1], too_much + [Amount { ..good, max_late: -1 }], :later) fails :negative_limit(2)
+  expect spill([1], too_much + [Amount { ..good, home: 1 }], :later) fails :no_such_home(2)
+  expect spill([1], too_much + [good], :later) fails :total_too_large
+}
+
 test "a problem says what's wrong" {
   expect "{Problem.negative_capacity(2)}" == "period 2 has a negative capacity"
   expect "{Problem.negative_quantity(3)}" == "amount 3 has a negative quantity"
