@@ -19,4 +19,4 @@
 - An amount has at most one placement in a period, and at most one entry in `unserved`.
 - With two directions, a tie in priority goes by the limit on the first side, and then by the limit on the second. Limits count in full, even where they reach past an end of the plan.
 - With the direction `:earlier`, unserved work expires after its home period, so the backlog is always 0.
-- If the input has several faults, the first bad capacity is reported, or else the first bad amount. A total that's too large is reported only when there's no other fault.
+- If the input has several faults, the first bad capacity is reported, or else the first bad amount. Within an amount, its quantity comes first, then its limits, and then its home. A total that's too large is reported only when there's no other fault.

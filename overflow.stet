@@ -89,6 +89,7 @@ Problem is Shown {
 pub fn spill(capacities: [Int], amounts: [Amount], direction: Direction) -> Plan fails Problem {
   claim terminates
   claim succeeds == is_valid_input(capacities, amounts)
+  claim if fails problem { is_first_fault(problem, capacities, amounts) }
 
   // No unit is lost or made up.
   claim if succeeds {
@@ -192,6 +193,7 @@ pub fn spill(capacities: [Int], amounts: [Amount], direction: Direction) -> Plan
 
 fn check_input(capacities: [Int], amounts: [Amount]) fails Problem {
   claim succeeds == is_valid_input(capacities, amounts)
+  claim if fails problem { is_first_fault(problem, capacities, amounts) }
 
   for period, capacity in capacities {
     if capacity < 0 { fail :negative_capacity(period) }

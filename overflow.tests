@@ -161,6 +161,21 @@ test "bad input is refused, with its position" {
   expect spill([], [good], :later) fails :no_such_home(0)
 }
 
+test "of several faults, the first bad capacity is reported, or else the first bad amount" {
+  good = Amount { quantity: 1, home: 0 }
+  negative = Amount { ..good, quantity: -1 }
+  homeless = Amount { ..good, home: 9 }
+  expect spill([1, -1, -2], [negative, homeless], :later) fails :negative_capacity(1)
+  expect spill([1], [good, negative, homeless, negative], :later) fails :negative_quantity(1)
+  expect spill([1], [good, homeless, negative, homeless], :later) fails :no_such_home(1)
+}
+
+test "of one amount's faults, its quantity is reported, then its limits, and then its home" {
+  bad = Amount { quantity: -1, home: -1, max_early: each(-1, 0), max_late: -1 }
+  expect spill([1], [bad], :later) fails :negative_quantity(0)
+  expect spill([1], [Amount { ..bad, quantity: 1 }], :later) fails :negative_limit(0)
+}
+
 test "a bad amount is reported even after the total has grown too large" {
   good = Amount { quantity: 1, home: 0 }
   too_much = [Amount { ..good, quantity: Int.max_value() }, good]

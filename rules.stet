@@ -16,6 +16,26 @@ pub spec fn is_valid_amount(amount: Amount, period_count: Int) -> Bool {
     and 0 <= amount.home < period_count
 }
 
+// A problem names a real fault, and there's none before it. The capacities come first, then the
+// amounts, and then their total. Within an amount, it's the quantity, the limits and then the home.
+pub spec fn is_first_fault(problem: Problem, capacities: [Int], amounts: [Amount]) -> Bool {
+  bad_period = capacities.find_where(capacity => capacity < 0)
+  if bad_period is some(period) { return problem is :negative_capacity(at) and at == period }
+
+  bad_amount = amounts.find_where(amount => not is_valid_amount(amount, capacities.size))
+  index = bad_amount
+    else return problem is :total_too_large and amounts.sum(each => each.quantity) > Int.max_value()
+
+  amount = amounts[index]
+  if amount.quantity < 0 {
+    problem is :negative_quantity(at) and at == index
+  } else if amount.max_early < 0 or amount.max_late < 0 {
+    problem is :negative_limit(at) and at == index
+  } else {
+    problem is :no_such_home(at) and at == index
+  }
+}
+
 // How much of an amount is placed, in all periods together.
 pub spec fn placed_of(placements: [Placement], amount: Int) -> Int {
   placements.sum(part => if part.amount == amount { part.quantity } else { 0 })
