@@ -17,6 +17,6 @@
 ## Other rules that a user would notice
 - An amount of 0 is accepted, and is listed neither as placed nor as unserved.
 - An amount has at most one placement in a period, and at most one entry in `unserved`.
-- With two directions, a tie in priority goes by the limit on the first side, and then by the limit on the second. Limits count in full, even where they reach past an end of the plan.
+- With two directions, a tie in priority goes by the limit on the first side, and then by the limit on the second. Limits count in full, even where they reach past an end of the plan. There `unlimited` is just the largest Int, so of two unlimited amounts that spill later, the one with the earlier home goes first.
 - With the direction `:earlier`, unserved work expires after its home period, so the backlog is always 0.
 - If the input has several faults, the first bad capacity is reported, or else the first bad amount. Within an amount, its quantity comes first, then its limits, and then its home. A total that's too large is reported only when there's no other fault.

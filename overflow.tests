@@ -107,6 +107,38 @@ test "among equal priorities, spare room goes to the amount that expires first" 
   expect spill([0, 0, 1, 1], [lasting, perishable], :later).placed() == [(1, 2, 1), (0, 3, 1)]
 }
 
+test "in a tie, limits count in full, however far they reach past the plan" {
+  limit = each(2, 1000, 1 << 32, unlimited - 1)
+  tight = Amount { quantity: 1, home: 1, max_early: limit, max_late: limit }
+  loose_late = Amount { ..tight, max_late: limit + 1 }
+  loose_early = Amount { ..tight, max_early: limit + 1 }
+  both_ways = each(Direction.later_then_earlier, Direction.earlier_then_later)
+
+  // The one unit of room is at home, or on one side.
+  expect spill([0, 1, 0], [loose_late, tight], :later).missed() == [(0, 1)]
+  expect spill([0, 0, 1], [loose_late, tight], :later).missed() == [(0, 1)]
+  expect spill([0, 1, 0], [loose_early, tight], :earlier).missed() == [(0, 1)]
+  expect spill([1, 0, 0], [loose_early, tight], :earlier).missed() == [(0, 1)]
+  expect spill([0, 0, 1], [loose_late, tight], both_ways).missed() == [(0, 1)]
+  expect spill([0, 0, 1], [loose_early, tight], both_ways).missed() == [(0, 1)]
+}
+
+test "a tie goes by the limit on the first side, and a single direction ignores the other" {
+  ends_soon = Amount { quantity: 1, home: 0, max_early: unlimited }
+  starts_late = Amount { quantity: 1, home: 0, max_late: unlimited }
+  fixed = Amount { quantity: 1, home: 0 }
+  expect spill([1], [starts_late, ends_soon], :later_then_earlier).missed() == [(0, 1)]
+  expect spill([1], [ends_soon, starts_late], :earlier_then_later).missed() == [(0, 1)]
+  expect spill([1], [ends_soon, fixed], :later).missed() == [(1, 1)]
+  expect spill([1], [starts_late, fixed], :earlier).missed() == [(1, 1)]
+}
+
+test "in a tie between unlimited amounts, their homes decide" {
+  near = Amount { quantity: 1, home: 1, max_early: unlimited, max_late: unlimited }
+  expect spill([0, 0, 1], [near, Amount { ..near, home: 0 }], :later).placed() == [(1, 2, 1)]
+  expect spill([1, 0, 0], [near, Amount { ..near, home: 2 }], :earlier).placed() == [(1, 0, 1)]
+}
+
 test "late work is in the backlog until it's served, and early work never is" {
   amounts = [Amount { quantity: 9, home: 1, max_early: 1, max_late: 2, is_divisible: true }]
   expect spill([2, 1, 2, 9], amounts, :earlier_then_later).backlog == [0, 6, 4, 0]

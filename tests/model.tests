@@ -16,8 +16,8 @@ fn can_reach(amount: Amount, period: Int, direction: Direction) -> Bool {
 
 fn goes_before(a: Amount, b: Amount, direction: Direction) -> Bool {
   if a.priority != b.priority { return a.priority > b.priority }
-  ends_sooner_by = (b.home + b.max_late) - (a.home + a.max_late)
-  starts_later_by = (a.home - a.max_early) - (b.home - b.max_early)
+  ends_sooner_by = (i128(b.home) + b.max_late) - (i128(a.home) + a.max_late)
+  starts_later_by = (i128(a.home) - a.max_early) - (i128(b.home) - b.max_early)
   match direction {
     :later => ends_sooner_by > 0
     :earlier => starts_later_by > 0
@@ -127,6 +127,30 @@ test "long plans with little room match the model" {
     priority: rng.below(3),
     max_early: rng.below(period_count + 1),
     max_late: rng.below(period_count + 1),
+    is_divisible: rng.below(2) == 0,
+  })
+
+  expect overflow.spill(capacities, amounts, direction) == model(capacities, amounts, direction)
+}
+
+// One of a few numbers that are far apart, or a close neighbor, so that some tie and some nearly
+// do.
+fn near_one_of(edit rng: random.Rng, tops: [Int]) -> Int {
+  tops[rng.below(tops.size)] - rng.below(3)
+}
+
+test "plans with huge limits and priorities match the model" {
+  direction = each(Direction.all)
+  var rng = random.new(each(1..50))
+  limits = [2, 1002, 1 << 32, 1 << 62, overflow.unlimited]
+  priorities = [each(Int.min_value() + 2, 1), Int.max_value()]
+  capacities = List.filled_by(5, _ => Int(rng.below(20)))
+  amounts = List.filled_by(40, _ => Amount {
+    quantity: rng.below(5),
+    home: rng.below(capacities.size),
+    priority: near_one_of(edit rng, priorities),
+    max_early: near_one_of(edit rng, limits),
+    max_late: near_one_of(edit rng, limits),
     is_divisible: rng.below(2) == 0,
   })
 
