@@ -25,6 +25,9 @@ type Draft {
   claim every part in @placements {
     is_home_or_crowded_out(part, @capacities, @amounts, @placements)
   }
+  // A placement uses up its amount or its period, so the two never meet again.
+  claim every part in @placements { @left[part.amount] == 0 or @rooms.spare()[part.period] == 0 }
+  claim has_no_repeats(@placements)
   claim @placements.sum(part => part.quantity) + @left.sum()
     == @amounts.sum(amount => amount.quantity)
 

@@ -102,6 +102,10 @@ pub fn spill(capacities: [Int], amounts: [Amount], direction: Direction) -> Plan
     every part in result.unserved { part.amount < amounts.size and part.quantity > 0 }
   }
 
+  // An amount has at most one placement in a period, and at most one entry in `unserved`.
+  claim if succeeds { has_no_repeats(result.placements) }
+  claim if succeeds { is_in_amount_order(result.unserved) }
+
   // No period is given more than its capacity, and the rest of that is spare.
   claim if succeeds {
     result.spare.size == capacities.size and every period, capacity in capacities {

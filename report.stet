@@ -5,6 +5,7 @@ part of overflow
 fn Draft.unserved(self) -> List<Unserved> {
   claim every index, quantity in @left { unserved_of(result, index) == quantity }
   claim result.sum(part => part.quantity) == @left.sum()
+  claim is_in_amount_order(result)
   claim every part in result {
     has_true_expiry(part, @amounts, @capacities.size, @direction)
       and part.quantity == @left[part.amount]

@@ -50,6 +50,22 @@ pub spec fn load(placements: [Placement], period: Int) -> Int {
   placements.sum(part => if part.period == period { part.quantity } else { 0 })
 }
 
+// No two placements have both the same amount and the same period.
+pub spec fn has_no_repeats(placements: [Placement]) -> Bool {
+  every j in 0..placements.size {
+    every i in 0..j {
+      placements[i].amount != placements[j].amount or placements[i].period != placements[j].period
+    }
+  }
+}
+
+// The order is strict, so no amount is listed twice.
+pub spec fn is_in_amount_order(unserved: [Unserved]) -> Bool {
+  every j in 0..unserved.size {
+    every i in 0..j { unserved[i].amount < unserved[j].amount }
+  }
+}
+
 pub spec fn can_reach(amount: Amount, period: Int, direction: Direction) -> Bool {
   period == amount.home
     or (direction is not :later and amount.home - amount.max_early <= period < amount.home)
