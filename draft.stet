@@ -23,7 +23,7 @@ type Draft {
     room >= 0 and load(@placements, period) + room == @capacities[period]
   }
   claim every part in @placements {
-    is_home_or_crowded_out(part, @capacities, @amounts, @placements)
+    is_best_left(part.amount, part.period, @capacities, @amounts, @direction, @placements)
   }
   // A placement uses up its amount or its period, so the two never meet again.
   claim every part in @placements { @left[part.amount] == 0 or @rooms.spare()[part.period] == 0 }
@@ -150,6 +150,14 @@ fn Draft.fill(edit self, index: Size, side: Side) {
   proved require not (side is :later and @direction is :earlier)
   proved require not (side is :earlier and @direction is :later)
   proved require index < @amounts.size and (side is :home or @is_done(index, :home))
+  proved require if side is :earlier and @direction is :later_then_earlier {
+    @is_done(index, :later)
+  }
+
+  proved require if side is :later and @direction is :earlier_then_later {
+    @is_done(index, :earlier)
+  }
+
   proved require @is_turn_of(@amounts[index].priority, side is not :home)
   claim @follows(old self) and @is_done(index, side)
   claim @is_turn_of(@amounts[index].priority, side is not :home)
@@ -181,7 +189,7 @@ fn Draft.place(edit self, index: Size, period: Size) {
   proved require index < @amounts.size and period < @capacities.size
   proved require can_reach(@amounts[index], period, @direction)
   proved require @left[index] > 0 and @rooms.spare()[period] >= @amounts[index].smallest_part()
-  proved require period == @amounts[index].home or @is_done(index, :home)
+  proved require is_best_left(index, period, @capacities, @amounts, @direction, @placements)
   claim @follows(old self)
 
   quantity = min(@left[index], @rooms.spare()[period])

@@ -148,6 +148,14 @@ pub fn spill(capacities: [Int], amounts: [Amount], direction: Direction) -> Plan
     }
   }
 
+  // A spilled amount gets the nearest period that it isn't crowded out of, on the first side before
+  // the second.
+  claim if succeeds {
+    every part in result.placements {
+      is_best_left(part.amount, part.period, capacities, amounts, direction, result.placements)
+    }
+  }
+
   // The backlog is exactly the work that's due, and is neither done nor expired.
   claim if succeeds {
     result.backlog.size == capacities.size and every period, total in result.backlog {

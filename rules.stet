@@ -139,6 +139,32 @@ pub spec fn is_home_or_crowded_out(
   part.period == amount.home or is_crowded_out(amount, amount.home, capacities, amounts, placements)
 }
 
+// Whether an amount would rather have one period than another. Its home is best, then all of the
+// first side, and then the second. On each side, nearer is better.
+pub spec fn prefers(amount: Amount, period: Int, other: Int, direction: Direction) -> Bool {
+  if period == amount.home or other == amount.home { return other != amount.home }
+  if period < amount.home < other { return direction is :earlier | :earlier_then_later }
+  if other < amount.home < period { return direction is :later | :later_then_earlier }
+  (period - amount.home).abs() < (other - amount.home).abs()
+}
+
+// An amount is crowded out of every period in its reach that it would rather have than this one.
+pub spec fn is_best_left(
+  index: Int,
+  chosen: Int,
+  capacities: [Int],
+  amounts: [Amount],
+  direction: Direction,
+  placements: [Placement],
+) -> Bool {
+  amount = amounts.get(index) else return false
+  every period in 0..capacities.size {
+    if can_reach(amount, period, direction) and prefers(amount, period, chosen, direction) {
+      is_crowded_out(amount, period, capacities, amounts, placements)
+    }
+  }
+}
+
 // The work that's due by the end of a period, and is either served later or unserved but not yet
 // expired.
 pub spec fn waiting_after(
