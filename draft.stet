@@ -40,10 +40,10 @@ spec fn Draft.follows(self, before: Draft) -> Bool {
     and @rooms.spare().size == before.rooms.spare().size
     and (every index, quantity in @left { quantity <= before.left[index] })
     and (every period, room in @rooms.spare() { room <= before.rooms.spare()[period] })
-    and every amount in @amounts {
+    and every index in 0..@amounts.size {
       every period in 0..@capacities.size {
-        load_ahead(@placements, period, @amounts, amount)
-          >= load_ahead(before.placements, period, @amounts, amount)
+        load_ahead(@placements, period, index, @amounts, @direction)
+          >= load_ahead(before.placements, period, index, @amounts, @direction)
       }
     }
 }
@@ -54,32 +54,34 @@ spec fn Draft.is_done(self, index: Int, side: Side) -> Bool {
   @left.get(index) == 0 or every period, room in @rooms.spare() {
     if can_reach(amount, period, @direction) and side_of(amount, period) == side {
       not is_enough(room, amount)
-        and is_crowded_out(amount, period, @capacities, @amounts, @placements)
+        and is_crowded_out(index, period, @capacities, @amounts, @direction, @placements)
     }
   }
 }
 
-// Nothing that should come after this priority has been placed yet, in this pass or a later one.
-spec fn Draft.is_turn_of(self, priority: Int, is_spilling: Bool) -> Bool {
+// Nothing that should come after this amount has been placed yet, in this pass or a later one.
+spec fn Draft.is_turn_of(self, index: Int, is_spilling: Bool) -> Bool {
   every part in @placements {
+    is_no_later = part.amount == index or goes_before(part.amount, index, @amounts, @direction)
     @amounts.get(part.amount) is some(rival)
       and if part.period == rival.home {
-        is_spilling or rival.priority >= priority
+        is_spilling or is_no_later
       } else {
-        is_spilling and rival.priority >= priority
+        is_spilling and is_no_later
       }
   }
 }
 
-spec fn is_by_priority(order: [Size], amounts: [Amount]) -> Bool {
+spec fn is_serving_order(order: [Size], amounts: [Amount], direction: Direction) -> Bool {
   (every index in order { index < amounts.size }) and every j in 0..order.size {
-    every i in 0..j { amounts[order[i]].priority >= amounts[order[j]].priority }
+    every i in 0..j { goes_before(order[i], order[j], amounts, direction) }
   }
 }
 
-proof fn all_are_ahead(draft: Draft, amount: Amount, period: Int) {
-  require draft.is_turn_of(amount.priority, period != amount.home)
-  claim load_ahead(draft.placements, period, draft.amounts, amount)
+proof fn all_are_ahead(draft: Draft, index: Size, period: Int) {
+  require index < draft.amounts.size
+  require draft.is_turn_of(index, period != draft.amounts[index].home)
+  claim load_ahead(draft.placements, period, index, draft.amounts, draft.direction)
     == load(draft.placements, period)
 }
 
@@ -98,21 +100,22 @@ fn Draft.new(capacities: [Int], amounts: [Amount], direction: Direction) -> Draf
 }
 
 fn Draft.fill_homes(edit self, order: [Size]) {
-  proved require @placements.is_empty() and is_by_priority(order, @amounts)
+  proved require @placements.is_empty() and is_serving_order(order, @amounts, @direction)
   claim every part in @placements { part.period == @amounts[part.amount].home }
   claim @follows(old self)
   claim every index in order { @is_done(index, :home) }
 
   for at, index in order {
     invariant @follows(old self) and every done in order[..at] { @is_done(done, :home) }
-    invariant if at < order.size { @is_turn_of(@amounts[order[at]].priority, false) }
+    invariant if at < order.size { @is_turn_of(order[at], false) }
 
     @fill(index, :home)
   }
 }
 
 fn Draft.spill_excess(edit self, order: [Size]) {
-  proved require is_by_priority(order, @amounts) and every index in order { @is_done(index, :home) }
+  proved require is_serving_order(order, @amounts, @direction)
+  proved require every index in order { @is_done(index, :home) }
   proved require every part in @placements { part.period == @amounts[part.amount].home }
   claim @follows(old self)
   claim every index in order { @is_done(index, :earlier) and @is_done(index, :later) }
@@ -120,15 +123,15 @@ fn Draft.spill_excess(edit self, order: [Size]) {
   for at, index in order {
     invariant @follows(old self)
     invariant every done in order[..at] { @is_done(done, :earlier) and @is_done(done, :later) }
-    invariant if at < order.size { @is_turn_of(@amounts[order[at]].priority, true) }
+    invariant if at < order.size { @is_turn_of(order[at], true) }
 
     @spill_one(index)
   }
 }
 
 fn Draft.spill_one(edit self, index: Size) {
-  proved require @is_done(index, :home) and @is_turn_of(@amounts[index].priority, true)
-  claim @is_turn_of(@amounts[index].priority, true)
+  proved require @is_done(index, :home) and @is_turn_of(index, true)
+  claim @is_turn_of(index, true)
   claim @follows(old self) and @is_done(index, :earlier) and @is_done(index, :later)
 
   match @direction {
@@ -158,20 +161,20 @@ fn Draft.fill(edit self, index: Size, side: Side) {
     @is_done(index, :earlier)
   }
 
-  proved require @is_turn_of(@amounts[index].priority, side is not :home)
+  proved require @is_turn_of(index, side is not :home)
   claim @follows(old self) and @is_done(index, side)
-  claim @is_turn_of(@amounts[index].priority, side is not :home)
+  claim @is_turn_of(index, side is not :home)
 
   amount = @amounts[index]
   (start, end) = amount.reach(side, @capacities.size)
   while @left[index] > 0 {
     decreases @left[index]
-    invariant @follows(old self) and @is_turn_of(amount.priority, side is not :home)
+    invariant @follows(old self) and @is_turn_of(index, side is not :home)
 
     prove every period in start..end {
-      load_ahead(@placements, period, @amounts, amount) == load(@placements, period)
+      load_ahead(@placements, period, index, @amounts, @direction) == load(@placements, period)
     } by {
-      all_are_ahead(self, amount, period)
+      all_are_ahead(self, index, period)
     }
 
     nearest = match side {
@@ -217,7 +220,7 @@ fn Amount.reach(self, side: Side, period_count: Size) -> (Size, Size) {
 // The positions of the amounts, in the order that they get to choose.
 fn serving_order(amounts: [Amount], direction: Direction) -> List<Size> {
   claim every index in 0..amounts.size { result.has(index) }
-  claim is_by_priority(result, amounts)
+  claim is_serving_order(result, amounts, direction)
 
   var order: List<Size> = List.filled_by(amounts.size, index => index)
   order.sort_by(index => amounts[index].rank(direction))

@@ -131,12 +131,12 @@ pub fn spill(capacities: [Int], amounts: [Amount], direction: Direction) -> Plan
   }
 
   // Nobody jumps the queue: an amount is only turned away, or moved from its home, by work that has
-  // at least as good a right to the room.
+  // a better right to the room.
   claim if succeeds {
     every part in result.unserved {
       every period in 0..capacities.size {
         if can_reach(amounts[part.amount], period, direction) {
-          is_crowded_out(amounts[part.amount], period, capacities, amounts, result.placements)
+          is_crowded_out(part.amount, period, capacities, amounts, direction, result.placements)
         }
       }
     }
@@ -144,7 +144,7 @@ pub fn spill(capacities: [Int], amounts: [Amount], direction: Direction) -> Plan
 
   claim if succeeds {
     every part in result.placements {
-      is_home_or_crowded_out(part, capacities, amounts, result.placements)
+      is_home_or_crowded_out(part, capacities, amounts, direction, result.placements)
     }
   }
 
@@ -182,16 +182,16 @@ pub fn spill(capacities: [Int], amounts: [Amount], direction: Direction) -> Plan
     every period, room in draft.rooms.spare() {
       if draft.left[index] > 0 and can_reach(amount, period, direction) {
         not is_enough(room, amount)
-          and is_crowded_out(amount, period, capacities, amounts, draft.placements)
+          and is_crowded_out(index, period, capacities, amounts, direction, draft.placements)
       }
     }
   }
 
   placements = by_period(draft.placements)
-  prove every amount in amounts {
+  prove every index in 0..amounts.size {
     every period in 0..capacities.size {
-      load_ahead(placements, period, amounts, amount)
-        == load_ahead(draft.placements, period, amounts, amount)
+      load_ahead(placements, period, index, amounts, direction)
+        == load_ahead(draft.placements, period, index, amounts, direction)
     }
   }
 

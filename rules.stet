@@ -92,51 +92,76 @@ pub spec fn is_enough(room: Int, amount: Amount) -> Bool {
   if amount.is_divisible { room > 0 } else { room >= amount.quantity }
 }
 
-// Whether a placement has at least as good a right to its period as an amount does. A period's own
-// amounts come before spilled ones, and after that, priority decides.
-pub spec fn is_ahead(part: Placement, amounts: [Amount], amount: Amount) -> Bool {
+// Whether one amount chooses before another. Priority decides, then the limit on the first side,
+// then any on the second, and last the position in the list.
+pub spec fn goes_before(index: Int, other: Int, amounts: [Amount], direction: Direction) -> Bool {
+  a = amounts.get(index) else return false
+  b = amounts.get(other) else return false
+  if a.priority != b.priority { return a.priority > b.priority }
+
+  ends_sooner_by = (b.home + b.max_late) - (a.home + a.max_late)
+  starts_later_by = (a.home - a.max_early) - (b.home - b.max_early)
+  (first, second) = match direction {
+    :later => (ends_sooner_by, 0)
+    :earlier => (starts_later_by, 0)
+    :later_then_earlier => (ends_sooner_by, starts_later_by)
+    :earlier_then_later => (starts_later_by, ends_sooner_by)
+  }
+
+  if first != 0 { first > 0 } else if second != 0 { second > 0 } else { index < other }
+}
+
+// Whether a placement has a better right to its period than an amount does. A period's own amounts
+// come before spilled ones, and after that, the one that chooses first.
+pub spec fn is_ahead(part: Placement, index: Int, amounts: [Amount], direction: Direction) -> Bool {
   rival = amounts.get(part.amount) else return false
+  amount = amounts.get(index) else return false
   if (rival.home == part.period) != (amount.home == part.period) {
     return rival.home == part.period
   }
 
-  rival.priority >= amount.priority
+  goes_before(part.amount, index, amounts, direction)
 }
 
 // How much is placed in a period, leaving out all that has less right to it than an amount does.
 pub spec fn load_ahead(
   placements: [Placement],
   period: Int,
+  index: Int,
   amounts: [Amount],
-  amount: Amount,
+  direction: Direction,
 ) -> Int {
-  placements.sum(part => if part.period == period and is_ahead(part, amounts, amount) {
-    part.quantity
-  } else {
-    0
+  placements.sum(part => {
+    counts = part.amount == index or is_ahead(part, index, amounts, direction)
+    if part.period == period and counts { part.quantity } else { 0 }
   })
 }
 
-// A period would have no room for an amount even if all that has less right to it were taken out.
+// A period would have no room for more of an amount even if all that has less right to it were
+// taken out.
 pub spec fn is_crowded_out(
-  amount: Amount,
+  index: Int,
   period: Int,
   capacities: [Int],
   amounts: [Amount],
+  direction: Direction,
   placements: [Placement],
 ) -> Bool {
+  amount = amounts.get(index) else return false
   capacity = capacities.get(period) else return false
-  not is_enough(capacity - load_ahead(placements, period, amounts, amount), amount)
+  not is_enough(capacity - load_ahead(placements, period, index, amounts, direction), amount)
 }
 
 pub spec fn is_home_or_crowded_out(
   part: Placement,
   capacities: [Int],
   amounts: [Amount],
+  direction: Direction,
   placements: [Placement],
 ) -> Bool {
   amount = amounts.get(part.amount) else return false
-  part.period == amount.home or is_crowded_out(amount, amount.home, capacities, amounts, placements)
+  part.period == amount.home
+    or is_crowded_out(part.amount, amount.home, capacities, amounts, direction, placements)
 }
 
 // Whether an amount would rather have one period than another. Its home is best, then all of the
@@ -160,7 +185,7 @@ pub spec fn is_best_left(
   amount = amounts.get(index) else return false
   every period in 0..capacities.size {
     if can_reach(amount, period, direction) and prefers(amount, period, chosen, direction) {
-      is_crowded_out(amount, period, capacities, amounts, placements)
+      is_crowded_out(index, period, capacities, amounts, direction, placements)
     }
   }
 }
