@@ -28,6 +28,7 @@ type Draft {
   // A placement uses up its amount or its period, so the two never meet again.
   claim every part in @placements { @left[part.amount] == 0 or @rooms.spare()[part.period] == 0 }
   claim has_no_repeats(@placements)
+  claim is_ranked_in_each_period(@placements, @amounts, @direction)
   claim @placements.sum(part => part.quantity) + @left.sum()
     == @amounts.sum(amount => amount.quantity)
 
@@ -192,6 +193,7 @@ fn Draft.place(edit self, index: Size, period: Size) {
   proved require index < @amounts.size and period < @capacities.size
   proved require can_reach(@amounts[index], period, @direction)
   proved require @left[index] > 0 and @rooms.spare()[period] >= @amounts[index].smallest_part()
+  proved require @is_turn_of(index, period != @amounts[index].home)
   proved require is_best_left(index, period, @capacities, @amounts, @direction, @placements)
   claim @follows(old self)
 

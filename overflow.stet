@@ -156,6 +156,12 @@ pub fn spill(capacities: [Int], amounts: [Amount], direction: Direction) -> Plan
     }
   }
 
+  // The placements are in order of period, and then of their right to it.
+  claim if succeeds { is_in_period_order(result.placements) }
+  claim if succeeds {
+    is_ranked_in_each_period(result.placements, amounts, direction)
+  }
+
   // The backlog is exactly the work that's due, and is neither done nor expired.
   claim if succeeds {
     result.backlog.size == capacities.size and every period, total in result.backlog {

@@ -123,6 +123,27 @@ pub spec fn is_ahead(part: Placement, index: Int, amounts: [Amount], direction: 
   goes_before(part.amount, index, amounts, direction)
 }
 
+pub spec fn is_in_period_order(placements: [Placement]) -> Bool {
+  every j in 0..placements.size {
+    every i in 0..j { placements[i].period <= placements[j].period }
+  }
+}
+
+// Of two placements in one period, the one with the better right to it is listed first.
+pub spec fn is_ranked_in_each_period(
+  placements: [Placement],
+  amounts: [Amount],
+  direction: Direction,
+) -> Bool {
+  every j in 0..placements.size {
+    every i in 0..j {
+      if placements[i].period == placements[j].period {
+        is_ahead(placements[i], placements[j].amount, amounts, direction)
+      }
+    }
+  }
+}
+
 // How much is placed in a period, leaving out all that has less right to it than an amount does.
 pub spec fn load_ahead(
   placements: [Placement],
