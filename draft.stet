@@ -79,13 +79,6 @@ spec fn is_serving_order(order: [Size], amounts: [Amount], direction: Direction)
   }
 }
 
-proof fn all_are_ahead(draft: Draft, index: Size, period: Int) {
-  require index < draft.amounts.size
-  require draft.is_turn_of(index, period != draft.amounts[index].home)
-  claim load_ahead(draft.placements, period, index, draft.amounts, draft.direction)
-    == load(draft.placements, period)
-}
-
 spec fn side_of(amount: Amount, period: Int) -> Side {
   if period < amount.home { :earlier } else if period == amount.home { :home } else { :later }
 }
@@ -174,8 +167,6 @@ fn Draft.fill(edit self, index: Size, side: Side) {
 
     prove every period in start..end {
       load_ahead(@placements, period, index, @amounts, @direction) == load(@placements, period)
-    } by {
-      all_are_ahead(self, index, period)
     }
 
     nearest = match side {

@@ -160,9 +160,13 @@ proof fn parts_add_up_to_demand(plan: Plan, amounts: [Amount], period: Int, coun
   if count > 0 {
     last = count - 1
     parts_add_up_to_demand(plan, amounts, period, last)
+
+    // The last amount adds its own placed parts, if this period is its home.
     prove placed_from(plan.placements, amounts[..count], period)
       == placed_from(plan.placements, amounts[..last], period)
         + if amounts[last].home == period { placed_of(plan.placements, last) } else { 0 }
+
+    // It adds its unserved part in the same way.
     prove unserved_from(plan.unserved, amounts[..count], period)
       == unserved_from(plan.unserved, amounts[..last], period)
         + if amounts[last].home == period { unserved_of(plan.unserved, last) } else { 0 }
