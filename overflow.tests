@@ -8,6 +8,11 @@ fn Plan.missed(self) -> List<(Int, Int)> {
   @unserved.map(each => (Int(each.amount), each.quantity))
 }
 
+test "by default, an amount has priority 0, and can't be moved or split" {
+  plain = Amount { quantity: 1, home: 0 }
+  expect (plain.priority, plain.max_early, plain.max_late, plain.is_divisible) == (0, 0, 0, false)
+}
+
 test "amounts that fit stay at home" {
   plan = spill([5, 5], [Amount { quantity: 5, home: 1 }, Amount { quantity: 2, home: 0 }], :later)
   expect plan.placed() == [(1, 0, 2), (0, 1, 5)]
