@@ -11,7 +11,7 @@
 3. Nothing moves beyond its limits, or against the chosen direction.
 4. An amount that can't be split is placed whole or not at all.
 5. Nothing is turned away while there's room for it: a divisible amount is left unserved only when every period it could reach is full, and any other only when none of them has room for all of it.
-6. Nobody jumps the queue: a period serves its own amounts before spilled ones, and within each of those groups, higher priorities first.
+6. Nobody jumps the queue: a period serves its own amounts before spilled ones, and within each of those groups, higher priorities first. That holds for each period that an amount would rather have: its home, and then the nearest, on the first side before the second.
 7. The backlog after a period is exactly the work that's due by then, and is neither done nor expired.
 
 ## Other rules that a user would notice
