@@ -107,6 +107,14 @@ pub proof fn backlog_is_not_made_up(capacities: [Int], amounts: [Amount], direct
       if direction is :earlier { total == 0 } else { total >= 0 }
     }
   }
+
+  if direction is :earlier and spill(capacities, amounts, direction) returns plan {
+    // Nothing is served after its home period, and nothing can wait beyond it.
+    prove every period in 0..capacities.size {
+      overflow.served_after(plan.placements, period, amounts) == 0
+        and overflow.alive_after(plan.unserved, period, amounts, direction) == 0
+    }
+  }
 }
 
 // However long the plan is, `unlimited` keeps an amount out of none of it.
