@@ -8,7 +8,7 @@ pub module
 
 part draft, report, rules
 
-must only panic explicitly
+must not panic
 
 import ./backlog { Wait }
 import ./rooms { Rooms }
