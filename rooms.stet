@@ -6,8 +6,11 @@
 
 const group_size = 16
 
+// Enough for the longest list, which has 2^56 items. A search goes one call deeper for each level.
+const max_levels = 14
+
 // Level 0 has each period's room. Each level above has the largest of each group in the one below.
-pub type Rooms { levels: List<List<Int>> }
+pub type Rooms { levels: List<List<Int>> } where levels.size <= max_levels
   claim is_stacked(@levels)
 
 spec fn is_stacked(levels: [List<Int>]) -> Bool {
@@ -26,6 +29,8 @@ pub fn Rooms.new(capacities: [Int]) -> Rooms {
   var levels: List<List<Int>> = [copy capacities]
   while levels[levels.size - 1].size > group_size {
     decreases levels[levels.size - 1].size
+    invariant levels.size <= max_levels
+    invariant levels[levels.size - 1].size <= group_size.pow(max_levels + 1 - levels.size)
 
     below = levels[levels.size - 1]
     levels.push(List.filled_by(below.size.ceil_div(group_size), group => largest_in(below, group)))
@@ -83,7 +88,7 @@ pub fn Rooms.last_with(self, room: Int, start: Size, end: Size) -> Size? {
 fn Rooms.first_on_level(self, level: Size, room: Int, start: Size, end: Size) -> Size? {
   proved require level < @levels.size and end <= @levels[level].size
   claim is_first(@levels[level], room, start, end, result)
-  decreases @levels.size - level
+  decreases max_levels - level
 
   var at = start
   while at < end {
@@ -93,7 +98,6 @@ fn Rooms.first_on_level(self, level: Size, room: Int, start: Size, end: Size) ->
     if @levels[level][at] >= room { return at }
     at += 1
     if at % group_size == 0 and level + 1 < @levels.size {
-      // allow(deep-input): it goes one call deeper for each level, and there are at most 14.
       group = try @first_on_level(level + 1, room, at / group_size, end.ceil_div(group_size))
       at = group * group_size
     }
@@ -105,14 +109,13 @@ fn Rooms.first_on_level(self, level: Size, room: Int, start: Size, end: Size) ->
 fn Rooms.last_on_level(self, level: Size, room: Int, start: Size, end: Size) -> Size? {
   proved require level < @levels.size and end <= @levels[level].size
   claim is_last(@levels[level], room, start, end, result)
-  decreases @levels.size - level
+  decreases max_levels - level
 
   var at = end
   while at > start {
     at -= 1
     if @levels[level][at] >= room { return at }
     if at % group_size == 0 and level + 1 < @levels.size {
-      // allow(deep-input): it goes one call deeper for each level, and there are at most 14.
       group = try @last_on_level(level + 1, room, start / group_size, at / group_size)
       at = (group + 1) * group_size
     }
