@@ -1,0 +1,23 @@
+#!/bin/sh
+# Adds the package to a new program, as README.md says to, and releases README.md's example under
+# `must not panic`. An importer proves less of the package than we do, so the demo can't show this.
+set -eu
+
+package=$PWD
+work=$(mktemp -d)
+trap 'rm -rf "$work"' EXIT
+
+# Prints the README's code block with this number.
+block() {
+  awk -v wanted="$1" '/^```/ { fences += 1; next } fences == 2 * wanted - 1' "$package/README.md"
+}
+
+stet new "$work/app" tool empty
+cd "$work/app"
+stet add "$package" local/overflow
+{ printf 'must not panic\n\n'; block 1; } > src/main.stet
+stet release
+
+block 2 > expected
+out/main > printed
+diff expected printed
