@@ -41,6 +41,10 @@ pub fn Rooms.new(capacities: [Int]) -> Rooms {
 
 pub fn Rooms.spare(self) -> [Int] { @levels[0] }
 
+// `spare`, for the draft's claims. If a `proved require` calls ordinary code, an importer's
+// `must not panic` can't be proved.
+pub spec fn Rooms.unused(self) -> [Int] { @levels[0] }
+
 pub fn Rooms.use(edit self, period: Size, quantity: Int) {
   require period < @spare().size and 0 <= quantity <= @spare()[period]
   claim @spare() == (old self).spare().with_item_at(period, (old self).spare()[period] - quantity)

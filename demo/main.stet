@@ -1,6 +1,5 @@
 // A workshop plans four weeks of orders. Quantities are hours, and weeks count from 0.
 
-// A program that rules out panics can still use the package.
 must not panic
 
 import overflow { Amount }
