@@ -1,6 +1,6 @@
 #!/bin/sh
-# Adds the package to a new program, as README.md says to, and releases README.md's example under
-# `must not panic`. An importer proves less of the package than we do, so the demo can't show this.
+# Adds the package to a new program, and releases README.md's example with panics and endless loops
+# ruled out. An importer proves less of the package than we do, so the demo can't show this.
 set -eu
 
 package=$PWD
@@ -15,7 +15,7 @@ block() {
 stet new "$work/app" tool empty
 cd "$work/app"
 stet add "$package" local/overflow
-{ printf 'must not panic\n\n'; block 1; } > src/main.stet
+{ printf 'must not panic\nmust terminate\n\n'; block 1; } > src/main.stet
 stet release
 
 block 2 > expected
