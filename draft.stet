@@ -187,6 +187,7 @@ fn Draft.place(edit self, index: Size, period: Size) {
   proved require @is_turn_of(index, period != @amounts[index].home)
   proved require is_best_left(index, period, @capacities, @amounts, @direction, @placements)
   claim @follows(old self)
+  claim @left[index] < (old @left)[index]
 
   quantity = min(@left[index], @rooms.spare()[period])
   @left[index] -= quantity
