@@ -4,14 +4,21 @@
 // periods are in groups, those are in larger groups, and so on, and a search skips any group whose
 // roomiest period is too small.
 
+import cost
+
 const group_size = 16
 
 // Enough for the longest list, which has 2^56 items. A search goes one call deeper for each level.
 const max_levels = 14
 
+// On each level, a search reads the group that it starts in and the one that it skips to.
+const steps_per_level = 2 * group_size + 2
+
 // Level 0 has each period's room. Each level above has the largest of each group in the one below.
 pub type Rooms { levels: List<List<Int>> } where levels.size <= max_levels
   claim is_stacked(@levels)
+  claim @levels[@levels.size - 1].size <= group_size
+  claim every level in 1..@levels.size { is_tight(@levels[level], @levels[level - 1]) }
 
 spec fn is_stacked(levels: [List<Int>]) -> Bool {
   levels.size > 0 and every level in 1..levels.size { covers(levels[level], levels[level - 1]) }
@@ -21,6 +28,15 @@ spec fn is_stacked(levels: [List<Int>]) -> Bool {
 spec fn covers(above: [Int], below: [Int]) -> Bool {
   above.size == below.size.ceil_div(group_size)
     and every at in 0..below.size { below[at] <= above[at / group_size] }
+}
+
+// A group whose entry promises room has it, so a search never looks into one in vain.
+spec fn is_tight(above: [Int], below: [Int]) -> Bool {
+  every group, room in above { has_room(below, group, room) }
+}
+
+spec fn has_room(rooms: [Int], group: Int, room: Int) -> Bool {
+  room <= 0 or not all_smaller(rooms, room, group * group_size, (group + 1) * group_size)
 }
 
 pub fn Rooms.new(capacities: [Int]) -> Rooms {
@@ -65,6 +81,8 @@ fn largest_in(rooms: [Int], group: Size) -> Int {
     if at / group_size == group { room <= result }
   }
 
+  claim has_room(rooms, group, result)
+
   var largest = 0
   for at in group * group_size..min((group + 1) * group_size, rooms.size) {
     largest = max(largest, rooms[at])
@@ -75,35 +93,49 @@ fn largest_in(rooms: [Int], group: Size) -> Int {
 
 // The first period in start..end that has at least this much room.
 pub fn Rooms.first_with(self, room: Int, start: Size, end: Size) -> Size? {
-  require end <= @spare().size
+  require room > 0 and end <= @spare().size
   claim is_first(@spare(), room, start, end, result)
+  claim cost.steps() <= 500  // However long the range is.
 
   @first_on_level(0, room, start, end)
 }
 
 // The last period in start..end that has at least this much room.
 pub fn Rooms.last_with(self, room: Int, start: Size, end: Size) -> Size? {
-  require end <= @spare().size
+  require room > 0 and end <= @spare().size
   claim is_last(@spare(), room, start, end, result)
+  claim cost.steps() <= 500  // However long the range is.
 
   @last_on_level(0, room, start, end)
 }
 
 fn Rooms.first_on_level(self, level: Size, room: Int, start: Size, end: Size) -> Size? {
-  proved require level < @levels.size and end <= @levels[level].size
+  proved require room > 0 and level < @levels.size and end <= @levels[level].size
   claim is_first(@levels[level], room, start, end, result)
+  claim cost.steps() <= steps_per_level * (@levels.size - level)
   decreases max_levels - level
 
   var at = start
+  spec var has_skipped = false
   while at < end {
     // All that has been passed over is too small, whether it was looked at or skipped as a group.
     invariant start <= at and all_smaller(@levels[level], room, start, min(at, end))
+
+    // It skips at most once, since the group that it skips to has the room.
+    invariant if has_skipped {
+      not all_smaller(@levels[level], room, at, (at / group_size + 1) * group_size)
+        and cost.steps() <= @steps_to_skip(level) + at % group_size
+    } else {
+      (level + 1 == @levels.size or at / group_size == start / group_size)
+        and cost.steps() <= at - start
+    }
 
     if @levels[level][at] >= room { return at }
     at += 1
     if at % group_size == 0 and level + 1 < @levels.size {
       group = try @first_on_level(level + 1, room, at / group_size, end.ceil_div(group_size))
       at = group * group_size
+      spec has_skipped = true
     }
   }
 
@@ -111,21 +143,37 @@ fn Rooms.first_on_level(self, level: Size, room: Int, start: Size, end: Size) ->
 }
 
 fn Rooms.last_on_level(self, level: Size, room: Int, start: Size, end: Size) -> Size? {
-  proved require level < @levels.size and end <= @levels[level].size
+  proved require room > 0 and level < @levels.size and end <= @levels[level].size
   claim is_last(@levels[level], room, start, end, result)
+  claim cost.steps() <= steps_per_level * (@levels.size - level)
   decreases max_levels - level
 
   var at = end
+  spec var has_skipped = false
   while at > start {
+    invariant if has_skipped {
+      not all_smaller(@levels[level], room, (at - 1) / group_size * group_size, at)
+        and cost.steps() < @steps_to_skip(level) + group_size - (at - 1) % group_size
+    } else {
+      (level + 1 == @levels.size or (at - 1) / group_size == (end - 1) / group_size)
+        and cost.steps() <= end - at
+    }
+
     at -= 1
     if @levels[level][at] >= room { return at }
     if at % group_size == 0 and level + 1 < @levels.size {
       group = try @last_on_level(level + 1, room, start / group_size, at / group_size)
       at = (group + 1) * group_size
+      spec has_skipped = true
     }
   }
 
   none
+}
+
+// The most that a search does before it reads the group that it skips to.
+spec fn Rooms.steps_to_skip(self, level: Int) -> Int {
+  group_size + 1 + steps_per_level * (@levels.size - level - 1)
 }
 
 pub spec fn all_smaller(rooms: [Int], room: Int, start: Int, end: Int) -> Bool {
