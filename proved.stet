@@ -5,16 +5,35 @@ import ./overflow {
   is_enough, load, load_ahead, spill,
 }
 
-// Whether a placement was spilled into its period, has a lower priority than an amount, and holds
-// room that the amount could have used.
-pub spec fn is_in_the_way(part: Placement, urgent: Amount, amounts: [Amount]) -> Bool {
-  amounts.get(part.amount) is some(rival)
-    and part.period != rival.home
-    and rival.priority < urgent.priority
-    and is_enough(part.quantity, urgent)
+// How much of a period is held by work that should give way to an amount. That's less urgent
+// spills, and in the amount's home, it's also all other spills and the period's own less urgent
+// work.
+pub spec fn held_by_lesser(
+  placements: [Placement],
+  amounts: [Amount],
+  urgent: Amount,
+  period: Int,
+) -> Int {
+  placements.sum(part => {
+    gives_way = amounts.get(part.amount) is some(rival)
+      and if period == urgent.home {
+        rival.home != period or rival.priority < urgent.priority
+      } else {
+        rival.home != period and rival.priority < urgent.priority
+      }
+
+    if part.period == period and gives_way { part.quantity } else { 0 }
+  })
 }
 
-// Work is never unserved while less urgent work was spilled into room that it could have used.
+// Whether a period could serve more of an amount, if all of that work gave way together.
+pub spec fn could_make_room(plan: Plan, amounts: [Amount], index: Int, period: Int) -> Bool {
+  urgent = amounts.get(index) else return false
+  spare = plan.spare.get(period) else return false
+  is_enough(spare + held_by_lesser(plan.placements, amounts, urgent, period), urgent)
+}
+
+// Work is never unserved while a period in its reach could have made room for it.
 pub proof fn urgent_work_is_not_dropped(
   capacities: [Int],
   amounts: [Amount],
@@ -22,20 +41,20 @@ pub proof fn urgent_work_is_not_dropped(
 ) {
   claim if spill(capacities, amounts, direction) returns plan {
     every missed in plan.unserved {
-      every part in plan.placements {
-        if can_reach(amounts[missed.amount], part.period, direction) {
-          not is_in_the_way(part, amounts[missed.amount], amounts)
+      every period in 0..capacities.size {
+        if can_reach(amounts[missed.amount], period, direction) {
+          not could_make_room(plan, amounts, missed.amount, period)
         }
       }
     }
   }
 
   if spill(capacities, amounts, direction) returns plan {
-    none_is_in_the_way(plan.placements, capacities, amounts, direction)
+    crowded_out_for_good(plan, capacities, amounts, direction)
   }
 }
 
-// Nor is it sent past such room, on its way from its home to where it's served.
+// Nor is it sent past such a period, on its way from its home to where it's served.
 pub proof fn urgent_work_is_not_sent_further(
   capacities: [Int],
   amounts: [Amount],
@@ -43,17 +62,17 @@ pub proof fn urgent_work_is_not_sent_further(
 ) {
   claim if spill(capacities, amounts, direction) returns plan {
     every moved in plan.placements {
-      every part in plan.placements {
+      every period in 0..capacities.size {
         home = amounts[moved.amount].home
-        if home <= part.period < moved.period or moved.period < part.period <= home {
-          not is_in_the_way(part, amounts[moved.amount], amounts)
+        if home <= period < moved.period or moved.period < period <= home {
+          not could_make_room(plan, amounts, moved.amount, period)
         }
       }
     }
   }
 
   if spill(capacities, amounts, direction) returns plan {
-    none_is_in_the_way(plan.placements, capacities, amounts, direction)
+    crowded_out_for_good(plan, capacities, amounts, direction)
   }
 }
 
@@ -124,24 +143,29 @@ pub proof fn unlimited_sets_no_limit(period_count: Size, amount: Amount) {
   claim every period in 0..=period_count { can_reach(amount, period, :later_then_earlier) }
 }
 
-// Where an amount is crowded out, nothing is in its way, since taking that out would make room.
-proof fn none_is_in_the_way(
-  placements: [Placement],
+// Where an amount is crowded out, the work that should give way to it was already left out.
+proof fn crowded_out_for_good(
+  plan: Plan,
   capacities: [Int],
   amounts: [Amount],
   direction: Direction,
 ) {
-  require every part in placements { part.quantity > 0 }
-  require every period, capacity in capacities { load(placements, period) <= capacity }
+  require every part in plan.placements { part.quantity > 0 }
+  require plan.spare.size == capacities.size
+  require every period, capacity in capacities {
+    load(plan.placements, period) + plan.spare[period] == capacity
+  }
+
   claim every index, amount in amounts {
-    every at, part in placements {
-      if is_crowded_out(index, part.period, capacities, amounts, direction, placements) {
-        not is_in_the_way(part, amount, amounts)
+    every period in 0..capacities.size {
+      if is_crowded_out(index, period, capacities, amounts, direction, plan.placements) {
+        not could_make_room(plan, amounts, index, period)
       }
     }
   } by {
-    rest = placements.without(at)
-    prove load_ahead(rest, part.period, index, amounts, direction) <= load(rest, part.period)
+    prove load_ahead(plan.placements, period, index, amounts, direction)
+        + held_by_lesser(plan.placements, amounts, amount, period)
+      <= load(plan.placements, period)
   }
 }
 
