@@ -136,11 +136,16 @@ pub proof fn backlog_is_not_made_up(capacities: [Int], amounts: [Amount], direct
   }
 }
 
-// However long the plan is, `unlimited` keeps an amount out of none of it.
-pub proof fn unlimited_sets_no_limit(period_count: Size, amount: Amount) {
+// However long the plan is, `unlimited` keeps an amount out of none of it on that side.
+pub proof fn unlimited_sets_no_limit(period_count: Size, amount: Amount, direction: Direction) {
   require 0 <= amount.home < period_count
-  require amount.max_early == overflow.unlimited and amount.max_late == overflow.unlimited
-  claim every period in 0..=period_count { can_reach(amount, period, :later_then_earlier) }
+  claim if amount.max_early == overflow.unlimited and direction is not :later {
+    every period in 0..=amount.home { can_reach(amount, period, direction) }
+  }
+
+  claim if amount.max_late == overflow.unlimited and direction is not :earlier {
+    every period in amount.home..=period_count { can_reach(amount, period, direction) }
+  }
 }
 
 // Where an amount is crowded out, the work that should give way to it was already left out.
