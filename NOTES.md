@@ -4,6 +4,8 @@
 - **Does priority beat being at home?** The spec says both "by priority" and "fills home periods first". Here home comes first: spilled work only gets the room that a period's own amounts left. So an urgent amount can go unserved while a less urgent one is served in its own home period.
 - **Is there only one direction?** The caller chooses later, earlier, or one and then the other. With a single direction, the limits on the other side are ignored, and "every period it could reach" means those on the chosen side.
 - **Has an amount expired when the periods run out before its shelf life does?** Here it hasn't. It's listed as unserved but not expired, and stays in the last period's backlog.
+- **Should a tie count limits that reach past the plan?** Here it does, so work can expire that had no other chance, in favor of work that had one. Take capacities [1, 1], `:earlier_then_later`, and two amounts of 1 in period 0. The one with `max_late: 1` gets period 0, the one with `max_early: 1` expires, and period 1 stays empty. Cutting each limit off at the ends of the plan would serve both, but then a plan's length could change who wins a tie.
+- **Should placed work move to let more be served?** Here it doesn't. Take capacities [0, 1, 1], `:later`, and two amounts of 1 in period 0. An urgent one with `max_late: 2` gets period 1, a less urgent one with `max_late: 1` expires, and period 2 stays empty. Serving both would make the urgent one later.
 
 ## Rules that must always hold
 1. No unit is lost or made up: each amount's placed and unserved parts add up exactly to the original.

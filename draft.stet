@@ -222,7 +222,7 @@ fn serving_order(amounts: [Amount], direction: Direction) -> List<Size> {
 }
 
 // A lower rank chooses first. Among equal priorities, that's the amount whose limit is reached
-// soonest, so that one which can move further doesn't take another's last chance.
+// soonest, as it's likely to have fewer chances. Limits aren't cut off at the ends of the plan.
 fn Amount.rank(self, direction: Direction) -> (i128, i128, i128) {
   urgency = -i128(@priority)
   latest = i128(@home) + @max_late
