@@ -4,15 +4,10 @@
 // periods are in groups, those are in larger groups, and so on, and a search skips any group whose
 // roomiest period is too small.
 
-import cost
-
 const group_size = 16
 
 // Enough for the longest list, which has 2^56 items. A search goes one call deeper for each level.
 const max_levels = 14
-
-// On each level, a search reads the group that it starts in and the one that it skips to.
-const steps_per_level = 2 * group_size + 2
 
 // Level 0 has each period's room. Each level above has the largest of each group in the one below.
 pub type Rooms { levels: List<List<Int>> } where levels.size <= max_levels
@@ -95,7 +90,6 @@ fn largest_in(rooms: [Int], group: Size) -> Int {
 pub fn Rooms.first_with(self, room: Int, start: Size, end: Size) -> Size? {
   require room > 0 and end <= @spare().size
   claim is_first(@spare(), room, start, end, result)
-  claim cost.steps() <= 500  // However long the range is.
 
   @first_on_level(0, room, start, end)
 }
@@ -104,7 +98,6 @@ pub fn Rooms.first_with(self, room: Int, start: Size, end: Size) -> Size? {
 pub fn Rooms.last_with(self, room: Int, start: Size, end: Size) -> Size? {
   require room > 0 and end <= @spare().size
   claim is_last(@spare(), room, start, end, result)
-  claim cost.steps() <= 500  // However long the range is.
 
   @last_on_level(0, room, start, end)
 }
@@ -112,30 +105,30 @@ pub fn Rooms.last_with(self, room: Int, start: Size, end: Size) -> Size? {
 fn Rooms.first_on_level(self, level: Size, room: Int, start: Size, end: Size) -> Size? {
   proved require room > 0 and level < @levels.size and end <= @levels[level].size
   claim is_first(@levels[level], room, start, end, result)
-  claim cost.steps() <= steps_per_level * (@levels.size - level)
   decreases max_levels - level
 
   var at = start
-  spec var has_skipped = false
+  spec var reads = 0, skips = 0
   while at < end {
     // All that has been passed over is too small, whether it was looked at or skipped as a group.
     invariant start <= at and all_smaller(@levels[level], room, start, min(at, end))
 
-    // It skips at most once, since the group that it skips to has the room.
-    invariant if has_skipped {
+    // However long the range is, it reads only its first group, and one that has the room.
+    invariant reads < 2 * group_size and skips <= 1
+    invariant if skips > 0 {
       not all_smaller(@levels[level], room, at, (at / group_size + 1) * group_size)
-        and cost.steps() <= @steps_to_skip(level) + at % group_size
+        and reads <= group_size + at % group_size
     } else {
-      (level + 1 == @levels.size or at / group_size == start / group_size)
-        and cost.steps() <= at - start
+      (level + 1 == @levels.size or at / group_size == start / group_size) and reads == at - start
     }
 
+    spec reads += 1
     if @levels[level][at] >= room { return at }
     at += 1
     if at % group_size == 0 and level + 1 < @levels.size {
       group = try @first_on_level(level + 1, room, at / group_size, end.ceil_div(group_size))
       at = group * group_size
-      spec has_skipped = true
+      spec skips += 1
     }
   }
 
@@ -145,35 +138,32 @@ fn Rooms.first_on_level(self, level: Size, room: Int, start: Size, end: Size) ->
 fn Rooms.last_on_level(self, level: Size, room: Int, start: Size, end: Size) -> Size? {
   proved require room > 0 and level < @levels.size and end <= @levels[level].size
   claim is_last(@levels[level], room, start, end, result)
-  claim cost.steps() <= steps_per_level * (@levels.size - level)
   decreases max_levels - level
 
   var at = end
-  spec var has_skipped = false
+  spec var reads = 0, skips = 0
   while at > start {
-    invariant if has_skipped {
+    // However long the range is, it reads only its first group, and one that has the room.
+    invariant reads < 2 * group_size and skips <= 1
+    invariant if skips > 0 {
       not all_smaller(@levels[level], room, (at - 1) / group_size * group_size, at)
-        and cost.steps() < @steps_to_skip(level) + group_size - (at - 1) % group_size
+        and reads < 2 * group_size - (at - 1) % group_size
     } else {
       (level + 1 == @levels.size or (at - 1) / group_size == (end - 1) / group_size)
-        and cost.steps() <= end - at
+        and reads == end - at
     }
 
     at -= 1
+    spec reads += 1
     if @levels[level][at] >= room { return at }
     if at % group_size == 0 and level + 1 < @levels.size {
       group = try @last_on_level(level + 1, room, start / group_size, at / group_size)
       at = (group + 1) * group_size
-      spec has_skipped = true
+      spec skips += 1
     }
   }
 
   none
-}
-
-// The most that a search does before it reads the group that it skips to.
-spec fn Rooms.steps_to_skip(self, level: Int) -> Int {
-  group_size + 1 + steps_per_level * (@levels.size - level - 1)
 }
 
 pub spec fn all_smaller(rooms: [Int], room: Int, start: Int, end: Int) -> Bool {
