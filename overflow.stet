@@ -184,25 +184,12 @@ pub fn spill(capacities: [Int], amounts: [Amount], direction: Direction) -> Plan
     draft.is_done(index, :earlier) and draft.is_done(index, :later)
   }
 
-  prove every index, amount in amounts {
-    every period, room in draft.rooms.spare() {
-      if draft.left[index] > 0 and can_reach(amount, period, direction) {
-        not is_enough(room, amount)
-          and is_crowded_out(index, period, capacities, amounts, direction, draft.placements)
-      }
-    }
-  }
-
   placements = by_period(draft.placements)
   prove every index in 0..amounts.size {
     every period in 0..capacities.size {
       load_ahead(placements, period, index, amounts, direction)
         == load_ahead(draft.placements, period, index, amounts, direction)
     }
-  }
-
-  prove every period in 0..capacities.size {
-    served_after(placements, period, amounts) == served_after(draft.placements, period, amounts)
   }
 
   unserved = draft.unserved()

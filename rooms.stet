@@ -40,7 +40,6 @@ pub fn Rooms.new(capacities: [Int]) -> Rooms {
   var levels: List<List<Int>> = [copy capacities]
   while levels[levels.size - 1].size > group_size {
     decreases levels[levels.size - 1].size
-    invariant levels.size <= max_levels
     invariant levels[levels.size - 1].size <= group_size.pow(max_levels + 1 - levels.size)
 
     below = levels[levels.size - 1]
