@@ -192,8 +192,9 @@ pub fn spill(capacities: [Int], amounts: [Amount], direction: Direction) -> Plan
     }
   }
 
-  unserved = draft.unserved()
-  Plan { placements, backlog: draft.backlog(unserved), unserved, spare: draft.rooms.spare() }
+  unserved = list_unserved(draft.left, amounts, direction, capacities.size)
+  backlog = backlog_of(draft.placements, unserved, amounts, direction, capacities.size)
+  Plan { placements, backlog, unserved, spare: draft.rooms.spare() }
 }
 
 fn check_input(capacities: [Int], amounts: [Amount]) fails Problem {

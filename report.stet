@@ -1,25 +1,33 @@
-// Works out what a finished draft leaves unserved, and how long each part waits.
+// Works out what a finished plan leaves unserved, and how long each part waits.
 
 part of overflow
 
-fn Draft.unserved(self) -> List<Unserved> {
-  claim every index, quantity in @left { unserved_of(result, index) == quantity }
-  claim result.sum(part => part.quantity) == @left.sum()
+// `left` has the part of each amount that isn't placed.
+fn list_unserved(
+  left: [Int],
+  amounts: [Amount],
+  direction: Direction,
+  period_count: Size,
+) -> List<Unserved> {
+  proved require left.size == amounts.size and every quantity in left { quantity >= 0 }
+  proved require every amount in amounts { is_valid_amount(amount, period_count) }
+  claim every index, quantity in left { unserved_of(result, index) == quantity }
+  claim result.sum(part => part.quantity) == left.sum()
   claim is_in_amount_order(result)
   claim every part in result {
-    has_true_expiry(part, @amounts, @capacities.size, @direction)
-      and part.quantity == @left[part.amount]
+    has_true_expiry(part, amounts, period_count, direction)
+      and part.quantity == left[part.amount]
       and part.quantity > 0
   }
 
   var unserved = List<Unserved>()
-  for index, quantity in @left {
-    invariant every other, rest in @left {
+  for index, quantity in left {
+    invariant every other, rest in left {
       unserved_of(unserved, other) == if other < index { rest } else { 0 }
     }
 
     if quantity > 0 {
-      expired_after = @amounts[index].expiry(@direction, @capacities.size)
+      expired_after = amounts[index].expiry(direction, period_count)
       unserved.push(Unserved { amount: index, quantity, expired_after })
     }
   }
@@ -36,40 +44,45 @@ fn Amount.expiry(self, direction: Direction, period_count: Size) -> Size? {
 }
 
 // Every part of an amount waits from its home until it's served, it expires or the plan ends.
-fn Draft.backlog(self, unserved: [Unserved]) -> List<Int> {
-  proved require unserved.sum(part => part.quantity) == @left.sum()
+fn backlog_of(
+  placements: [Placement],
+  unserved: [Unserved],
+  amounts: [Amount],
+  direction: Direction,
+  period_count: Size,
+) -> List<Int> {
+  proved require every amount in amounts { is_valid_amount(amount, period_count) }
+  proved require every part in placements { is_allowed(part, amounts, period_count, direction) }
+  proved require placements.sum(part => part.quantity) + unserved.sum(part => part.quantity)
+    <= Int.max_value()
   proved require every part in unserved {
-    part.quantity > 0 and has_true_expiry(part, @amounts, @capacities.size, @direction)
+    part.quantity > 0 and has_true_expiry(part, amounts, period_count, direction)
   }
 
-  claim result.size == @capacities.size
+  claim result.size == period_count
   claim every period, total in result {
-    total == waiting_after(period, @amounts, @direction, @placements, unserved)
+    total == waiting_after(period, amounts, direction, placements, unserved)
   }
 
   var waits = List<Wait>()
-  for at, part in @placements {
-    invariant waits.sum(wait => wait.quantity) == @placements[..at].sum(each => each.quantity)
-    invariant every period in 0..@capacities.size {
-      backlog.total_after(waits, period) == served_after(@placements[..at], period, @amounts)
+  for at, part in placements {
+    invariant waits.sum(wait => wait.quantity) == placements[..at].sum(each => each.quantity)
+    invariant every period in 0..period_count {
+      backlog.total_after(waits, period) == served_after(placements[..at], period, amounts)
     }
 
-    waits.push(Wait {
-      quantity: part.quantity,
-      start: @amounts[part.amount].home,
-      end: part.period,
-    })
+    waits.push(Wait { quantity: part.quantity, start: amounts[part.amount].home, end: part.period })
   }
 
   for at, part in unserved {
-    invariant every period in 0..@capacities.size {
+    invariant every period in 0..period_count {
       backlog.total_after(waits, period)
-        == waiting_after(period, @amounts, @direction, @placements, unserved[..at])
+        == waiting_after(period, amounts, direction, placements, unserved[..at])
     }
 
-    end = part.expired_after else @capacities.size
-    waits.push(Wait { quantity: part.quantity, start: @amounts[part.amount].home, end })
+    end = part.expired_after else period_count
+    waits.push(Wait { quantity: part.quantity, start: amounts[part.amount].home, end })
   }
 
-  backlog.totals(waits, @capacities.size)
+  backlog.totals(waits, period_count)
 }
