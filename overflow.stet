@@ -6,7 +6,7 @@
 
 pub module
 
-part draft, report, rules
+part board, draft, report, rules
 
 must not panic
 
@@ -52,7 +52,7 @@ pub data Unserved {
 }
 
 pub data Plan {
-  // In order of period, and within a period, in the order that they were given room.
+  // In order of period. Within one, its own amounts come before spilled ones, and each by rank.
   placements: List<Placement>,
 
   // In the order of the amounts. One that was served in full isn't listed.
@@ -63,6 +63,17 @@ pub data Plan {
 
   // The capacity that each period has left.
   spare: List<Int>,
+}
+
+// Some or all of a placement, moved to another period so that unserved work could have room.
+pub data Move { amount: Size, from: Size, to: Size, quantity: Int, made_way_for: Size }
+
+pub data Rescue {
+  // Where the work finally stands.
+  plan: Plan,
+
+  // In the order that they were made, so each has room when its turn comes.
+  moves: List<Move>,
 }
 
 // Why the input was refused. A case holds the position of the period or the amount at fault.
@@ -195,6 +206,14 @@ pub fn spill(capacities: [Int], amounts: [Amount], direction: Direction) -> Plan
   unserved = list_unserved(draft.left, amounts, direction, capacities.size)
   backlog = backlog_of(draft.placements, unserved, amounts, direction, capacities.size)
   Plan { placements, backlog, unserved, spare: draft.rooms.spare() }
+}
+
+// Starts from the plan of `spill`, and moves placed work so that unserved work can have its room.
+pub fn make_way(capacities: [Int], amounts: [Amount], direction: Direction) -> Rescue
+    fails Problem {
+  start = spill(capacities, amounts, direction)
+  board = Board.new(capacities, amounts, direction, start.placements)
+  Rescue { plan: board.plan(), moves: [] }
 }
 
 fn check_input(capacities: [Int], amounts: [Amount]) fails Problem {
