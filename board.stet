@@ -2,10 +2,25 @@
 
 part of overflow
 
+// The periods in start..end.
+data Span { start: Size, end: Size }
+
+fn Span.has(self, period: Size) -> Bool { @start <= period < @end }
+
+fn Span.covers(self, other: Span) -> Bool { @start <= other.start and other.end <= @end }
+
+// All of the periods that it may use.
+fn Amount.whole_reach(self, direction: Direction, period_count: Size) -> Span {
+  first: Side = if direction is :later { :home } else { :earlier }
+  last: Side = if direction is :earlier { :home } else { :later }
+  Span { start: @reach(first, period_count).0, end: @reach(last, period_count).1 }
+}
+
 type Board {
   capacities: [Int],
   amounts: [Amount],
   direction: Direction,
+  reaches: List<Span>,
 
   // The amounts in order of rank, and each amount's position in that order.
   order: List<Size>,
@@ -35,6 +50,7 @@ fn Board.new(
     capacities,
     amounts,
     direction,
+    reaches: amounts.map(amount => amount.whole_reach(direction, capacities.size)),
     order,
     ranks,
     periods: List.filled(capacities.size, List<Placement>()),
@@ -62,6 +78,24 @@ fn Board.put(edit self, index: Size, period: Size, quantity: Int) {
 
   @spare[period] -= quantity
   @left[index] -= quantity
+}
+
+// Takes back some or all of a placement.
+fn Board.lift(edit self, index: Size, period: Size, quantity: Int) {
+  at = @position(index, period)
+  if @periods[period][at].quantity > quantity {
+    @periods[period][at].quantity -= quantity
+  } else {
+    @periods[period].remove(at)
+  }
+
+  @spare[period] += quantity
+  @left[index] += quantity
+}
+
+fn Board.shift(edit self, index: Size, from: Size, to: Size, quantity: Int) {
+  @lift(index, from, quantity)
+  @put(index, to, quantity)
 }
 
 fn Board.plan(self) -> Plan {

@@ -6,7 +6,7 @@
 
 pub module
 
-part board, draft, report, rules
+part board, chains, draft, report, rounds, rules
 
 must not panic
 
@@ -213,7 +213,9 @@ pub fn make_way(capacities: [Int], amounts: [Amount], direction: Direction) -> R
     fails Problem {
   start = spill(capacities, amounts, direction)
   board = Board.new(capacities, amounts, direction, start.placements)
-  Rescue { plan: board.plan(), moves: [] }
+  var rounds = Rounds { board, moves: [] }
+  rounds.play()
+  Rescue { plan: rounds.board.plan(), moves: rounds.moves }
 }
 
 fn check_input(capacities: [Int], amounts: [Amount]) fails Problem {

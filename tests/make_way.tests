@@ -1,5 +1,147 @@
 import overflow { Amount, Direction, Rescue, Unserved, make_way, spill }
 
+// The amounts' positions.
+const a = 0
+const b = 1
+const c = 2
+const d = 3
+
+// Each move as (amount, quantity, from, to, the amount that it made way for).
+fn moved(rescue: Rescue) -> List<(Int, Int, Int, Int, Int)> {
+  rescue.moves.map(each => {
+    (Int(each.amount), each.quantity, Int(each.from), Int(each.to), Int(each.made_way_for))
+  })
+}
+
+// Each placement as (amount, quantity, period).
+fn placed(rescue: Rescue) -> List<(Int, Int, Int)> {
+  rescue.plan.placements.map(each => (Int(each.amount), each.quantity, Int(each.period)))
+}
+
+test "one move saves work that would expire" {
+  amounts = [
+    Amount { quantity: 8, home: 0, priority: 1, max_late: 1 },
+    Amount { quantity: 8, home: 1, max_late: 1 },
+  ]
+
+  expect spill([0, 8, 8], amounts, :later).unserved
+    == [Unserved { amount: a, quantity: 8, expired_after: 1 }]
+
+  rescue = make_way([0, 8, 8], amounts, :later)
+  expect moved(rescue) == [(b, 8, 1, 2, a)]
+  expect placed(rescue) == [(a, 8, 1), (b, 8, 2)] and rescue.plan.unserved.is_empty()
+  expect rescue.plan.backlog == [8, 8, 0] and rescue.plan.spare == [0, 0, 0]
+}
+
+test "a long chain rescues part of an amount" {
+  five = Amount { quantity: 5, home: 0, is_divisible: true }
+  amounts = [
+    Amount { ..five, priority: 1, max_late: 1 },
+    five,
+    Amount { ..five, home: 1, max_late: 1 },
+    Amount { ..five, home: 2, max_late: 1 },
+  ]
+
+  rescue = make_way([6, 5, 5, 3], amounts, :later)
+  expect moved(rescue) == [(d, 3, 2, 3, b), (c, 3, 1, 2, b), (a, 3, 0, 1, b)]
+  expect placed(rescue)
+    == [(a, 2, 0), (b, 4, 0), (c, 2, 1), (a, 3, 1), (d, 2, 2), (c, 3, 2), (d, 3, 3)]
+  expect rescue.plan.unserved == [Unserved { amount: b, quantity: 1, expired_after: 0 }]
+  expect rescue.plan.backlog == [3, 3, 3, 0] and rescue.plan.spare == [0, 0, 0, 0]
+}
+
+test "work that can't be split gets all of its room, or nothing moves" {
+  amounts = [
+    Amount { quantity: 8, home: 0, priority: 1, max_late: 1, is_divisible: true },
+    Amount { quantity: 6, home: 0 },
+  ]
+
+  short = make_way([10, 3], amounts, :later)
+  expect short == Rescue { plan: spill([10, 3], amounts, :later), moves: [] }
+  expect placed(short) == [(a, 8, 0)]
+  expect short.plan.unserved == [Unserved { amount: b, quantity: 6, expired_after: 0 }]
+  expect short.plan.backlog == [0, 0] and short.plan.spare == [2, 3]
+
+  enough = make_way([10, 4], amounts, :later)
+  expect moved(enough) == [(a, 4, 0, 1, b)]
+  expect placed(enough) == [(a, 4, 0), (b, 6, 0), (a, 4, 1)] and enough.plan.unserved.is_empty()
+  expect enough.plan.backlog == [4, 0] and enough.plan.spare == [0, 0]
+}
+
+test "the last in rank moves first, to the first period in its own order" {
+  flexible = Amount { quantity: 3, home: 1, max_early: 1, max_late: 1, is_divisible: true }
+  amounts = [
+    Amount { ..flexible, priority: 2 },
+    Amount { ..flexible, priority: 1 },
+    Amount { quantity: 4, home: 1, is_divisible: true },
+  ]
+
+  both = make_way([2, 6, 2], amounts, :later_then_earlier)
+  expect moved(both) == [(b, 2, 1, 2, c), (b, 1, 1, 0, c), (a, 1, 1, 0, c)]
+  expect placed(both) == [(a, 1, 0), (b, 1, 0), (a, 2, 1), (c, 4, 1), (b, 2, 2)]
+  expect both.plan.unserved.is_empty()
+  expect both.plan.backlog == [0, 2, 0] and both.plan.spare == [0, 0, 0]
+
+  later = make_way([2, 6, 2], amounts, :later)
+  expect moved(later) == [(b, 2, 1, 2, c)] and later.plan.spare == [2, 0, 0]
+  expect later.plan.unserved == [Unserved { amount: c, quantity: 2, expired_after: 1 }]
+}
+
+test "the fewest moves come before rank" {
+  two = Amount { quantity: 2, home: 0, is_divisible: true }
+  amounts = [
+    Amount { ..two, priority: 3, max_late: 2 },
+    Amount { ..two, priority: 2, max_late: 1 },
+    Amount { ..two, home: 1, max_late: 1 },
+    two,
+  ]
+
+  rescue = make_way([4, 2, 2], amounts, :later)
+  expect moved(rescue) == [(a, 2, 0, 2, d)]
+  expect placed(rescue) == [(b, 2, 0), (d, 2, 0), (c, 2, 1), (a, 2, 2)]
+  expect rescue.plan.unserved.is_empty()
+  expect rescue.plan.backlog == [2, 2, 0] and rescue.plan.spare == [0, 0, 0]
+}
+
+test "the more urgent is rescued first" {
+  two = Amount { quantity: 2, home: 0, max_late: 1, is_divisible: true }
+  amounts = [Amount { ..two, quantity: 4, home: 1 }, two, Amount { ..two, priority: 1 }]
+  rescue = make_way([0, 4, 2], amounts, :later)
+  expect moved(rescue) == [(a, 2, 1, 2, c)]
+  expect placed(rescue) == [(a, 2, 1), (c, 2, 1), (a, 2, 2)]
+  expect rescue.plan.unserved == [Unserved { amount: b, quantity: 2, expired_after: 1 }]
+  expect rescue.plan.backlog == [4, 2, 0] and rescue.plan.spare == [0, 0, 0]
+}
+
+test "a second round uses room that the first one opened" {
+  amounts = [
+    Amount { quantity: 3, home: 0, priority: 1 },
+    Amount { quantity: 3, home: 0, priority: 2, max_late: 1 },
+    Amount { quantity: 5, home: 1, priority: 2, max_late: 1 },
+    Amount { quantity: 2, home: 1 },
+  ]
+
+  rescue = make_way([3, 5, 5], amounts, :later)
+  expect moved(rescue) == [(c, 5, 1, 2, d), (b, 3, 0, 1, a)]
+  expect placed(rescue) == [(a, 3, 0), (d, 2, 1), (b, 3, 1), (c, 5, 2)]
+  expect rescue.plan.unserved.is_empty()
+  expect rescue.plan.backlog == [3, 5, 0] and rescue.plan.spare == [0, 0, 0]
+}
+
+test "a chain may end in a whole move, and the room beyond the need becomes spare" {
+  amounts = [
+    Amount { quantity: 3, home: 0, priority: 1, max_late: 1, is_divisible: true },
+    Amount { quantity: 2, home: 0 },
+    Amount { quantity: 7, home: 1, max_late: 1 },
+  ]
+
+  rescue = make_way([3, 7, 7], amounts, :later)
+  expect moved(rescue) == [(c, 7, 1, 2, b), (a, 2, 0, 1, b)]
+  expect placed(rescue) == [(a, 1, 0), (b, 2, 0), (a, 2, 1), (c, 7, 2)]
+  expect rescue.plan.unserved.is_empty()
+  expect rescue.plan.backlog == [2, 7, 0] and rescue.plan.spare == [0, 5, 0]
+}
+
 test "if nothing can be rescued, the plan is that of spill" {
   amounts = [
     Amount { quantity: 5, home: 1, priority: 9, max_early: 1, max_late: 1, is_divisible: true },
