@@ -1,5 +1,6 @@
-// Compares the package with a slow model, which hands out one unit or one whole amount at a time.
-import overflow { Amount, Direction, Placement, Plan, Unserved }
+// Compares the package with slow models. That of `spill` hands out one unit or one whole amount at
+// a time, and that of `make_way` tries every chain of one move, then of two, and so on.
+import overflow { Amount, Direction, Move, Placement, Plan, Rescue, Unserved }
 import random
 
 fn can_reach(amount: Amount, period: Int, direction: Direction) -> Bool {
@@ -64,7 +65,16 @@ fn model(capacities: [Int], amounts: [Amount], direction: Direction) -> Plan {
     }
   }
 
-  // Walks through time, with each amount's waiting units on a shelf.
+  report(served, spare, amounts, direction)
+}
+
+// Walks through time, with each amount's waiting units on a shelf.
+fn report(
+  served: [List<Placement>],
+  spare: [Int],
+  amounts: [Amount],
+  direction: Direction,
+) -> Plan {
   var shelf = List.filled(amounts.size, 0), backlog = List<Int>()
   var unserved = List.filled_by(amounts.size, index => Unserved {
     amount: index,
@@ -72,7 +82,7 @@ fn model(capacities: [Int], amounts: [Amount], direction: Direction) -> Plan {
     expired_after: none,
   })
 
-  for period in 0..capacities.size {
+  for period in 0..served.size {
     for part in served[period] { shelf[part.amount] -= part.quantity }
     for index, amount in amounts {
       if amount.home == period { shelf[index] += amount.quantity }
@@ -91,6 +101,106 @@ fn model(capacities: [Int], amounts: [Amount], direction: Direction) -> Plan {
   for index, units in shelf { unserved[index].quantity += units }
   unserved.retain(part => part.quantity > 0)
   Plan { placements: served.flat_map(parts => parts), unserved, backlog, spare }
+}
+
+// `held` has how much of each amount is in each period, and `choices` each amount's own order.
+type Grid {
+  capacities: [Int],
+  amounts: [Amount],
+  by_rank: List<Size>,
+  choices: List<List<Size>>,
+  held: List<List<Int>>,
+  moves: List<Move>,
+}
+
+fn Grid.spare(self, period: Size) -> Int { @capacities[period] - @held.sum(row => row[period]) }
+
+fn Grid.lacking(self, index: Size) -> Int { @amounts[index].quantity - @held[index].sum() }
+
+// The best chain of just this many moves out of the last period on the path, last move first. Each
+// has the whole placement as its quantity.
+fn Grid.chain(self, helped: Size, path: [Size], length: Int) -> List<Move>? {
+  from = path[path.size - 1]
+  for index in reverse @by_rank {
+    quantity = @held[index][from]
+    if index == helped or quantity == 0 { continue }
+
+    is_divisible = @amounts[index].is_divisible
+    for to in @choices[index] {
+      if path.has(to) { continue }
+
+      move = Move { amount: index, from, to, quantity, made_way_for: helped }
+      if length == 1 {
+        if @spare(to) >= if is_divisible { 1 } else { quantity } { return [move] }
+      } else if is_divisible and @spare(to) == 0 {
+        if @chain(helped, path + [to], length - 1) is some(rest) { return rest + [move] }
+      }
+    }
+  }
+
+  none
+}
+
+fn Grid.use_best_chain(edit self, helped: Size, freed: Size) -> Bool {
+  for length in 1..@capacities.size {
+    chain = @chain(helped, [freed], length) else continue
+    var least = min(@lacking(helped) - @spare(freed), @spare(chain[0].to))
+    for move in chain { least = min(least, move.quantity) }
+    for move in chain {
+      quantity = if @amounts[move.amount].is_divisible { least } else { move.quantity }
+      @held[move.amount][move.from] -= quantity
+      @held[move.amount][move.to] += quantity
+      @moves.push(Move { ..move, quantity })
+    }
+
+    return true
+  }
+
+  false
+}
+
+// It starts from the real `spill`, since a unit at a time would be too slow for huge quantities.
+fn rescue_model(capacities: [Int], amounts: [Amount], direction: Direction) -> Rescue {
+  all_turns = turns(capacities.size, amounts, direction)
+  by_rank = all_turns[..amounts.size].map(turn => turn.0)
+  var choices = List.filled(amounts.size, List<Size>())
+  for (index, period) in all_turns { choices[index].push(period) }
+
+  var held = List.filled(amounts.size, List.filled(capacities.size, 0))
+  for part in overflow.spill(capacities, amounts, direction).placements {
+    held[part.amount][part.period] = part.quantity
+  }
+
+  var grid = Grid { capacities, amounts, by_rank, choices, held, moves: [] }, has_served = true
+  while has_served {
+    has_served = false
+    for index in by_rank {
+      for period in choices[index] {
+        lacking = grid.lacking(index)
+        if lacking == 0 { break }
+
+        before = copy grid
+        while grid.spare(period) < lacking and grid.use_best_chain(index, period) {}
+        taken = min(lacking, grid.spare(period))
+        if amounts[index].is_divisible or taken == lacking {
+          grid.held[index][period] += taken
+          if taken > 0 { has_served = true }
+        } else {
+          grid = before
+        }
+      }
+    }
+  }
+
+  served = List.filled_by(capacities.size, period => {
+    here = by_rank.filter(index => grid.held[index][period] > 0)
+    own = here.filter(index => amounts[index].home == period)
+    spilled = here.filter(index => amounts[index].home != period)
+    (own + spilled).map(amount => Placement { amount, period, quantity: grid.held[amount][period] })
+  })
+
+  spare = List.filled_by(capacities.size, period => grid.spare(period))
+  Rescue { plan: report(served, spare, amounts, direction), moves: grid.moves }
 }
 
 type Few = Int where 0 <= it <= 6
@@ -155,6 +265,8 @@ test "plans with huge limits and priorities match the model" {
   })
 
   expect overflow.spill(capacities, amounts, direction) == model(capacities, amounts, direction)
+  expect overflow.make_way(capacities, amounts, direction)
+    == rescue_model(capacities, amounts, direction)
 }
 
 test "any input is either planned or refused" (
@@ -173,4 +285,56 @@ test "any input is either planned or refused" (
   }
 
   expect is_valid
+}
+
+// Generated values seldom leave both unserved work and room that only a chain can get at.
+test "rescues in nearly full plans match the model" (seed: u32, direction: Direction) {
+  var rng = random.new(seed)
+  for _ in 0..20 {
+    period_count = 2 + rng.below(8)
+    unit = [3, 8, 1 << 56][rng.below(3)]
+    divisible_in_4 = rng.below(5)
+    limit = 2 + rng.below(3)
+    capacities = List.filled_by(period_count, _ => Int(rng.below(3 * unit)))
+    amounts = List.filled_by(period_count * (2 + rng.below(3)), _ => Amount {
+      quantity: rng.below(unit + 1),
+      home: rng.below(period_count),
+      priority: rng.below(3),
+      max_early: rng.below(limit),
+      max_late: if rng.below(20) == 0 { overflow.unlimited } else { rng.below(limit) },
+      is_divisible: rng.below(4) < divisible_in_4,
+    })
+
+    expect overflow.make_way(capacities, amounts, direction)
+      == rescue_model(capacities, amounts, direction)
+  }
+}
+
+// No plan can serve more than the capacity of some periods and all the work that can avoid them.
+test "if all is divisible, the total served meets a bound on every plan" (
+  seed: u32,
+  direction: Direction,
+) {
+  var rng = random.new(seed)
+  capacities = List.filled_by(6, _ => Int(rng.below(16)))
+  amounts = List.filled_by(12, _ => Amount {
+    quantity: rng.below(8),
+    home: rng.below(6),
+    priority: rng.below(9),
+    max_early: rng.below(3),
+    max_late: rng.below(3),
+    is_divisible: true,
+  })
+
+  periods = [0, 1, 2, 3, 4, 5]
+  bounds = List.filled_by(1 << 6, mask => {
+    others = periods.filter(period => ((mask >> period) & 1) == 0)
+    can_avoid = amounts.filter(amount => others.any(period => can_reach(amount, period, direction)))
+    capacities.sum()
+      - others.sum(period => capacities[period])
+      + can_avoid.sum(amount => amount.quantity)
+  })
+
+  plan = overflow.make_way(capacities, amounts, direction).plan
+  expect bounds.min() == plan.placements.sum(part => part.quantity)
 }
