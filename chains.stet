@@ -10,8 +10,10 @@ part of overflow
 // `quantity` is the most that every move on the way there can carry.
 data Step { period: Size, before: Size, amount: Size, quantity: Int }
 
-// Returns the chain's moves from its last back to its first, or none if there's no chain.
-fn Board.find_chain(self, helped: Size, freed: Size) -> List<Move>? {
+// A chain's moves, from its last back to its first, or else the periods that were searched in vain.
+type Search = chain(List<Move>) | dead_end(Span)
+
+fn Board.find_chain(self, helped: Size, freed: Size) -> Search {
   needed = @left[helped] - @spare[freed]
   var steps: List<Step> = [Step { period: freed, before: 0, amount: helped, quantity: needed }]
   var seen = Span { start: freed, end: freed + 1 }, at = 0
@@ -27,7 +29,7 @@ fn Board.find_chain(self, helped: Size, freed: Size) -> List<Move>? {
         carried = min(most, @spare[to])
         quantity = if is_divisible { carried } else { part.quantity }
         last = Move { amount: part.amount, from: step.period, to, quantity, made_way_for: helped }
-        return chain_back(last, steps, at, carried)
+        return :chain(chain_back(last, steps, at, carried))
       }
 
       if is_divisible {
@@ -42,7 +44,7 @@ fn Board.find_chain(self, helped: Size, freed: Size) -> List<Move>? {
     at += 1
   }
 
-  none
+  :dead_end(seen)
 }
 
 // The last move, and then those that led to the step that it leaves, each carrying `quantity`.

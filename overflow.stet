@@ -213,7 +213,7 @@ pub fn make_way(capacities: [Int], amounts: [Amount], direction: Direction) -> R
     fails Problem {
   start = spill(capacities, amounts, direction)
   board = Board.new(capacities, amounts, direction, start.placements)
-  var rounds = Rounds { board, moves: [] }
+  var rounds = Rounds { board }
   rounds.play()
   Rescue { plan: rounds.board.plan(), moves: rounds.moves }
 }

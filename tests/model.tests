@@ -119,7 +119,7 @@ fn Grid.lacking(self, index: Size) -> Int { @amounts[index].quantity - @held[ind
 
 // The best chain of just this many moves out of the last period on the path, last move first. Each
 // has the whole placement as its quantity.
-fn Grid.chain(self, helped: Size, path: [Size], length: Int) -> List<Move>? {
+fn Grid.chain(self, helped: Size, spare: [Int], path: [Size], length: Int) -> List<Move>? {
   from = path[path.size - 1]
   for index in reverse @by_rank {
     quantity = @held[index][from]
@@ -131,9 +131,9 @@ fn Grid.chain(self, helped: Size, path: [Size], length: Int) -> List<Move>? {
 
       move = Move { amount: index, from, to, quantity, made_way_for: helped }
       if length == 1 {
-        if @spare(to) >= if is_divisible { 1 } else { quantity } { return [move] }
-      } else if is_divisible and @spare(to) == 0 {
-        if @chain(helped, path + [to], length - 1) is some(rest) { return rest + [move] }
+        if spare[to] >= if is_divisible { 1 } else { quantity } { return [move] }
+      } else if is_divisible and spare[to] == 0 {
+        if @chain(helped, spare, path + [to], length - 1) is some(rest) { return rest + [move] }
       }
     }
   }
@@ -142,9 +142,12 @@ fn Grid.chain(self, helped: Size, path: [Size], length: Int) -> List<Move>? {
 }
 
 fn Grid.use_best_chain(edit self, helped: Size, freed: Size) -> Bool {
-  for length in 1..@capacities.size {
-    chain = @chain(helped, [freed], length) else continue
-    var least = min(@lacking(helped) - @spare(freed), @spare(chain[0].to))
+  spare = List.filled_by(@capacities.size, period => @spare(period))
+  if (spare[..freed] + spare[freed + 1..]).all(room => room == 0) { return false }
+
+  for length in 1..spare.size {
+    chain = @chain(helped, spare, [freed], length) else continue
+    var least = min(@lacking(helped) - spare[freed], spare[chain[0].to])
     for move in chain { least = min(least, move.quantity) }
     for move in chain {
       quantity = if @amounts[move.amount].is_divisible { least } else { move.quantity }
