@@ -11,9 +11,23 @@ fn Span.covers(self, other: Span) -> Bool { @start <= other.start and other.end 
 
 // All of the periods that it may use.
 fn Amount.whole_reach(self, direction: Direction, period_count: Size) -> Span {
+  proved require is_valid_amount(self, period_count)
+  claim is_reach(result, self, direction, period_count)
+
   first: Side = if direction is :later { :home } else { :earlier }
   last: Side = if direction is :earlier { :home } else { :later }
   Span { start: @reach(first, period_count).0, end: @reach(last, period_count).1 }
+}
+
+spec fn is_reach(span: Span, amount: Amount, direction: Direction, period_count: Int) -> Bool {
+  span.start
+      == (if direction is :later { amount.home } else { max(amount.home - amount.max_early, 0) })
+    and span.end
+      == (if direction is :earlier {
+        amount.home + 1
+      } else {
+        min(amount.home + amount.max_late + 1, period_count)
+      })
 }
 
 type Board {
@@ -33,6 +47,63 @@ type Board {
   // The part of each amount that isn't placed.
   left: List<Int>,
 }
+  claim is_valid_input(@capacities, @amounts)
+  claim @reaches.size == @amounts.size
+    and @ranks.size == @amounts.size
+    and @left.size == @amounts.size
+  claim @periods.size == @capacities.size and @spare.size == @capacities.size
+  claim every index, amount in @amounts {
+    is_reach(@reaches[index], amount, @direction, @capacities.size)
+  }
+  claim is_serving_order(@order, @amounts, @direction)
+  claim every index, rank in @ranks { rank < @order.size and @order[rank] == index }
+  claim every period, parts in @periods {
+    every part in parts {
+      part.period == period and is_allowed(part, @amounts, @capacities.size, @direction)
+    }
+  }
+  claim every parts in @periods { is_by_rank(parts, @ranks) }
+  claim every period, room in @spare {
+    room >= 0 and total_of(@periods[period]) + room == @capacities[period]
+  }
+  claim every index, amount in @amounts {
+    @left[index] >= 0 and placed_in_all(@periods, index) + @left[index] == amount.quantity
+  }
+  claim every index, amount in @amounts {
+    amount.is_divisible or @left[index] == 0 or @left[index] == amount.quantity
+  }
+
+// The order is strict, so no amount is listed twice.
+spec fn is_by_rank(parts: [Placement], ranks: [Size]) -> Bool {
+  (every part in parts { part.amount < ranks.size }) and every j in 0..parts.size {
+    every i in 0..j { ranks[parts[i].amount] < ranks[parts[j].amount] }
+  }
+}
+
+spec fn placed_in_all(periods: [List<Placement>], index: Int) -> Int {
+  periods.sum(parts => placed_of(parts, index))
+}
+
+// How much of an amount is in a period.
+spec fn Board.held(self, index: Int, period: Int) -> Int {
+  if 0 <= period < @periods.size { placed_of(@periods[period], index) } else { 0 }
+}
+
+// Whether this much of an amount would be a placement that's allowed, in a period.
+spec fn Board.allows(self, index: Size, period: Size, quantity: Int) -> Bool {
+  index < @amounts.size
+    and period < @capacities.size
+    and can_reach(@amounts[index], period, @direction)
+    and quantity > 0
+    and (@amounts[index].is_divisible or quantity == @amounts[index].quantity)
+}
+
+spec fn Board.has_input_of(self, other: Board) -> Bool {
+  @capacities == other.capacities
+    and @amounts == other.amounts
+    and @direction == other.direction
+    and @order == other.order
+}
 
 fn Board.new(
   capacities: [Int],
@@ -40,9 +111,32 @@ fn Board.new(
   direction: Direction,
   placements: [Placement],
 ) -> Board {
+  proved require is_valid_input(capacities, amounts)
+  proved require every part in placements { is_allowed(part, amounts, capacities.size, direction) }
+  proved require every index, amount in amounts { placed_of(placements, index) <= amount.quantity }
+  proved require every period, capacity in capacities { load(placements, period) <= capacity }
+  claim result.capacities == capacities
+    and result.amounts == amounts
+    and result.direction == direction
+  claim every index, amount in amounts {
+    result.left[index] == amount.quantity - placed_of(placements, index)
+  }
+
+  claim every index in 0..amounts.size {
+    every period in 0..capacities.size {
+      result.held(index, period) == placed_at(placements, index, period)
+    }
+  }
+
   order = serving_order(amounts, direction)
   var ranks: List<Size> = List.filled(amounts.size, 0)
-  for rank, index in order { ranks[index] = rank }
+  for rank, index in order {
+    invariant every done in order[..rank] {
+      ranks[done] < order.size and order[ranks[done]] == done
+    }
+
+    ranks[index] = rank
+  }
 
   // In this order each goes at the end of its period's list, so a crowded period isn't slow.
   ranked = placements.sorted_by(part => ranks[part.amount])
@@ -58,17 +152,67 @@ fn Board.new(
     left: amounts.map(amount => amount.quantity),
   }
 
-  for part in ranked { board.put(part.amount, part.period, part.quantity) }
+  for at, part in ranked {
+    invariant board.capacities == capacities
+      and board.amounts == amounts
+      and board.direction == direction
+    invariant every index, amount in amounts {
+      board.left[index] == amount.quantity - placed_of(ranked[..at], index)
+    }
+
+    invariant every period, capacity in capacities {
+      board.spare[period] == capacity - load(ranked[..at], period)
+    }
+
+    invariant every index in 0..amounts.size {
+      every period in 0..capacities.size {
+        board.held(index, period) == placed_at(ranked[..at], index, period)
+      }
+    }
+
+    prove placed_of(ranked[..at], part.amount) + part.quantity <= placed_of(ranked, part.amount)
+    prove load(ranked[..at], part.period) + part.quantity <= load(ranked, part.period)
+    board.put(part.amount, part.period, part.quantity)
+  }
+
   board
 }
 
 // Where an amount's placement is in a period's list, or else where it would go.
 fn Board.position(self, index: Size, period: Size) -> Size {
+  proved require index < @amounts.size and period < @capacities.size
+  spec parts = @periods[period]
+  claim result <= parts.size
+  claim every at, part in parts { (at < result) == (@ranks[part.amount] < @ranks[index]) }
+  claim every at, part in parts {
+    if at != result { part.amount != index }
+  }
+
+  claim @held(index, period)
+    == if result < parts.size and parts[result].amount == index {
+      parts[result].quantity
+    } else {
+      0
+    }
+
   @periods[period].partition_point(part => @ranks[part.amount] < @ranks[index])
 }
 
 // Places some of what's left of an amount.
 fn Board.put(edit self, index: Size, period: Size, quantity: Int) {
+  proved require @allows(index, period, quantity) and quantity <= min(@left[index], @spare[period])
+  claim @has_input_of(old self)
+  claim @left == (old @left).with_item_at(index, (old @left)[index] - quantity)
+  claim @spare == (old @spare).with_item_at(period, (old @spare)[period] - quantity)
+  claim every other in 0..@amounts.size {
+    every place in 0..@capacities.size {
+      @held(other, place)
+        == (old self).held(other, place)
+          + if other == index and place == period { quantity } else { 0 }
+    }
+  }
+
+  proof held_is_within_totals(self, index, period)
   at = @position(index, period)
   if at < @periods[period].size and @periods[period][at].amount == index {
     @periods[period][at].quantity += quantity
@@ -82,6 +226,19 @@ fn Board.put(edit self, index: Size, period: Size, quantity: Int) {
 
 // Takes back some or all of a placement.
 fn Board.lift(edit self, index: Size, period: Size, quantity: Int) {
+  proved require @allows(index, period, quantity) and quantity <= @held(index, period)
+  claim @has_input_of(old self)
+  claim @left == (old @left).with_item_at(index, (old @left)[index] + quantity)
+  claim @spare == (old @spare).with_item_at(period, (old @spare)[period] + quantity)
+  claim every other in 0..@amounts.size {
+    every place in 0..@capacities.size {
+      @held(other, place)
+        == (old self).held(other, place)
+          - if other == index and place == period { quantity } else { 0 }
+    }
+  }
+
+  proof held_is_within_totals(self, index, period)
   at = @position(index, period)
   if @periods[period][at].quantity > quantity {
     @periods[period][at].quantity -= quantity
@@ -93,17 +250,144 @@ fn Board.lift(edit self, index: Size, period: Size, quantity: Int) {
   @left[index] += quantity
 }
 
-fn Board.shift(edit self, index: Size, from: Size, to: Size, quantity: Int) {
-  @lift(index, from, quantity)
-  @put(index, to, quantity)
+// Whether a move keeps to its amount's reach, and splits it only if that's allowed.
+spec fn Board.allows_move(self, move: Move) -> Bool {
+  move.from != move.to
+    and @allows(move.amount, move.from, move.quantity)
+    and @allows(move.amount, move.to, move.quantity)
+}
+
+spec fn Board.is_after(self, before: Board, move: Move) -> Bool {
+  @has_input_of(before)
+    and @left == before.left
+    and @spare.size == before.spare.size
+    and (every period, room in @spare { room == before.spare[period] - inflow(move, period) })
+    and every index in 0..@amounts.size {
+      every period in 0..@capacities.size {
+        @held(index, period)
+          == before.held(index, period)
+            + if index == move.amount { inflow(move, period) } else { 0 }
+      }
+    }
+}
+
+fn Board.make(edit self, move: Move) {
+  proved require @allows_move(move)
+  proved require move.quantity <= min(@held(move.amount, move.from), @spare[move.to])
+  claim @is_after(old self, move)
+
+  @lift(move.amount, move.from, move.quantity)
+  @put(move.amount, move.to, move.quantity)
+}
+
+fn Board.placements(self) -> List<Placement> {
+  claim every part in result { is_allowed(part, @amounts, @capacities.size, @direction) }
+  claim has_no_repeats(result)
+  claim is_in_period_order(result)
+  claim is_ranked_in_each_period(result, @amounts, @direction)
+  claim every index in 0..@amounts.size {
+    placed_of(result, index) == placed_in_all(@periods, index)
+  }
+
+  claim every period, parts in @periods { load(result, period) == total_of(parts) }
+  claim every index in 0..@amounts.size {
+    every period in 0..@capacities.size { placed_at(result, index, period) == @held(index, period) }
+  }
+
+  var all = List<Placement>()
+  for period in 0..@periods.size {
+    invariant every part in all {
+      part.period < period and is_allowed(part, @amounts, @capacities.size, @direction)
+    }
+
+    invariant has_no_repeats(all)
+    invariant is_in_period_order(all)
+    invariant is_ranked_in_each_period(all, @amounts, @direction)
+    invariant every index in 0..@amounts.size {
+      placed_of(all, index) == placed_in_all(@periods[..period], index)
+    }
+
+    invariant every each in 0..@capacities.size {
+      load(all, each) == if each < period { total_of(@periods[each]) } else { 0 }
+    }
+
+    invariant every index in 0..@amounts.size {
+      every each in 0..@capacities.size {
+        placed_at(all, index, each) == if each < period { @held(index, each) } else { 0 }
+      }
+    }
+
+    all.append(@listed_in(period))
+  }
+
+  all
+}
+
+// A period's placements, with its own amounts before the spilled ones.
+fn Board.listed_in(self, period: Size) -> List<Placement> {
+  proved require period < @capacities.size
+  claim every part in result {
+    part.period == period and is_allowed(part, @amounts, @capacities.size, @direction)
+  }
+
+  claim has_no_repeats(result)
+  claim is_ranked_in_each_period(result, @amounts, @direction)
+  claim every index in 0..@amounts.size { placed_of(result, index) == @held(index, period) }
+  claim every each in 0..@capacities.size {
+    load(result, each) == if each == period { total_of(@periods[period]) } else { 0 }
+  }
+
+  claim every index in 0..@amounts.size {
+    every each in 0..@capacities.size {
+      placed_at(result, index, each) == if each == period { @held(index, period) } else { 0 }
+    }
+  }
+
+  @periods[period].sorted_by(part => @amounts[part.amount].home != period)
 }
 
 fn Board.plan(self) -> Plan {
-  placements = @periods.flatten().sorted_by(part => {
-    (part.period, part.period != @amounts[part.amount].home, @ranks[part.amount])
-  })
+  claim is_sound(result, @capacities, @amounts, @direction)
+  claim result.spare == @spare
+  claim every part in result.unserved { @left[part.amount] > 0 }
+  claim every index, amount in @amounts {
+    placed_of(result.placements, index) + @left[index] == amount.quantity
+  }
+
+  claim every index in 0..@amounts.size {
+    every period in 0..@capacities.size {
+      placed_at(result.placements, index, period) == @held(index, period)
+    }
+  }
+
+  placements = @placements()
+  proof totals_add_up(placements, @amounts, @left)
 
   unserved = list_unserved(@left, @amounts, @direction, @capacities.size)
   backlog = backlog_of(placements, unserved, @amounts, @direction, @capacities.size)
   Plan { placements, unserved, backlog, spare: @spare }
+}
+
+proof fn held_is_within_totals(board: Board, index: Size, period: Size) {
+  require index < board.amounts.size and period < board.capacities.size
+  claim 0 <= board.held(index, period) <= placed_in_all(board.periods, index)
+  claim board.held(index, period) <= total_of(board.periods[period])
+
+  prove every parts in board.periods { placed_of(parts, index) >= 0 }
+}
+
+// The parts of each amount add up, and so do those of all of them.
+proof fn totals_add_up(placements: [Placement], amounts: [Amount], left: [Int]) {
+  require left.size == amounts.size and every part in placements { part.amount < amounts.size }
+  require every index, amount in amounts {
+    placed_of(placements, index) + left[index] == amount.quantity
+  }
+
+  claim total_of(placements) + left.sum() == amounts.sum(amount => amount.quantity)
+
+  prove every count in 0..=amounts.size {
+    placements.sum(part => if part.amount < count { part.quantity } else { 0 })
+        + left[..count].sum()
+      == amounts[..count].sum(amount => amount.quantity)
+  }
 }

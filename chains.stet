@@ -13,13 +13,81 @@ data Step { period: Size, before: Size, amount: Size, quantity: Int }
 // A chain's moves, from its last back to its first, or else the periods that were searched in vain.
 type Search = chain(List<Move>) | dead_end(Span)
 
+// Each move can be made in its turn, and the last of them leaves the period being freed.
+spec fn Board.is_chain(self, moves: [Move], helped: Size, freed: Size) -> Bool {
+  moves.size > 0
+    and (every move in moves { @can_help(move, helped) and move.to != freed })
+    and moves[0].quantity <= (@spare.get(moves[0].to) else 0)
+    and is_linked(moves)
+    and moves[moves.size - 1].from == freed
+}
+
+spec fn Board.can_help(self, move: Move, helped: Size) -> Bool {
+  @allows_move(move)
+    and move.quantity <= @held(move.amount, move.from)
+    and move.amount != helped
+    and move.made_way_for == helped
+}
+
+// Each move goes into room that the one before it has freed, and no two leave the same period.
+spec fn is_linked(moves: [Move]) -> Bool {
+  (every at in 1..moves.size {
+    moves[at].to == moves[at - 1].from and moves[at].quantity <= moves[at - 1].quantity
+  })
+    and every j in 0..moves.size {
+      every i in 0..j { moves[i].from != moves[j].from }
+    }
+}
+
+// The steps are a tree of different periods, with the one being freed at its root.
+spec fn Board.is_tree(self, steps: [Step], helped: Size, freed: Size) -> Bool {
+  steps.size > 0
+    and steps[0].period == freed
+    and (every step in steps { step.quantity > 0 and step.period < @capacities.size })
+    and (every j in 0..steps.size {
+      every i in 0..j { steps[i].period != steps[j].period }
+    })
+    and every at in 1..steps.size {
+      steps[at].before < at and @is_branch(steps[steps[at].before], steps[at], helped)
+    }
+}
+
+spec fn Board.is_branch(self, from: Step, step: Step, helped: Size) -> Bool {
+  @allows(step.amount, from.period, step.quantity)
+    and @allows(step.amount, step.period, step.quantity)
+    and @amounts[step.amount].is_divisible
+    and step.amount != helped
+    and step.quantity <= min(from.quantity, @held(step.amount, from.period))
+}
+
 fn Board.find_chain(self, helped: Size, freed: Size) -> Search {
+  proved require helped < @amounts.size
+    and freed < @capacities.size
+    and @spare[freed] < @left[helped]
+  claim if result is :chain(moves) { @is_chain(moves, helped, freed) }
+  claim if result is :dead_end(span) { span.start <= freed < span.end <= @capacities.size }
+
   needed = @left[helped] - @spare[freed]
   var steps: List<Step> = [Step { period: freed, before: 0, amount: helped, quantity: needed }]
   var seen = Span { start: freed, end: freed + 1 }, at = 0
   while at < steps.size {
+    decreases (@capacities.size - seen.end + seen.start, steps.size - at)
+    invariant seen.start <= freed < seen.end <= @capacities.size
+    invariant every each in steps { seen.start <= each.period < seen.end }
+    invariant @is_tree(steps, helped, freed)
+
     step = steps[at]
+    spec was_seen = seen
+    spec step_count = steps.size
     for part in reverse @periods[step.period] {
+      invariant seen.start <= was_seen.start and was_seen.end <= seen.end <= @capacities.size
+      invariant at < steps.size
+        and steps[at] == step
+        and (seen != was_seen or steps.size == step_count)
+      invariant every each in steps { seen.start <= each.period < seen.end }
+      invariant @is_tree(steps, helped, freed)
+
+      prove part.quantity <= @held(part.amount, step.period)
       reach = @reaches[part.amount]
       if part.amount == helped or seen.covers(reach) { continue }
 
@@ -29,12 +97,22 @@ fn Board.find_chain(self, helped: Size, freed: Size) -> Search {
         carried = min(most, @spare[to])
         quantity = if is_divisible { carried } else { part.quantity }
         last = Move { amount: part.amount, from: step.period, to, quantity, made_way_for: helped }
-        return :chain(chain_back(last, steps, at, carried))
+        return :chain(@chain_back(last, steps, at, carried))
       }
 
       if is_divisible {
-        for period in @own_order(part.amount, seen) {
-          steps.push(Step { period, before: at, amount: part.amount, quantity: most })
+        periods = @own_order(part.amount, seen)
+        spec earlier = steps
+        steps.append(periods.map(period => Step {
+          period,
+          before: at,
+          amount: part.amount,
+          quantity: most,
+        }))
+
+        prove every each in earlier.size..steps.size {
+          steps[each].period == periods[each - earlier.size]
+            and @is_branch(step, steps[each], helped)
         }
 
         seen = Span { start: min(seen.start, reach.start), end: max(seen.end, reach.end) }
@@ -48,9 +126,28 @@ fn Board.find_chain(self, helped: Size, freed: Size) -> Search {
 }
 
 // The last move, and then those that led to the step that it leaves, each carrying `quantity`.
-fn chain_back(last: Move, steps: [Step], end: Size, quantity: Int) -> List<Move> {
+fn Board.chain_back(self, last: Move, steps: [Step], end: Size, quantity: Int) -> List<Move> {
+  spec helped = last.made_way_for
+  proved require end < steps.size and @is_tree(steps, helped, steps[0].period)
+  proved require @can_help(last, helped) and last.quantity <= @spare[last.to]
+  proved require last.from == steps[end].period and last.to != steps[0].period
+  proved require 0 < quantity <= min(last.quantity, steps[end].quantity)
+  claim @is_chain(result, helped, steps[0].period)
+
   var chain: List<Move> = [last], at = end
   while at > 0 {
+    decreases at
+    invariant at < steps.size and quantity <= steps[at].quantity
+    invariant chain.size > 0 and chain[0] == last
+    invariant chain[chain.size - 1].from == steps[at].period
+      and chain[chain.size - 1].quantity >= quantity
+    invariant every move in chain { @can_help(move, helped) and move.to != steps[0].period }
+    invariant every move in chain {
+      every earlier in 0..at { steps[earlier].period != move.from }
+    }
+
+    invariant is_linked(chain)
+
     step = steps[at]
     from = steps[step.before].period
     chain.push(Move { ..last, amount: step.amount, from, to: step.period, quantity })
@@ -62,6 +159,18 @@ fn chain_back(last: Move, steps: [Step], end: Size, quantity: Int) -> List<Move>
 
 // The first period in an amount's own order that has room for any of it, apart from those skipped.
 fn Board.first_room(self, index: Size, skipped: Span) -> Size? {
+  proved require index < @amounts.size
+  spec reach = @reaches[index]
+  claim if result is some(period) {
+    reach.start <= period < reach.end
+      and not (skipped.start <= period < skipped.end)
+      and is_enough(@spare[period], @amounts[index])
+  } else {
+    every period in reach.start..reach.end {
+      skipped.start <= period < skipped.end or not is_enough(@spare[period], @amounts[index])
+    }
+  }
+
   amount = @amounts[index]
   var best: Size? = none
   for period in @reaches[index].start..@reaches[index].end {
@@ -79,8 +188,26 @@ fn Board.first_room(self, index: Size, skipped: Span) -> Size? {
 
 // The periods in an amount's reach, in the order that it tries them, apart from those skipped.
 fn Board.own_order(self, index: Size, skipped: Span) -> List<Size> {
+  proved require index < @amounts.size
+  spec reach = @reaches[index]
+  claim every period in result {
+    reach.start <= period < reach.end and not (skipped.start <= period < skipped.end)
+  }
+
+  claim every period in reach.start..reach.end {
+    skipped.start <= period < skipped.end or result.has(period)
+  }
+
+  claim every j in 0..result.size {
+    every i in 0..j { result[i] != result[j] }
+  }
+
   var periods = List<Size>()
   for period in @reaches[index].start..@reaches[index].end {
+    invariant every j in 0..periods.size {
+      periods[j] < period and every i in 0..j { periods[i] != periods[j] }
+    }
+
     if not skipped.has(period) { periods.push(period) }
   }
 
@@ -90,6 +217,8 @@ fn Board.own_order(self, index: Size, skipped: Span) -> List<Size> {
 
 // A lower one is tried first: home, and then the nearest, on the first side before the second.
 fn Amount.place_in_order(self, period: Size, direction: Direction) -> (Bool, Int) {
+  proved require @home >= 0
+
   is_second_side = match direction {
     :later | :later_then_earlier => period < @home
     :earlier | :earlier_then_later => period > @home

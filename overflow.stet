@@ -211,6 +211,51 @@ pub fn spill(capacities: [Int], amounts: [Amount], direction: Direction) -> Plan
 // Starts from the plan of `spill`, and moves placed work so that unserved work can have its room.
 pub fn make_way(capacities: [Int], amounts: [Amount], direction: Direction) -> Rescue
     fails Problem {
+  claim terminates
+  claim succeeds == is_valid_input(capacities, amounts)
+  claim if fails problem { is_first_fault(problem, capacities, amounts) }
+  claim if succeeds { is_sound(result.plan, capacities, amounts, direction) }
+
+  // Nothing is turned away while there's room for it.
+  claim if succeeds {
+    every part in result.plan.unserved {
+      every period, room in result.plan.spare {
+        if can_reach(amounts[part.amount], period, direction) {
+          not is_enough(room, amounts[part.amount])
+        }
+      }
+    }
+  }
+
+  // Making way costs nobody their work.
+  claim if succeeds {
+    before = spill(capacities, amounts, direction).placements
+    every index in 0..amounts.size {
+      placed_of(result.plan.placements, index) >= placed_of(before, index)
+    }
+  }
+
+  // Nothing else moves: the plan has all that the listed moves make of the first one.
+  claim if succeeds {
+    before = spill(capacities, amounts, direction).placements
+    every index in 0..amounts.size {
+      every period in 0..capacities.size {
+        placed_at(result.plan.placements, index, period)
+          >= placed_at(before, index, period) + moved_in(result.moves, index, period)
+      }
+    }
+  }
+
+  // No move is in vain: each is for another amount, which is served more than it was.
+  claim if succeeds {
+    before = spill(capacities, amounts, direction).placements
+    every move in result.moves {
+      move.made_way_for != move.amount
+        and placed_of(result.plan.placements, move.made_way_for)
+          > placed_of(before, move.made_way_for)
+    }
+  }
+
   start = spill(capacities, amounts, direction)
   board = Board.new(capacities, amounts, direction, start.placements)
   var rounds = Rounds { board }

@@ -11,32 +11,116 @@ type Rounds {
   most_room: Map<Size, Int> = Map(),
 }
 
+// A later state, in which the moves since account for all work that has left a period, and each was
+// for an amount that has since been served more.
+spec fn Rounds.follows(self, start: Board) -> Bool {
+  @board.has_input_of(start)
+    and @board.left.size == start.left.size
+    and (every index, quantity in @board.left { quantity <= start.left[index] })
+    and (every index in 0..start.amounts.size {
+      every period in 0..start.capacities.size {
+        @board.held(index, period) >= start.held(index, period) + moved_in(@moves, index, period)
+      }
+    })
+    and every move in @moves {
+      start.allows_move(move)
+        and move.amount != move.made_way_for
+        and move.made_way_for < start.left.size
+        and @board.left[move.made_way_for] < start.left[move.made_way_for]
+    }
+}
+
+// An amount has had its chance at a period, and nothing has changed since.
+spec fn Rounds.has_tried(self, index: Size, period: Int) -> Bool {
+  @board.spare.get(period) is some(room)
+    and @board.amounts.get(index) is some(amount)
+    and not is_enough(room, amount)
+}
+
+spec fn Rounds.is_done(self, index: Size) -> Bool {
+  @board.left.get(index) == 0
+    or (@board.reaches.get(index) is some(reach)
+      and every period in reach.start..reach.end { @has_tried(index, period) })
+}
+
+// Nothing was served, and what was known to be in vain still is.
+spec fn Rounds.is_idle_since(self, before: Rounds) -> Bool {
+  @board.left == before.board.left and @board.spare == before.board.spare
+}
+
 fn Rounds.play(edit self) {
+  proved require @moves.is_empty()
+  spec start = old @board
+  claim @follows(start)
+  claim every index in 0..@board.amounts.size { @is_done(index) }
+
   loop {
-    lacking = @board.left.sum()
-    for rank in 0..@board.order.size { @take_turn(@board.order[rank]) }
-    if @board.left.sum() == lacking { return }
+    decreases @board.left.sum()
+    invariant @follows(start)
+
+    spec lacking = @board.left.sum()
+    var has_served = false
+    for rank in 0..@board.order.size {
+      invariant @follows(start)
+      invariant @board.left.sum() <= lacking - if has_served { 1 } else { 0 }
+      invariant has_served or every index in start.order[..rank] { @is_done(index) }
+
+      if @take_turn(@board.order[rank], proof_only(start)) { has_served = true }
+    }
+
+    if not has_served { return }
   }
 }
 
-fn Rounds.take_turn(edit self, index: Size) {
-  lacking = @board.left[index]
-  if lacking == 0 { return }
+// Returns whether any more of the amount was served.
+fn Rounds.take_turn(edit self, index: Size, start: ProofOnly<Board>) -> Bool {
+  proved require index < @board.amounts.size and @follows(start)
+  claim @follows(start)
+  claim if result {
+    @board.left.sum() < (old @board).left.sum()
+  } else {
+    @is_idle_since(old self) and @is_done(index)
+  }
 
-  for period in @board.own_order(index, Span { start: 0, end: 0 }) {
-    @try_period(index, period)
+  if @board.left[index] == 0 { return false }
+
+  var has_served = false
+  periods = @board.own_order(index, Span { start: 0, end: 0 })
+  for at, period in periods {
+    invariant @follows(start) and @board.left[index] > 0
+    invariant if has_served {
+      @board.left.sum() < (old @board).left.sum()
+    } else {
+      @is_idle_since(old self) and every done in periods[..at] { @has_tried(index, done) }
+    }
+
+    if @try_period(index, period, start) { has_served = true }
     if @board.left[index] == 0 { break }
   }
 
   // Its searches didn't move its own work, as the next amount's may. That only makes no difference
   // if it was served nothing, since then every period that it could move to is a dead end too.
-  if @board.left[index] < lacking { @most_room.clear() }
+  if has_served { @most_room.clear() }
+  has_served
 }
 
-fn Rounds.try_period(edit self, index: Size, period: Size) {
-  needed = @board.amounts[index].smallest_part()
-  if @most_room.get(period) is some(most) and most < needed { return }
+// Returns whether any more of the amount was served.
+fn Rounds.try_period(edit self, index: Size, period: Size, start: ProofOnly<Board>) -> Bool {
+  proved require index < @board.amounts.size and @board.left[index] > 0 and @follows(start)
+  proved require @board.reaches[index].start <= period < @board.reaches[index].end
+  claim @follows(start)
+  claim if result {
+    @board.left.sum() < (old @board).left.sum()
+  } else {
+    @is_idle_since(old self) and @has_tried(index, period)
+  }
 
+  needed = @board.amounts[index].smallest_part()
+  if @most_room.get(period) is some(most) and max(most, @board.spare[period]) < needed {
+    return false
+  }
+
+  spec before = @board
   var moves = List<Move>()
   dead_end = @board.free_room(index, period, edit moves)
   room = @board.spare[period]
@@ -44,7 +128,7 @@ fn Rounds.try_period(edit self, index: Size, period: Size) {
     @board.put(index, period, min(room, @board.left[index]))
     @moves.append(moves)
     @most_room.clear()
-    return
+    return true
   }
 
   // If no work can leave the periods that were searched, none of them can get more room than this
@@ -54,23 +138,33 @@ fn Rounds.try_period(edit self, index: Size, period: Size) {
   }
 
   @most_room[period] = room
-  @board.undo(moves)
+  @board.undo(moves, proof_only(before))
+  false
 }
 
 // Whether all of the work in some periods has to stay among them.
 fn Board.is_sealed(self, span: Span) -> Bool {
+  proved require span.start <= span.end <= @capacities.size
+
   @periods[span.start..span.end].all(parts => parts.all(part => span.covers(@reaches[part.amount])))
 }
 
 // Moves work out of a period until it has room for all that an amount lacks. If it runs out of
 // chains first, it returns the periods that its last search saw.
 fn Board.free_room(edit self, helped: Size, period: Size, edit moves: List<Move>) -> Span? {
+  proved require helped < @amounts.size and period < @capacities.size and moves.is_empty()
+  claim @comes_from(old self, moves)
+  claim every move in moves { move.amount != helped and move.made_way_for == helped }
+  claim @spare[period] >= (old @spare)[period]
+  claim if result is some(span) { span.start <= period < span.end <= @capacities.size }
+
   while @spare[period] < @left[helped] {
+    decreases @left[helped] - @spare[period]
+    invariant @comes_from(old self, moves) and @spare[period] >= (old @spare)[period]
+    invariant every move in moves { move.amount != helped and move.made_way_for == helped }
+
     match @find_chain(helped, period) {
-      :chain(chain) => {
-        for move in chain { @shift(move.amount, move.from, move.to, move.quantity) }
-        moves.extend(chain)
-      }
+      :chain(chain) => @use_chain(chain, edit moves, proof_only(old self))
       :dead_end(span) => return span
     }
   }
@@ -78,6 +172,105 @@ fn Board.free_room(edit self, helped: Size, period: Size, edit moves: List<Move>
   none
 }
 
-fn Board.undo(edit self, moves: [Move]) {
-  for move in reverse moves { @shift(move.amount, move.to, move.from, move.quantity) }
+fn Board.use_chain(edit self, chain: [Move], edit moves: List<Move>, start: ProofOnly<Board>) {
+  proved require chain.size > 0
+  spec helped = chain[0].made_way_for
+  spec freed = chain[chain.size - 1].from
+  proved require @is_chain(chain, helped, freed) and @comes_from(start, moves)
+  claim moves == old moves + chain and @comes_from(start, moves)
+  claim @spare[freed] > (old @spare)[freed]
+
+  for at, move in chain {
+    invariant @has_input_of(old self)
+    invariant moves == old moves + chain[..at] and @comes_from(start, moves)
+    invariant every later in at..chain.size {
+      chain[later].quantity <= @held(chain[later].amount, chain[later].from)
+    }
+
+    invariant if at < chain.size { chain[at].quantity <= @spare[chain[at].to] }
+    invariant @spare[freed] >= (old @spare)[freed] + if at == chain.size { 1 } else { 0 }
+
+    spec before = self
+    @make(move)
+    proof one_more_move(start, before, self, moves, move)
+    moves.push(move)
+  }
+}
+
+fn Board.undo(edit self, moves: [Move], start: ProofOnly<Board>) {
+  proved require @comes_from(start, moves)
+  claim @comes_from(start, [])
+
+  for at, move in reverse moves {
+    invariant @comes_from(start, moves[..at])
+
+    spec before = self
+    proof last_move_can_be_undone(start, self, moves[..at + 1])
+    @make(Move { ..move, from: move.to, to: move.from })
+    proof one_move_less(start, before, self, moves[..at + 1])
+    prove moves[..at + 1][..at] == moves[..at]
+  }
+}
+
+// What some moves add to a period, of all amounts together.
+spec fn load_moved_in(moves: [Move], period: Int) -> Int { moves.sum(move => inflow(move, period)) }
+
+// The board is what these moves make of an earlier one.
+spec fn Board.comes_from(self, start: Board, moves: [Move]) -> Bool {
+  @has_input_of(start)
+    and @left == start.left
+    and @spare.size == start.spare.size
+    and (every period, room in @spare {
+      room == start.spare[period] - load_moved_in(moves, period)
+    })
+    and (every index in 0..@amounts.size {
+      every period in 0..@capacities.size {
+        @held(index, period) == start.held(index, period) + moved_in(moves, index, period)
+      }
+    })
+    and (every move in moves { start.allows_move(move) })
+    and start.can_go_back(moves)
+}
+
+// Before each move, neither the placement that it adds to nor the room that it adds to was
+// negative.
+spec fn Board.can_go_back(self, moves: [Move]) -> Bool {
+  move = moves.last() else return true
+  earlier = moves[..moves.size - 1]
+  @can_go_back(earlier)
+    and @held(move.amount, move.to) + moved_in(earlier, move.amount, move.to) >= 0
+    and @spare.get(move.from) is some(room)
+    and room >= load_moved_in(earlier, move.from)
+}
+
+proof fn one_more_move(start: Board, before: Board, after: Board, moves: [Move], move: Move) {
+  require before.comes_from(start, moves)
+    and before.allows_move(move)
+    and after.is_after(before, move)
+  claim after.comes_from(start, moves + [move])
+
+  held_is_within_totals(before, move.amount, move.to)
+  prove (moves + [move])[..moves.size] == moves
+}
+
+proof fn last_move_can_be_undone(start: Board, board: Board, moves: [Move]) {
+  require moves.size > 0 and board.comes_from(start, moves)
+
+  spec move = moves[moves.size - 1]
+  claim board.allows_move(move)
+  claim move.quantity <= min(board.held(move.amount, move.to), board.spare[move.from])
+
+  prove moves == moves[..moves.size - 1] + [move]
+}
+
+proof fn one_move_less(start: Board, before: Board, after: Board, moves: [Move]) {
+  require moves.size > 0 and before.comes_from(start, moves)
+
+  spec move = moves[moves.size - 1]
+
+  require before.is_after(after, move)
+
+  claim after.comes_from(start, moves[..moves.size - 1])
+
+  prove moves == moves[..moves.size - 1] + [move]
 }

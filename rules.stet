@@ -1,5 +1,5 @@
-// The terms that the claims on `spill` are written in. None of this is compiled, and it calls none
-// of the code that it judges.
+// The terms that the claims on `spill` and `make_way` are written in. None of this is compiled, and
+// it calls none of the code that it judges.
 
 part of overflow
 
@@ -260,4 +260,54 @@ pub spec fn has_true_expiry(
   last < period_count
     and can_reach(amount, last, direction)
     and not can_reach(amount, last + 1, direction)
+}
+
+pub spec fn total_of(placements: [Placement]) -> Int { placements.sum(part => part.quantity) }
+
+// How much of an amount is placed in one period.
+pub spec fn placed_at(placements: [Placement], amount: Int, period: Int) -> Int {
+  placements.sum(part => if part.amount == amount and part.period == period {
+    part.quantity
+  } else {
+    0
+  })
+}
+
+// What a move adds to a period, which is negative for the one that it leaves.
+pub spec fn inflow(move: Move, period: Int) -> Int {
+  (if move.to == period { move.quantity } else { 0 })
+    - if move.from == period { move.quantity } else { 0 }
+}
+
+// What some moves add to an amount's placement in a period.
+pub spec fn moved_in(moves: [Move], amount: Int, period: Int) -> Int {
+  moves.sum(move => if move.amount == amount { inflow(move, period) } else { 0 })
+}
+
+// A plan keeps its books, its limits and its form, as the claims on `spill` describe them.
+pub spec fn is_sound(
+  plan: Plan,
+  capacities: [Int],
+  amounts: [Amount],
+  direction: Direction,
+) -> Bool {
+  (every index, amount in amounts {
+    placed_of(plan.placements, index) + unserved_of(plan.unserved, index) == amount.quantity
+  })
+    and plan.spare.size == capacities.size
+    and (every period, room in plan.spare {
+      room >= 0 and load(plan.placements, period) + room == capacities[period]
+    })
+    and (every part in plan.placements { is_allowed(part, amounts, capacities.size, direction) })
+    and has_no_repeats(plan.placements)
+    and is_in_period_order(plan.placements)
+    and is_ranked_in_each_period(plan.placements, amounts, direction)
+    and is_in_amount_order(plan.unserved)
+    and (every part in plan.unserved {
+      part.quantity > 0 and has_true_expiry(part, amounts, capacities.size, direction)
+    })
+    and plan.backlog.size == capacities.size
+    and every period, total in plan.backlog {
+      total == waiting_after(period, amounts, direction, plan.placements, plan.unserved)
+    }
 }
