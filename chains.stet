@@ -60,12 +60,43 @@ spec fn Board.is_branch(self, from: Step, step: Step, helped: Size) -> Bool {
     and step.quantity <= min(from.quantity, @held(step.amount, from.period))
 }
 
+// All of these periods are full, but for the one being freed, and no divisible move leaves them.
+spec fn Board.is_dead_end(self, span: Span, helped: Size, freed: Size) -> Bool {
+  span.start <= freed < span.end <= @capacities.size and every period in span.start..span.end {
+    (period == freed or @spare[period] == 0)
+      and every part in @periods[period] { @stays_in(span, part, helped) }
+  }
+}
+
+spec fn Board.stays_in(self, span: Span, part: Placement, helped: Size) -> Bool {
+  reach = @reaches.get(part.amount) else return false
+  part.amount == helped
+    or not @amounts[part.amount].is_divisible
+    or (span.start <= reach.start and reach.end <= span.end)
+}
+
+// Each period in the span has a step, and all but the one being freed are full.
+spec fn Board.has_steps_for(self, span: Span, steps: [Step], freed: Size) -> Bool {
+  every period in span.start..span.end {
+    (period == freed or @spare.get(period) == 0) and any step in steps { step.period == period }
+  }
+}
+
+spec fn Board.has_followed(self, steps: [Step], count: Int, seen: Span, helped: Size) -> Bool {
+  every at, step in steps {
+    if at < count {
+      @periods.get(step.period) is some(parts)
+        and every part in parts { @stays_in(seen, part, helped) }
+    }
+  }
+}
+
 fn Board.find_chain(self, helped: Size, freed: Size) -> Search {
   proved require helped < @amounts.size
     and freed < @capacities.size
     and @spare[freed] < @left[helped]
   claim if result is :chain(moves) { @is_chain(moves, helped, freed) }
-  claim if result is :dead_end(span) { span.start <= freed < span.end <= @capacities.size }
+  claim if result is :dead_end(span) { @is_dead_end(span, helped, freed) }
 
   needed = @left[helped] - @spare[freed]
   var steps: List<Step> = [Step { period: freed, before: 0, amount: helped, quantity: needed }]
@@ -75,17 +106,20 @@ fn Board.find_chain(self, helped: Size, freed: Size) -> Search {
     invariant seen.start <= freed < seen.end <= @capacities.size
     invariant every each in steps { seen.start <= each.period < seen.end }
     invariant @is_tree(steps, helped, freed)
+    invariant @has_steps_for(seen, steps, freed) and @has_followed(steps, at, seen, helped)
 
     step = steps[at]
     spec was_seen = seen
     spec step_count = steps.size
-    for part in reverse @periods[step.period] {
+    for position, part in reverse @periods[step.period] {
       invariant seen.start <= was_seen.start and was_seen.end <= seen.end <= @capacities.size
       invariant at < steps.size
         and steps[at] == step
         and (seen != was_seen or steps.size == step_count)
       invariant every each in steps { seen.start <= each.period < seen.end }
       invariant @is_tree(steps, helped, freed)
+      invariant @has_steps_for(seen, steps, freed) and @has_followed(steps, at, seen, helped)
+      invariant every done in @periods[step.period][position..] { @stays_in(seen, done, helped) }
 
       prove part.quantity <= @held(part.amount, step.period)
       reach = @reaches[part.amount]

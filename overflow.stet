@@ -6,7 +6,7 @@
 
 pub module
 
-part board, chains, draft, report, rounds, rules
+part board, chains, draft, report, rounds, rules, proofs/most
 
 must not panic
 
@@ -235,6 +235,15 @@ pub fn make_way(capacities: [Int], amounts: [Amount], direction: Direction) -> R
     }
   }
 
+  // If every amount is divisible, no plan within the same capacities and reaches serves more.
+  claim if succeeds and are_all_divisible(amounts) {
+    every other: List<Placement> {
+      if is_possible(other, capacities, amounts, direction) {
+        total_of(other) <= total_of(result.plan.placements)
+      }
+    }
+  }
+
   // Nothing else moves: the plan has all that the listed moves make of the first one.
   claim if succeeds {
     before = spill(capacities, amounts, direction).placements
@@ -260,7 +269,16 @@ pub fn make_way(capacities: [Int], amounts: [Amount], direction: Direction) -> R
   board = Board.new(capacities, amounts, direction, start.placements)
   var rounds = Rounds { board }
   rounds.play()
-  Rescue { plan: rounds.board.plan(), moves: rounds.moves }
+  plan = rounds.board.plan()
+  prove every other: List<Placement> {
+    if are_all_divisible(amounts) and is_possible(other, capacities, amounts, direction) {
+      total_of(other) <= total_of(plan.placements)
+    }
+  } by {
+    none_serves_more(rounds, plan.placements, other)
+  }
+
+  Rescue { plan, moves: rounds.moves }
 }
 
 fn check_input(capacities: [Int], amounts: [Amount]) fails Problem {

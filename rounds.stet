@@ -31,10 +31,11 @@ spec fn Rounds.follows(self, start: Board) -> Bool {
 }
 
 // An amount has had its chance at a period, and nothing has changed since.
-spec fn Rounds.has_tried(self, index: Size, period: Int) -> Bool {
+spec fn Rounds.has_tried(self, index: Size, period: Size) -> Bool {
   @board.spare.get(period) is some(room)
     and @board.amounts.get(index) is some(amount)
     and not is_enough(room, amount)
+    and (not are_all_divisible(@board.amounts) or @most_room.has(period))
 }
 
 spec fn Rounds.is_done(self, index: Size) -> Bool {
@@ -45,23 +46,48 @@ spec fn Rounds.is_done(self, index: Size) -> Bool {
 
 // Nothing was served, and what was known to be in vain still is.
 spec fn Rounds.is_idle_since(self, before: Rounds) -> Bool {
-  @board.left == before.board.left and @board.spare == before.board.spare
+  @board.left == before.board.left
+    and @board.spare == before.board.spare
+    and every period in 0..@board.capacities.size {
+      if before.most_room.has(period) { @most_room.has(period) }
+    }
 }
 
+// If all is divisible, the periods in `most_room` are full, and only the amount whose turn it is
+// could move out of them.
+spec fn Rounds.knows_dead_ends(self, helped: Int) -> Bool {
+  not are_all_divisible(@board.amounts) or every period in 0..@board.capacities.size {
+    if @most_room.has(period) {
+      @board.spare[period] == 0 and every part in @board.periods[period] {
+        part.amount == helped or @is_shut_in(part.amount)
+      }
+    }
+  }
+}
+
+spec fn Rounds.is_shut_in(self, index: Size) -> Bool {
+  @board.reaches.get(index) is some(reach)
+    and every period in reach.start..reach.end { @most_room.has(period) }
+}
+
+// For `knows_dead_ends`, between turns.
+const nobody = -1
+
 fn Rounds.play(edit self) {
-  proved require @moves.is_empty()
+  proved require @moves.is_empty() and @most_room.size == 0
   spec start = old @board
   claim @follows(start)
   claim every index in 0..@board.amounts.size { @is_done(index) }
+  claim @knows_dead_ends(nobody)
 
   loop {
     decreases @board.left.sum()
-    invariant @follows(start)
+    invariant @follows(start) and @knows_dead_ends(nobody)
 
     spec lacking = @board.left.sum()
     var has_served = false
     for rank in 0..@board.order.size {
-      invariant @follows(start)
+      invariant @follows(start) and @knows_dead_ends(nobody)
       invariant @board.left.sum() <= lacking - if has_served { 1 } else { 0 }
       invariant has_served or every index in start.order[..rank] { @is_done(index) }
 
@@ -74,8 +100,8 @@ fn Rounds.play(edit self) {
 
 // Returns whether any more of the amount was served.
 fn Rounds.take_turn(edit self, index: Size, start: ProofOnly<Board>) -> Bool {
-  proved require index < @board.amounts.size and @follows(start)
-  claim @follows(start)
+  proved require index < @board.amounts.size and @follows(start) and @knows_dead_ends(nobody)
+  claim @follows(start) and @knows_dead_ends(nobody)
   claim if result {
     @board.left.sum() < (old @board).left.sum()
   } else {
@@ -87,14 +113,24 @@ fn Rounds.take_turn(edit self, index: Size, start: ProofOnly<Board>) -> Bool {
   var has_served = false
   periods = @board.own_order(index, Span { start: 0, end: 0 })
   for at, period in periods {
-    invariant @follows(start) and @board.left[index] > 0
+    invariant @follows(start) and @knows_dead_ends(index) and @board.left[index] > 0
     invariant if has_served {
       @board.left.sum() < (old @board).left.sum()
     } else {
       @is_idle_since(old self) and every done in periods[..at] { @has_tried(index, done) }
     }
 
+    spec before = self
     if @try_period(index, period, start) { has_served = true }
+    prove if not has_served {
+      every done in periods[..at] { @has_tried(index, done) }
+    } by {
+      prove @is_idle_since(before)
+      prove every done in periods[..at] {
+        done < @board.capacities.size and before.has_tried(index, done)
+      }
+    }
+
     if @board.left[index] == 0 { break }
   }
 
@@ -108,7 +144,8 @@ fn Rounds.take_turn(edit self, index: Size, start: ProofOnly<Board>) -> Bool {
 fn Rounds.try_period(edit self, index: Size, period: Size, start: ProofOnly<Board>) -> Bool {
   proved require index < @board.amounts.size and @board.left[index] > 0 and @follows(start)
   proved require @board.reaches[index].start <= period < @board.reaches[index].end
-  claim @follows(start)
+  proved require @knows_dead_ends(index)
+  claim @follows(start) and @knows_dead_ends(index)
   claim if result {
     @board.left.sum() < (old @board).left.sum()
   } else {
@@ -134,7 +171,14 @@ fn Rounds.try_period(edit self, index: Size, period: Size, start: ProofOnly<Boar
   // If no work can leave the periods that were searched, none of them can get more room than this
   // one has gathered from them all.
   if dead_end is some(span) and (room == 0 or @board.is_sealed(span)) {
-    for each in span.start..span.end { @most_room[each] = room }
+    spec known = @most_room
+    for each in span.start..span.end {
+      invariant every other in 0..@board.capacities.size {
+        @most_room.has(other) == (known.has(other) or span.start <= other < each)
+      }
+
+      @most_room[each] = room
+    }
   }
 
   @most_room[period] = room
@@ -156,11 +200,17 @@ fn Board.free_room(edit self, helped: Size, period: Size, edit moves: List<Move>
   claim @comes_from(old self, moves)
   claim every move in moves { move.amount != helped and move.made_way_for == helped }
   claim @spare[period] >= (old @spare)[period]
-  claim if result is some(span) { span.start <= period < span.end <= @capacities.size }
+  claim if moves.is_empty() { identical(self, old self) } else { @spare[period] > 0 }
+  claim if result is some(span) {
+    @is_dead_end(span, helped, period)
+  } else {
+    @spare[period] >= @left[helped]
+  }
 
   while @spare[period] < @left[helped] {
     decreases @left[helped] - @spare[period]
     invariant @comes_from(old self, moves) and @spare[period] >= (old @spare)[period]
+    invariant if moves.is_empty() { identical(self, old self) } else { @spare[period] > 0 }
     invariant every move in moves { move.amount != helped and move.made_way_for == helped }
 
     match @find_chain(helped, period) {
@@ -200,9 +250,11 @@ fn Board.use_chain(edit self, chain: [Move], edit moves: List<Move>, start: Proo
 fn Board.undo(edit self, moves: [Move], start: ProofOnly<Board>) {
   proved require @comes_from(start, moves)
   claim @comes_from(start, [])
+  claim if moves.is_empty() { identical(self, old self) }
 
   for at, move in reverse moves {
     invariant @comes_from(start, moves[..at])
+    invariant if moves.is_empty() { identical(self, old self) }
 
     spec before = self
     proof last_move_can_be_undone(start, self, moves[..at + 1])

@@ -311,3 +311,19 @@ pub spec fn is_sound(
       total == waiting_after(period, amounts, direction, plan.placements, plan.unserved)
     }
 }
+
+pub spec fn are_all_divisible(amounts: [Amount]) -> Bool {
+  every amount in amounts { amount.is_divisible }
+}
+
+// Any way to place some of the work within the capacities and the reaches.
+pub spec fn is_possible(
+  placements: [Placement],
+  capacities: [Int],
+  amounts: [Amount],
+  direction: Direction,
+) -> Bool {
+  (every part in placements { is_allowed(part, amounts, capacities.size, direction) })
+    and (every index, amount in amounts { placed_of(placements, index) <= amount.quantity })
+    and every period, capacity in capacities { load(placements, period) <= capacity }
+}

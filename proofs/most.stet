@@ -1,0 +1,99 @@
+// Shows that once the rounds are over, no plan serves more, if every amount is divisible.
+//
+// The dead ends are full, and hold only amounts that are shut in among them. All other amounts are
+// served in full. Another plan can't put more in those periods, or serve more of those amounts, and
+// each of its placements is one or the other.
+
+part of overflow
+
+proof fn none_serves_more(rounds: Rounds, placements: [Placement], other: [Placement]) {
+  spec board = rounds.board
+  spec period_count = board.capacities.size
+  spec amount_count = board.amounts.size
+
+  require are_all_divisible(board.amounts) and rounds.knows_dead_ends(nobody)
+  require every index in 0..amount_count { rounds.is_done(index) }
+  require every part in placements {
+    is_allowed(part, board.amounts, period_count, board.direction)
+  }
+
+  require every index, amount in board.amounts {
+    placed_of(placements, index) + board.left[index] == amount.quantity
+  }
+
+  require every period, room in board.spare {
+    load(placements, period) + room == board.capacities[period]
+  }
+
+  require every index in 0..amount_count {
+    every period in 0..period_count {
+      placed_at(placements, index, period) == board.held(index, period)
+    }
+  }
+
+  require is_possible(other, board.capacities, board.amounts, board.direction)
+
+  claim total_of(other) <= total_of(placements)
+
+  dead_ends = range_list(0, period_count)
+    .map(period => 0 <= period < period_count and rounds.most_room.has(period))
+  free = range_list(0, amount_count)
+    .map(index => 0 <= index < amount_count and not rounds.is_shut_in(index))
+
+  prove every part in placements { dead_ends[part.period] != free[part.amount] } by {
+    prove placed_at(placements, part.amount, part.period) >= part.quantity
+    prove any each in board.periods[part.period] { each.amount == part.amount }
+  }
+
+  prove every part in other { dead_ends[part.period] or free[part.amount] }
+  prove total_of(placements) == load_in(placements, dead_ends) + served_of(placements, free)
+  prove total_of(other) <= load_in(other, dead_ends) + served_of(other, free)
+  loads_add_up(other, placements, dead_ends)
+  parts_add_up(other, placements, free)
+}
+
+// How much is placed in the chosen periods.
+spec fn load_in(placements: [Placement], is_chosen: [Bool]) -> Int {
+  placements.sum(part => if is_chosen.get(part.period) == true { part.quantity } else { 0 })
+}
+
+// How much is placed of the chosen amounts.
+spec fn served_of(placements: [Placement], is_chosen: [Bool]) -> Int {
+  placements.sum(part => if is_chosen.get(part.amount) == true { part.quantity } else { 0 })
+}
+
+proof fn loads_add_up(less: [Placement], more: [Placement], is_chosen: [Bool]) {
+  require every period, chosen in is_chosen {
+    if chosen { load(less, period) <= load(more, period) }
+  }
+
+  claim load_in(less, is_chosen) <= load_in(more, is_chosen)
+
+  if is_chosen.size > 0 {
+    last = is_chosen.size - 1
+    loads_add_up(less, more, is_chosen[..last])
+    prove load_in(less, is_chosen)
+      == load_in(less, is_chosen[..last]) + if is_chosen[last] { load(less, last) } else { 0 }
+    prove load_in(more, is_chosen)
+      == load_in(more, is_chosen[..last]) + if is_chosen[last] { load(more, last) } else { 0 }
+  }
+}
+
+proof fn parts_add_up(less: [Placement], more: [Placement], is_chosen: [Bool]) {
+  require every index, chosen in is_chosen {
+    if chosen { placed_of(less, index) <= placed_of(more, index) }
+  }
+
+  claim served_of(less, is_chosen) <= served_of(more, is_chosen)
+
+  if is_chosen.size > 0 {
+    last = is_chosen.size - 1
+    parts_add_up(less, more, is_chosen[..last])
+    prove served_of(less, is_chosen)
+      == served_of(less, is_chosen[..last])
+        + if is_chosen[last] { placed_of(less, last) } else { 0 }
+    prove served_of(more, is_chosen)
+      == served_of(more, is_chosen[..last])
+        + if is_chosen[last] { placed_of(more, last) } else { 0 }
+  }
+}
