@@ -131,10 +131,13 @@ fn Board.new(
   order = serving_order(amounts, direction)
   var ranks: List<Size> = List.filled(amounts.size, 0)
   for rank, index in order {
+    invariant ranks.size == amounts.size
     invariant every done in order[..rank] {
       ranks[done] < order.size and order[ranks[done]] == done
     }
 
+    // An importer that says `must not panic` needs this step.
+    prove index < amounts.size
     ranks[index] = rank
   }
 

@@ -54,7 +54,8 @@ spec fn Rounds.is_idle_since(self, before: Rounds) -> Bool {
 }
 
 // If all is divisible, the periods in `most_room` are full, and only the amount whose turn it is
-// could move out of them.
+// could move out of them. This calls ordinary code, so a `proved require` of it would keep an
+// importer from proving `must not panic`.
 spec fn Rounds.knows_dead_ends(self, helped: Int) -> Bool {
   not are_all_divisible(@board.amounts) or every period in 0..@board.capacities.size {
     if @most_room.has(period) {
@@ -73,6 +74,9 @@ spec fn Rounds.is_shut_in(self, index: Size) -> Bool {
 // For `knows_dead_ends`, between turns.
 const nobody = -1
 
+// With a bare `sum` after `decreases`, an importer's `must terminate` can't be proved.
+spec fn Board.lacking(self) -> Int { @left.sum() }
+
 fn Rounds.play(edit self) {
   proved require @moves.is_empty() and @most_room.size == 0
   spec start = old @board
@@ -81,14 +85,14 @@ fn Rounds.play(edit self) {
   claim @knows_dead_ends(nobody)
 
   loop {
-    decreases @board.left.sum()
+    decreases @board.lacking()
     invariant @follows(start) and @knows_dead_ends(nobody)
 
-    spec lacking = @board.left.sum()
+    spec was_lacking = @board.lacking()
     var has_served = false
     for rank in 0..@board.order.size {
       invariant @follows(start) and @knows_dead_ends(nobody)
-      invariant @board.left.sum() <= lacking - if has_served { 1 } else { 0 }
+      invariant @board.lacking() <= was_lacking - if has_served { 1 } else { 0 }
       invariant has_served or every index in start.order[..rank] { @is_done(index) }
 
       if @take_turn(@board.order[rank], proof_only(start)) { has_served = true }
@@ -100,10 +104,11 @@ fn Rounds.play(edit self) {
 
 // Returns whether any more of the amount was served.
 fn Rounds.take_turn(edit self, index: Size, start: ProofOnly<Board>) -> Bool {
-  proved require index < @board.amounts.size and @follows(start) and @knows_dead_ends(nobody)
-  claim @follows(start) and @knows_dead_ends(nobody)
+  proved require index < @board.amounts.size and @follows(start)
+  claim @follows(start)
+  claim if (old self).knows_dead_ends(nobody) { @knows_dead_ends(nobody) }
   claim if result {
-    @board.left.sum() < (old @board).left.sum()
+    @board.lacking() < (old @board).lacking()
   } else {
     @is_idle_since(old self) and @is_done(index)
   }
@@ -113,9 +118,10 @@ fn Rounds.take_turn(edit self, index: Size, start: ProofOnly<Board>) -> Bool {
   var has_served = false
   periods = @board.own_order(index, Span { start: 0, end: 0 })
   for at, period in periods {
-    invariant @follows(start) and @knows_dead_ends(index) and @board.left[index] > 0
+    invariant if (old self).knows_dead_ends(nobody) { @knows_dead_ends(index) }
+    invariant @follows(start) and @board.left[index] > 0
     invariant if has_served {
-      @board.left.sum() < (old @board).left.sum()
+      @board.lacking() < (old @board).lacking()
     } else {
       @is_idle_since(old self) and every done in periods[..at] { @has_tried(index, done) }
     }
@@ -144,10 +150,10 @@ fn Rounds.take_turn(edit self, index: Size, start: ProofOnly<Board>) -> Bool {
 fn Rounds.try_period(edit self, index: Size, period: Size, start: ProofOnly<Board>) -> Bool {
   proved require index < @board.amounts.size and @board.left[index] > 0 and @follows(start)
   proved require @board.reaches[index].start <= period < @board.reaches[index].end
-  proved require @knows_dead_ends(index)
-  claim @follows(start) and @knows_dead_ends(index)
+  claim @follows(start)
+  claim if (old self).knows_dead_ends(index) { @knows_dead_ends(index) }
   claim if result {
-    @board.left.sum() < (old @board).left.sum()
+    @board.lacking() < (old @board).lacking()
   } else {
     @is_idle_since(old self) and @has_tried(index, period)
   }
