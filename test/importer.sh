@@ -1,5 +1,5 @@
 #!/bin/sh
-# Adds the package to a new program, and releases README.md's example with panics and endless loops
+# Adds the package to a new program, and releases README.md's examples with panics and endless loops
 # ruled out. An importer proves less of the package than we do, so the demo can't show this.
 set -eu
 
@@ -15,9 +15,13 @@ block() {
 stet new "$work/app" tool empty
 cd "$work/app"
 stet add "$package" local/overflow
-{ printf 'must not panic\nmust terminate\n\n'; block 1; } > src/main.stet
-stet release
 
-block 2 > expected
-out/main > printed
-diff expected printed
+# Each example is followed by what it prints.
+for example in 1 3; do
+  { printf 'must not panic\nmust terminate\n\n'; block "$example"; } > src/main.stet
+  stet release
+
+  block $((example + 1)) > expected
+  out/main > printed
+  diff expected printed
+done
