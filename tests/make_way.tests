@@ -142,6 +142,36 @@ test "a chain may end in a whole move, and the room beyond the need becomes spar
   expect rescue.plan.backlog == [2, 7, 0] and rescue.plan.spare == [0, 5, 0]
 }
 
+test "late work may move back toward its home" {
+  amounts = [
+    Amount { quantity: 5, home: 0, priority: 3, max_late: 3 },
+    Amount { quantity: 3, home: 0, priority: 2, max_late: 2 },
+    Amount { quantity: 1, home: 0, priority: 1 },
+    Amount { quantity: 3, home: 1, max_late: 1 },
+  ]
+
+  rescue = make_way([5, 0, 3, 5], amounts, :later)
+  expect moved(rescue) == [(a, 5, 0, 3, c), (b, 3, 2, 0, d)]
+  expect placed(rescue) == [(b, 3, 0), (c, 1, 0), (d, 3, 2), (a, 5, 3)]
+}
+
+test "the quantities may add up to the largest Int, and each capacity may be as large" {
+  most = Int.max_value()
+  amounts = [
+    Amount {
+      quantity: most / 2 + 1,
+      home: 0,
+      priority: 1,
+      max_late: overflow.unlimited,
+      is_divisible: true,
+    },
+    Amount { quantity: most / 2, home: 0, is_divisible: each(false, true) },
+  ]
+
+  rescue = make_way([most / 2 + 1, most, most], amounts, :later)
+  expect moved(rescue) == [(a, most / 2, 0, 1, b)] and rescue.plan.unserved.is_empty()
+}
+
 test "if nothing can be rescued, the plan is that of spill" {
   amounts = [
     Amount { quantity: 5, home: 1, priority: 9, max_early: 1, max_late: 1, is_divisible: true },
