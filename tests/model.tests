@@ -313,6 +313,25 @@ test "rescues in nearly full plans match the model" (seed: u32, direction: Direc
   }
 }
 
+// About one drawn plan in a million needs this.
+test "a dead end is searched again once the plan has changed, even within a turn" {
+  capacities = [11, 11, 8, 3]
+  amounts = [
+    Amount { quantity: 1, home: 2, priority: 2, max_early: 1, is_divisible: true },
+    Amount { quantity: 1, home: 3, priority: 2, max_early: 2 },
+    Amount { quantity: 4, home: 2, priority: 1, max_late: 2, is_divisible: true },
+    Amount { quantity: 4, home: 1, priority: 2, max_early: 1, max_late: 1 },
+    Amount { quantity: 5, home: 2, priority: 1, max_early: 2, max_late: 1 },
+    Amount { quantity: 7, home: 1, priority: 2 },
+    Amount { quantity: 4, home: 2, max_early: 1 },
+    Amount { quantity: 4, home: 3, priority: 1, is_divisible: true },
+    Amount { quantity: 7, home: 0, priority: 2, max_early: 1, max_late: 1 },
+  ]
+
+  expect overflow.make_way(capacities, amounts, :later_then_earlier)
+    == rescue_model(capacities, amounts, :later_then_earlier)
+}
+
 // No plan can serve more than the capacity of some periods and all the work that can avoid them.
 test "if all is divisible, the total served meets a bound on every plan" (
   seed: u32,
