@@ -370,27 +370,3 @@ fn Board.plan(self) -> Plan {
   backlog = backlog_of(placements, unserved, @amounts, @direction, @capacities.size)
   Plan { placements, unserved, backlog, spare: @spare }
 }
-
-proof fn held_is_within_totals(board: Board, index: Size, period: Size) {
-  require index < board.amounts.size and period < board.capacities.size
-  claim 0 <= board.held(index, period) <= placed_in_all(board.periods, index)
-  claim board.held(index, period) <= total_of(board.periods[period])
-
-  prove every parts in board.periods { placed_of(parts, index) >= 0 }
-}
-
-// The parts of each amount add up, and so do those of all of them.
-proof fn totals_add_up(placements: [Placement], amounts: [Amount], left: [Int]) {
-  require left.size == amounts.size and every part in placements { part.amount < amounts.size }
-  require every index, amount in amounts {
-    placed_of(placements, index) + left[index] == amount.quantity
-  }
-
-  claim total_of(placements) + left.sum() == amounts.sum(amount => amount.quantity)
-
-  prove every count in 0..=amounts.size {
-    placements.sum(part => if part.amount < count { part.quantity } else { 0 })
-        + left[..count].sum()
-      == amounts[..count].sum(amount => amount.quantity)
-  }
-}

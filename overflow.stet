@@ -1,12 +1,13 @@
 // Spills amounts that exceed each period's capacity into later or earlier periods, by priority and
-// within shelf lives, and shows where every unit ended up.
+// within shelf lives, and shows where every unit ended up. It can also move placed work, to make
+// way for work that would be lost.
 //
 // A period is a position in the list of capacities, and an amount is known by its position in the
 // list of amounts. Both count from 0.
 
 pub module
 
-part board, chains, draft, report, rounds, rules, proofs/most
+part board, chains, draft, freeing, report, rounds, rules, proofs/books, proofs/most
 
 must not panic
 
@@ -214,6 +215,8 @@ pub fn make_way(capacities: [Int], amounts: [Amount], direction: Direction) -> R
   claim terminates
   claim succeeds == is_valid_input(capacities, amounts)
   claim if fails problem { is_first_fault(problem, capacities, amounts) }
+
+  // No unit is lost, no limit is passed, and the plan has the form that `spill` gives it.
   claim if succeeds { is_sound(result.plan, capacities, amounts, direction) }
 
   // Nothing is turned away while there's room for it.

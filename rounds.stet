@@ -198,137 +198,3 @@ fn Board.is_sealed(self, span: Span) -> Bool {
 
   @periods[span.start..span.end].all(parts => parts.all(part => span.covers(@reaches[part.amount])))
 }
-
-// Moves work out of a period until it has room for all that an amount lacks. If it runs out of
-// chains first, it returns the periods that its last search saw.
-fn Board.free_room(edit self, helped: Size, period: Size, edit moves: List<Move>) -> Span? {
-  proved require helped < @amounts.size and period < @capacities.size and moves.is_empty()
-  claim @comes_from(old self, moves)
-  claim every move in moves { move.amount != helped and move.made_way_for == helped }
-  claim @spare[period] >= (old @spare)[period]
-  claim if moves.is_empty() { identical(self, old self) } else { @spare[period] > 0 }
-  claim if result is some(span) {
-    @is_dead_end(span, helped, period)
-  } else {
-    @spare[period] >= @left[helped]
-  }
-
-  while @spare[period] < @left[helped] {
-    decreases @left[helped] - @spare[period]
-    invariant @comes_from(old self, moves) and @spare[period] >= (old @spare)[period]
-    invariant if moves.is_empty() { identical(self, old self) } else { @spare[period] > 0 }
-    invariant every move in moves { move.amount != helped and move.made_way_for == helped }
-
-    match @find_chain(helped, period) {
-      :chain(chain) => @use_chain(chain, edit moves, proof_only(old self))
-      :dead_end(span) => return span
-    }
-  }
-
-  none
-}
-
-fn Board.use_chain(edit self, chain: [Move], edit moves: List<Move>, start: ProofOnly<Board>) {
-  proved require chain.size > 0
-  spec helped = chain[0].made_way_for
-  spec freed = chain[chain.size - 1].from
-  proved require @is_chain(chain, helped, freed) and @comes_from(start, moves)
-  claim moves == old moves + chain and @comes_from(start, moves)
-  claim @spare[freed] > (old @spare)[freed]
-
-  for at, move in chain {
-    invariant @has_input_of(old self)
-    invariant moves == old moves + chain[..at] and @comes_from(start, moves)
-    invariant every later in at..chain.size {
-      chain[later].quantity <= @held(chain[later].amount, chain[later].from)
-    }
-
-    invariant if at < chain.size { chain[at].quantity <= @spare[chain[at].to] }
-    invariant @spare[freed] >= (old @spare)[freed] + if at == chain.size { 1 } else { 0 }
-
-    spec before = self
-    @make(move)
-    proof one_more_move(start, before, self, moves, move)
-    moves.push(move)
-  }
-}
-
-fn Board.undo(edit self, moves: [Move], start: ProofOnly<Board>) {
-  proved require @comes_from(start, moves)
-  claim @comes_from(start, [])
-  claim if moves.is_empty() { identical(self, old self) }
-
-  for at, move in reverse moves {
-    invariant @comes_from(start, moves[..at])
-    invariant if moves.is_empty() { identical(self, old self) }
-
-    spec before = self
-    proof last_move_can_be_undone(start, self, moves[..at + 1])
-    @make(Move { ..move, from: move.to, to: move.from })
-    proof one_move_less(start, before, self, moves[..at + 1])
-    prove moves[..at + 1][..at] == moves[..at]
-  }
-}
-
-// What some moves add to a period, of all amounts together.
-spec fn load_moved_in(moves: [Move], period: Int) -> Int { moves.sum(move => inflow(move, period)) }
-
-// The board is what these moves make of an earlier one.
-spec fn Board.comes_from(self, start: Board, moves: [Move]) -> Bool {
-  @has_input_of(start)
-    and @left == start.left
-    and @spare.size == start.spare.size
-    and (every period, room in @spare {
-      room == start.spare[period] - load_moved_in(moves, period)
-    })
-    and (every index in 0..@amounts.size {
-      every period in 0..@capacities.size {
-        @held(index, period) == start.held(index, period) + moved_in(moves, index, period)
-      }
-    })
-    and (every move in moves { start.allows_move(move) })
-    and start.can_go_back(moves)
-}
-
-// Before each move, neither the placement that it adds to nor the room that it adds to was
-// negative.
-spec fn Board.can_go_back(self, moves: [Move]) -> Bool {
-  move = moves.last() else return true
-  earlier = moves[..moves.size - 1]
-  @can_go_back(earlier)
-    and @held(move.amount, move.to) + moved_in(earlier, move.amount, move.to) >= 0
-    and @spare.get(move.from) is some(room)
-    and room >= load_moved_in(earlier, move.from)
-}
-
-proof fn one_more_move(start: Board, before: Board, after: Board, moves: [Move], move: Move) {
-  require before.comes_from(start, moves)
-    and before.allows_move(move)
-    and after.is_after(before, move)
-  claim after.comes_from(start, moves + [move])
-
-  held_is_within_totals(before, move.amount, move.to)
-  prove (moves + [move])[..moves.size] == moves
-}
-
-proof fn last_move_can_be_undone(start: Board, board: Board, moves: [Move]) {
-  require moves.size > 0 and board.comes_from(start, moves)
-
-  spec move = moves[moves.size - 1]
-  claim board.allows_move(move)
-  claim move.quantity <= min(board.held(move.amount, move.to), board.spare[move.from])
-
-  prove moves == moves[..moves.size - 1] + [move]
-}
-
-proof fn one_move_less(start: Board, before: Board, after: Board, moves: [Move]) {
-  require moves.size > 0 and before.comes_from(start, moves)
-
-  spec move = moves[moves.size - 1]
-
-  require before.is_after(after, move)
-
-  claim after.comes_from(start, moves[..moves.size - 1])
-
-  prove moves == moves[..moves.size - 1] + [move]
-}
