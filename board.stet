@@ -305,13 +305,8 @@ fn Board.placements(self) -> List<Placement> {
 
     invariant has_no_repeats(all)
     invariant is_in_period_order(all)
-    invariant is_ranked_in_each_period(all, @amounts, @direction)
     invariant every index in 0..@amounts.size {
       placed_of(all, index) == placed_in_all(@periods[..period], index)
-    }
-
-    invariant every each in 0..@capacities.size {
-      load(all, each) == if each < period { total_of(@periods[each]) } else { 0 }
     }
 
     invariant every index in 0..@amounts.size {

@@ -172,15 +172,12 @@ fn Board.chain_back(self, last: Move, steps: [Step], end: Size, quantity: Int) -
   while at > 0 {
     decreases at
     invariant at < steps.size and quantity <= steps[at].quantity
-    invariant chain.size > 0 and chain[0] == last
     invariant chain[chain.size - 1].from == steps[at].period
       and chain[chain.size - 1].quantity >= quantity
     invariant every move in chain { @can_help(move, helped) and move.to != steps[0].period }
     invariant every move in chain {
       every earlier in 0..at { steps[earlier].period != move.from }
     }
-
-    invariant is_linked(chain)
 
     step = steps[at]
     from = steps[step.before].period

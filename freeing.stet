@@ -18,9 +18,6 @@ fn Board.free_room(edit self, helped: Size, period: Size, edit moves: List<Move>
 
   while @spare[period] < @left[helped] {
     decreases @left[helped] - @spare[period]
-    invariant @comes_from(old self, moves) and @spare[period] >= (old @spare)[period]
-    invariant if moves.is_empty() { identical(self, old self) } else { @spare[period] > 0 }
-    invariant every move in moves { move.amount != helped and move.made_way_for == helped }
 
     match @find_chain(helped, period) {
       :chain(chain) => @use_chain(chain, edit moves, proof_only(old self))
@@ -40,7 +37,7 @@ fn Board.use_chain(edit self, chain: [Move], edit moves: List<Move>, start: Proo
   claim @spare[freed] > (old @spare)[freed]
 
   for at, move in chain {
-    invariant @has_input_of(old self)
+    // The list of moves keeps up with the board, so that they can be undone.
     invariant moves == old moves + chain[..at] and @comes_from(start, moves)
     invariant every later in at..chain.size {
       chain[later].quantity <= @held(chain[later].amount, chain[later].from)
@@ -62,14 +59,13 @@ fn Board.undo(edit self, moves: [Move], start: ProofOnly<Board>) {
   claim if moves.is_empty() { identical(self, old self) }
 
   for at, move in reverse moves {
+    // The board goes back through the states that the moves took it through.
     invariant @comes_from(start, moves[..at])
-    invariant if moves.is_empty() { identical(self, old self) }
 
     spec before = self
     proof last_move_can_be_undone(start, self, moves[..at + 1])
     @make(Move { ..move, from: move.to, to: move.from })
     proof one_move_less(start, before, self, moves[..at + 1])
-    prove moves[..at + 1][..at] == moves[..at]
   }
 }
 

@@ -66,6 +66,7 @@ fn backlog_of(
 
   var waits = List<Wait>()
   for at, part in placements {
+    // The waits hold no more than the plan does, so their total fits in an Int.
     invariant waits.sum(wait => wait.quantity) == placements[..at].sum(each => each.quantity)
     invariant every period in 0..period_count {
       backlog.total_after(waits, period) == served_after(placements[..at], period, amounts)

@@ -40,6 +40,8 @@ pub fn Rooms.new(capacities: [Int]) -> Rooms {
   var levels: List<List<Int>> = [copy capacities]
   while levels[levels.size - 1].size > group_size {
     decreases levels[levels.size - 1].size
+
+    // Each level is a group's size smaller than the last, so there are never too many.
     invariant levels[levels.size - 1].size <= group_size.pow(max_levels + 1 - levels.size)
 
     below = levels[levels.size - 1]

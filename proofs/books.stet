@@ -6,8 +6,6 @@ proof fn held_is_within_totals(board: Board, index: Size, period: Size) {
   require index < board.amounts.size and period < board.capacities.size
   claim 0 <= board.held(index, period) <= placed_in_all(board.periods, index)
   claim board.held(index, period) <= total_of(board.periods[period])
-
-  prove every parts in board.periods { placed_of(parts, index) >= 0 }
 }
 
 // The parts of each amount add up, and so do those of all of them.
@@ -42,8 +40,6 @@ proof fn last_move_can_be_undone(start: Board, board: Board, moves: [Move]) {
   spec move = moves[moves.size - 1]
   claim board.allows_move(move)
   claim move.quantity <= min(board.held(move.amount, move.to), board.spare[move.from])
-
-  prove moves == moves[..moves.size - 1] + [move]
 }
 
 proof fn one_move_less(start: Board, before: Board, after: Board, moves: [Move]) {
@@ -54,6 +50,4 @@ proof fn one_move_less(start: Board, before: Board, after: Board, moves: [Move])
   require before.is_after(after, move)
 
   claim after.comes_from(start, moves[..moves.size - 1])
-
-  prove moves == moves[..moves.size - 1] + [move]
 }

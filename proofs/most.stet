@@ -74,6 +74,8 @@ proof fn loads_add_up(less: [Placement], more: [Placement], is_chosen: [Bool]) {
     loads_add_up(less, more, is_chosen[..last])
     prove load_in(less, is_chosen)
       == load_in(less, is_chosen[..last]) + if is_chosen[last] { load(less, last) } else { 0 }
+
+    // The last period adds its load to both sides.
     prove load_in(more, is_chosen)
       == load_in(more, is_chosen[..last]) + if is_chosen[last] { load(more, last) } else { 0 }
   }
@@ -92,6 +94,8 @@ proof fn parts_add_up(less: [Placement], more: [Placement], is_chosen: [Bool]) {
     prove served_of(less, is_chosen)
       == served_of(less, is_chosen[..last])
         + if is_chosen[last] { placed_of(less, last) } else { 0 }
+
+    // The last amount adds its parts to both sides.
     prove served_of(more, is_chosen)
       == served_of(more, is_chosen[..last])
         + if is_chosen[last] { placed_of(more, last) } else { 0 }
