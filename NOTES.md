@@ -23,10 +23,8 @@ These hold for the plans of both `spill` and `make_way`, unless they name one.
 - With two directions, a tie in priority goes by the limit on the first side, and then by the limit on the second. Limits count in full, even where they reach past an end of the plan. There `unlimited` is just the largest Int, so of two unlimited amounts that spill later, the one with the earlier home goes first.
 - With the direction `:earlier`, unserved work expires after its home period, so the backlog is always 0.
 - If the input has several faults, the first bad capacity is reported, or else the first bad amount. Within an amount, its quantity comes first, then its limits, and then its home. A total that's too large is reported only when there's no other fault.
-- `make_way` takes and refuses the same input as `spill`. It starts from that plan, and moves placed work within its reach, whatever its priority, so that unserved work can have the room. If nothing can be rescued, the plan is exactly that of `spill`.
-- The amounts with unserved work take turns by rank, in rounds, until a round serves nothing more. Each tries the periods in its own order, and frees room in each, one chain at a time, until there's enough for all that it lacks or no chain is left. If it can't be split and still doesn't fit, the moves just made for it there are undone.
-- A chain moves work out of the period being freed, and on through full periods into spare room. It never moves the amount being helped, or enters a period twice. Work that can't be split only makes its last move.
+- A chain never moves the amount being helped, enters a period twice or returns to the one being freed.
 - A chain's divisible moves all carry the least of the room still needed, each moving amount's placement and the spare room at the end. The placement of a last amount that can't be split counts too.
-- The chain with the fewest moves is used. Ties go move by move from the period being freed, to the amount that's last in rank, and then to the destination that's first in its own order.
+- Chains with equally few moves are compared move by move, starting at the period being freed.
 - A move may take work back toward its home, so with `:later` it can go to an earlier period, though never to one before its home.
-- The moves are listed by chain, in the order used, and each chain from its last move back to its first. Undone moves aren't listed.
+- Room that a whole move frees beyond the need becomes spare.
