@@ -1,7 +1,7 @@
 # Notes
 
 ## Open questions about the spec
-None.
+- **Should unserved work get the room that returns leave behind?** The ticket ends with the returns, but they can empty a period that unserved work could use, and rule 5 forbids leaving it so. Take capacities [8, 5, 0, 5, 8] and `:later`, with five amounts that can't be split: A is 8, priority 3, late 4; B is 4; C is 4, priority 2, late 1; D is 5, priority 1, late 3; and E is 5, home 2, late 1. A makes way for B, C returns from 1 to 0, and D returns from 3 to 1. By the ticket, E would expire with period 3 empty. Here rule 5 wins, and E is served there. That happens only after the last return, and nothing moves for it, so the list of moves is always the ticket's. Another set of rounds might rescue more, but isn't played.
 
 ## Rules that must always hold
 These hold for the plans of both `spill` and `make_way`, unless they name one.
@@ -15,6 +15,8 @@ These hold for the plans of both `spill` and `make_way`, unless they name one.
 7. The backlog after a period is exactly the work that's due by then, and is neither done nor expired.
 8. Making way costs nobody their work: `make_way` serves every amount at least as much as `spill` does.
 9. If every amount is divisible, no plan within the same capacities and reaches serves more in total than that of `make_way`.
+10. After making way, no placement would fit whole into the spare room of a period that its amount would rather have.
+11. A return costs nobody their work, and only ever takes work to a period that its amount would rather have.
 
 ## Other rules that a user would notice
 - An amount of 0 is accepted, and is listed neither as placed nor as unserved.
@@ -27,4 +29,7 @@ These hold for the plans of both `spill` and `make_way`, unless they name one.
 - A chain's divisible moves all carry the least of the room still needed, each moving amount's placement and the spare room at the end. The placement of a last amount that can't be split counts too.
 - Chains with equally few moves are compared move by move, starting at the period being freed.
 - A move may take work back toward its home, so with `:later` it can go to an earlier period, though never to one before its home.
-- Room that a whole move frees beyond the need becomes spare.
+- Room that a whole move frees beyond the need becomes spare, and work may return to it.
+- When the rounds are over, placed work returns, in passes, until one moves nothing. The amounts take turns by rank, and each goes through its placements in its own order of periods. A placement moves whole to the first better period whose spare room holds it, and joins any that the amount has there.
+- Each return is listed as a move that made way for its own amount. A move that it takes back stays listed.
+- After the last return, unserved work takes any spare room that's now enough for it, by rank and in its own order of periods.
