@@ -61,7 +61,14 @@ pub fn Rooms.use(edit self, period: Size, quantity: Int) {
   require period < @spare().size and 0 <= quantity <= @spare()[period]
   claim @spare() == (old self).spare().with_item_at(period, (old self).spare()[period] - quantity)
 
-  @levels[0][period] -= quantity
+  @set(period, @levels[0][period] - quantity)
+}
+
+pub fn Rooms.set(edit self, period: Size, room: Int) {
+  require period < @spare().size
+  claim @spare() == (old self).spare().with_item_at(period, room)
+
+  @levels[0][period] = room
 
   var group = period
   for level in 1..@levels.size {

@@ -1,7 +1,7 @@
 import random
 
 // The sizes are on each side of those at which a level is added.
-test "a search finds what a scan does, as the room is used up" {
+test "a search finds what a scan does, as room is used up and opens again" {
   size = each(1, 16, 17, 255, 256, 257, 4096, 4097)
   var rng = random.new(size)
   var spare = List.filled(size, 0)
@@ -20,6 +20,12 @@ test "a search finds what a scan does, as the room is used up" {
     if first is some(period) {
       rooms.use(period, room)
       spare[period] -= room
+    }
+
+    if rng.below(4) == 0 {
+      period = rng.below(size)
+      spare[period] += room
+      rooms.set(period, spare[period])
     }
   }
 
