@@ -111,6 +111,7 @@ fn Board.new(
   direction: Direction,
   placements: [Placement],
 ) -> Board {
+  from capacities, amounts
   proved require is_valid_input(capacities, amounts)
   proved require every part in placements { is_allowed(part, amounts, capacities.size, direction) }
   proved require every index, amount in amounts { placed_of(placements, index) <= amount.quantity }

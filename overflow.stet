@@ -7,7 +7,7 @@
 
 pub module
 
-part board, chains, draft, freeing, report, rounds, rules, proofs/books, proofs/most
+part board, chains, draft, freeing, report, returns, rounds, rules, proofs/books, proofs/most
 
 must not panic
 
@@ -66,7 +66,8 @@ pub data Plan {
   spare: List<Int>,
 }
 
-// Some or all of a placement, moved to another period so that unserved work could have room.
+// Some or all of a placement, moved to another period so that unserved work could have room. One
+// that made way for its own amount is a return, to a period that the amount would rather have.
 pub data Move { amount: Size, from: Size, to: Size, quantity: Int, made_way_for: Size }
 
 pub data Rescue {
@@ -210,6 +211,7 @@ pub fn spill(capacities: [Int], amounts: [Amount], direction: Direction) -> Plan
 }
 
 // Starts from the plan of `spill`, and moves placed work so that unserved work can have its room.
+// Then work returns to periods that it would rather have, where that has left room for it.
 pub fn make_way(capacities: [Int], amounts: [Amount], direction: Direction) -> Rescue
     fails Problem {
   claim terminates
@@ -258,13 +260,16 @@ pub fn make_way(capacities: [Int], amounts: [Amount], direction: Direction) -> R
     }
   }
 
-  // No move is in vain: each is for another amount, which is served more than it was.
+  // No move is in vain: each is a return to a period that its amount would rather have, or else is
+  // for another amount, which is served more than it was.
   claim if succeeds {
     before = spill(capacities, amounts, direction).placements
     every move in result.moves {
-      move.made_way_for != move.amount
-        and placed_of(result.plan.placements, move.made_way_for)
-          > placed_of(before, move.made_way_for)
+      if move.made_way_for == move.amount {
+        is_return(move, amounts, direction)
+      } else {
+        placed_of(result.plan.placements, move.made_way_for) > placed_of(before, move.made_way_for)
+      }
     }
   }
 
@@ -272,7 +277,9 @@ pub fn make_way(capacities: [Int], amounts: [Amount], direction: Direction) -> R
   board = Board.new(capacities, amounts, direction, start.placements)
   var rounds = Rounds { board }
   rounds.play()
-  plan = rounds.board.plan()
+  var returns = Returns.new(rounds.board)
+  returns.play()
+  plan = returns.board().plan()
   prove every other: List<Placement> {
     if are_all_divisible(amounts) and is_possible(other, capacities, amounts, direction) {
       total_of(other) <= total_of(plan.placements)
@@ -281,7 +288,7 @@ pub fn make_way(capacities: [Int], amounts: [Amount], direction: Direction) -> R
     none_serves_more(rounds, plan.placements, other)
   }
 
-  Rescue { plan, moves: rounds.moves }
+  Rescue { plan, moves: rounds.moves + returns.moves }
 }
 
 fn check_input(capacities: [Int], amounts: [Amount]) fails Problem {

@@ -284,6 +284,15 @@ pub spec fn moved_in(moves: [Move], amount: Int, period: Int) -> Int {
   moves.sum(move => if move.amount == amount { inflow(move, period) } else { 0 })
 }
 
+// A move is for its own amount, and takes it to a period in its reach that it would rather have.
+pub spec fn is_return(move: Move, amounts: [Amount], direction: Direction) -> Bool {
+  amount = amounts.get(move.amount) else return false
+  move.made_way_for == move.amount
+    and move.quantity > 0
+    and can_reach(amount, move.to, direction)
+    and prefers(amount, move.to, move.from, direction)
+}
+
 // A plan keeps its books, its limits and its form, as the claims on `spill` describe them.
 pub spec fn is_sound(
   plan: Plan,

@@ -155,6 +155,118 @@ test "late work may move back toward its home" {
   expect placed(rescue) == [(b, 3, 0), (c, 1, 0), (d, 3, 2), (a, 5, 3)]
 }
 
+test "work returns home, to room that was freed beyond the need" {
+  amounts = [
+    Amount { quantity: 8, home: 0, priority: 2, max_late: 2 },
+    Amount { quantity: 2, home: 0 },
+    Amount { quantity: 6, home: 0, priority: 1, max_late: 1 },
+  ]
+
+  rescue = make_way([8, 6, 8], amounts, :later)
+  expect moved(rescue) == [(a, 8, 0, 2, b), (c, 6, 1, 0, c)]
+  expect placed(rescue) == [(c, 6, 0), (b, 2, 0), (a, 8, 2)] and rescue.plan.unserved.is_empty()
+  expect rescue.plan.backlog == [8, 8, 0] and rescue.plan.spare == [0, 6, 0]
+}
+
+test "all of a placement returns or none of it, even if it's divisible" {
+  amounts = [
+    Amount { quantity: 8, home: 0, priority: 2, max_late: 2 },
+    Amount { quantity: 3, home: 0 },
+    Amount { quantity: 6, home: 0, priority: 1, max_late: 1, is_divisible: true },
+  ]
+
+  rescue = make_way([8, 6, 8], amounts, :later)
+  expect moved(rescue) == [(a, 8, 0, 2, b)]
+  expect placed(rescue) == [(b, 3, 0), (c, 6, 1), (a, 8, 2)] and rescue.plan.unserved.is_empty()
+  expect rescue.plan.backlog == [14, 8, 0] and rescue.plan.spare == [5, 0, 0]
+}
+
+test "a return joins the part that's already there" {
+  amounts = [
+    Amount { quantity: 8, home: 0, priority: 2, max_late: 2 },
+    Amount { quantity: 2, home: 0 },
+    Amount { quantity: 6, home: 0, priority: 1, max_late: 1, is_divisible: true },
+  ]
+
+  rescue = make_way([10, 4, 8], amounts, :later)
+  expect moved(rescue) == [(a, 8, 0, 2, b), (c, 4, 1, 0, c)]
+  expect placed(rescue) == [(c, 6, 0), (b, 2, 0), (a, 8, 2)] and rescue.plan.unserved.is_empty()
+  expect rescue.plan.backlog == [8, 8, 0] and rescue.plan.spare == [2, 4, 0]
+}
+
+test "an amount's nearer part returns first" {
+  amounts = [
+    Amount { quantity: 8, home: 0, priority: 2, max_late: 3 },
+    Amount { quantity: 4, home: 0 },
+    Amount { quantity: 7, home: 0, priority: 1, max_late: 2, is_divisible: true },
+  ]
+
+  rescue = make_way([8, 4, 3, 8], amounts, :later)
+  expect moved(rescue) == [(a, 8, 0, 3, b), (c, 4, 1, 0, c), (c, 3, 2, 1, c)]
+  expect placed(rescue) == [(c, 4, 0), (b, 4, 0), (c, 3, 1), (a, 8, 3)]
+  expect rescue.plan.unserved.is_empty()
+  expect rescue.plan.backlog == [11, 8, 8, 0] and rescue.plan.spare == [0, 1, 3, 0]
+}
+
+test "where there's room for one return, rank decides" {
+  amounts = [
+    Amount { quantity: 8, home: 0, priority: 3, max_late: 2 },
+    Amount { quantity: 3, home: 0 },
+    Amount { quantity: 3, home: 0, priority: 1, max_late: 1 },
+    Amount { quantity: 4, home: 0, priority: 2, max_late: 1 },
+  ]
+
+  rescue = make_way([8, 7, 8], amounts, :later)
+  expect moved(rescue) == [(a, 8, 0, 2, b), (d, 4, 1, 0, d)]
+  expect placed(rescue) == [(d, 4, 0), (b, 3, 0), (c, 3, 1), (a, 8, 2)]
+  expect rescue.plan.unserved.is_empty()
+  expect rescue.plan.backlog == [11, 8, 0] and rescue.plan.spare == [1, 4, 0]
+}
+
+test "a second pass uses room that the first one opened" {
+  amounts = [
+    Amount { quantity: 4, home: 0, priority: 2, max_late: 2 },
+    Amount { quantity: 3, home: 0, priority: 1 },
+    Amount { quantity: 3, home: 0, max_late: 2 },
+  ]
+
+  rescue = make_way([6, 4, 4], amounts, :later)
+  expect moved(rescue) == [(a, 4, 0, 2, b), (c, 3, 1, 0, c), (a, 4, 2, 1, a)]
+  expect placed(rescue) == [(b, 3, 0), (c, 3, 0), (a, 4, 1)] and rescue.plan.unserved.is_empty()
+  expect rescue.plan.backlog == [4, 0, 0] and rescue.plan.spare == [0, 0, 4]
+}
+
+test "work returns from the second side to the first, and not the other way" {
+  amounts = [
+    Amount { quantity: 8, home: 2, priority: 2, max_late: 1 },
+    Amount { quantity: 2, home: 2 },
+    Amount { quantity: 5, home: 1, priority: 1, max_early: 1, max_late: 1 },
+  ]
+
+  later = make_way([5, 0, 8, 8], amounts, :later_then_earlier)
+  expect moved(later) == [(a, 8, 2, 3, b), (c, 5, 0, 2, c)]
+  expect placed(later) == [(b, 2, 2), (c, 5, 2), (a, 8, 3)] and later.plan.unserved.is_empty()
+  expect later.plan.backlog == [0, 5, 8, 0] and later.plan.spare == [5, 0, 1, 0]
+
+  earlier = make_way([5, 0, 8, 8], amounts, :earlier_then_later)
+  expect moved(earlier) == [(a, 8, 2, 3, b)]
+  expect placed(earlier) == [(c, 5, 0), (b, 2, 2), (a, 8, 3)] and earlier.plan.unserved.is_empty()
+  expect earlier.plan.backlog == [0, 0, 8, 0] and earlier.plan.spare == [0, 0, 6, 0]
+}
+
+test "a move that a return takes back stays listed" {
+  amounts = [
+    Amount { quantity: 8, home: 0, priority: 2, max_late: 2 },
+    Amount { quantity: 4, home: 0 },
+    Amount { quantity: 2, home: 0, priority: 1, max_late: 1, is_divisible: true },
+  ]
+
+  rescue = make_way([10, 2, 8], amounts, :later)
+  expect moved(rescue) == [(c, 2, 0, 1, b), (a, 8, 0, 2, b), (c, 2, 1, 0, c)]
+  expect placed(rescue) == [(c, 2, 0), (b, 4, 0), (a, 8, 2)] and rescue.plan.unserved.is_empty()
+  expect rescue.plan.backlog == [8, 8, 0] and rescue.plan.spare == [4, 2, 0]
+}
+
 test "the quantities may add up to the largest Int, and each capacity may be as large" {
   most = Int.max_value()
   amounts = [

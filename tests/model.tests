@@ -162,6 +162,25 @@ fn Grid.use_best_chain(edit self, helped: Size, freed: Size) -> Bool {
   false
 }
 
+// Returns whether anything moved.
+fn Grid.pass_of_returns(edit self) -> Bool {
+  move_count = @moves.size
+  for index in copy @by_rank {
+    choices = copy @choices[index]
+    for at, from in choices {
+      quantity = @held[index][from]
+      if quantity == 0 { continue }
+
+      to = choices[..at].first_where(period => @spare(period) >= quantity) else continue
+      @held[index][from] = 0
+      @held[index][to] += quantity
+      @moves.push(Move { amount: index, from, to, quantity, made_way_for: index })
+    }
+  }
+
+  @moves.size > move_count
+}
+
 // It starts from the real `spill`, since a unit at a time would be too slow for huge quantities.
 fn rescue_model(capacities: [Int], amounts: [Amount], direction: Direction) -> Rescue {
   all_turns = turns(capacities.size, amounts, direction)
@@ -194,6 +213,8 @@ fn rescue_model(capacities: [Int], amounts: [Amount], direction: Direction) -> R
       }
     }
   }
+
+  while grid.pass_of_returns() {}
 
   served = List.filled_by(capacities.size, period => {
     here = by_rank.filter(index => grid.held[index][period] > 0)
