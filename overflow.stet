@@ -279,6 +279,7 @@ pub fn make_way(capacities: [Int], amounts: [Amount], direction: Direction) -> R
   rounds.play()
   var returns = Returns.new(rounds.board)
   returns.play()
+  returns.serve_leftovers()
   plan = returns.board().plan()
   prove every other: List<Placement> {
     if are_all_divisible(amounts) and is_possible(other, capacities, amounts, direction) {

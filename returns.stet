@@ -13,6 +13,7 @@ type Returns {
   // Where the part for an amount and a period is in `parts`.
   positions: Map<(Size, Size), Size>,
   rooms: Rooms,
+  left: List<Int>,
   moves: List<Move> = [],
 }
 
@@ -21,7 +22,7 @@ fn Returns.new(start: Board) -> Returns {
   var positions = Map<(Size, Size), Size>()
   for at, part in parts { positions[(part.amount, part.period)] = at }
 
-  Returns { start, parts, positions, rooms: Rooms.new(start.spare) }
+  Returns { start, parts, positions, rooms: Rooms.new(start.spare), left: start.left }
 }
 
 fn Returns.play(edit self) {
@@ -79,6 +80,20 @@ fn Returns.bring_back(edit self, at: Size, to: Size) {
   } else {
     @parts[at].period = to
     @positions[(amount, to)] = at
+  }
+}
+
+// Returns can empty a period that no chain could, and nothing may be turned away while there's room
+// for it. This only takes room, so it gives no other work a reason to return.
+fn Returns.serve_leftovers(edit self) {
+  for index in @start.order {
+    while @left[index] > 0 {
+      period = @best_period(index, @start.amounts[index].smallest_part()) else break
+      quantity = min(@left[index], @rooms.spare()[period])
+      @left[index] -= quantity
+      @rooms.use(period, quantity)
+      @parts.push(Placement { amount: index, period, quantity })
+    }
   }
 }
 

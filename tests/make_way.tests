@@ -5,6 +5,8 @@ const a = 0
 const b = 1
 const c = 2
 const d = 3
+const e = 4
+const f = 5
 
 // Each move as (amount, quantity, from, to, the amount that it made way for).
 fn moved(rescue: Rescue) -> List<(Int, Int, Int, Int, Int)> {
@@ -265,6 +267,39 @@ test "a move that a return takes back stays listed" {
   expect moved(rescue) == [(c, 2, 0, 1, b), (a, 8, 0, 2, b), (c, 2, 1, 0, c)]
   expect placed(rescue) == [(c, 2, 0), (b, 4, 0), (a, 8, 2)] and rescue.plan.unserved.is_empty()
   expect rescue.plan.backlog == [8, 8, 0] and rescue.plan.spare == [4, 2, 0]
+}
+
+// No chain could free period 3, since that takes two whole moves.
+test "unserved work gets the room that returns leave behind" {
+  is_divisible = each(false, true)
+  amounts = [
+    Amount { quantity: 8, home: 0, priority: 3, max_late: 4 },
+    Amount { quantity: 4, home: 0 },
+    Amount { quantity: 4, home: 0, priority: 2, max_late: 1 },
+    Amount { quantity: 5, home: 0, priority: 1, max_late: 3 },
+    Amount { quantity: if is_divisible { 7 } else { 5 }, home: 2, max_late: 1, is_divisible },
+  ]
+
+  rescue = make_way([8, 5, 0, 5, 8], amounts, :later)
+  expect moved(rescue) == [(a, 8, 0, 4, b), (c, 4, 1, 0, c), (d, 5, 3, 1, d)]
+  expect placed(rescue) == [(c, 4, 0), (b, 4, 0), (d, 5, 1), (e, 5, 3), (a, 8, 4)]
+  expect rescue.plan.unserved.map(part => part.quantity) == if is_divisible { [2] } else { [] }
+  expect rescue.plan.spare == [0, 0, 0, 0, 0]
+}
+
+test "a return comes before unserved work, even if that ranks higher" {
+  amounts = [
+    Amount { quantity: 8, home: 0, priority: 5, max_late: 5 },
+    Amount { quantity: 4, home: 0 },
+    Amount { quantity: 4, home: 0, priority: 4, max_late: 1 },
+    Amount { quantity: 5, home: 0, priority: 3, max_late: 3 },
+    Amount { quantity: 5, home: 2, priority: 1, max_late: 1 },
+    Amount { quantity: 5, home: 2, max_late: 2 },
+  ]
+
+  rescue = make_way([8, 5, 0, 5, 5, 8], amounts, :later)
+  expect moved(rescue) == [(a, 8, 0, 5, b), (c, 4, 1, 0, c), (d, 5, 3, 1, d), (f, 5, 4, 3, f)]
+  expect rescue.plan.unserved == [Unserved { amount: e, quantity: 5, expired_after: 3 }]
 }
 
 test "the quantities may add up to the largest Int, and each capacity may be as large" {

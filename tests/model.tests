@@ -216,6 +216,16 @@ fn rescue_model(capacities: [Int], amounts: [Amount], direction: Direction) -> R
 
   while grid.pass_of_returns() {}
 
+  // Nothing is turned away while there's room for it.
+  for index in by_rank {
+    for period in choices[index] {
+      taken = min(grid.lacking(index), grid.spare(period))
+      if amounts[index].is_divisible or taken == grid.lacking(index) {
+        grid.held[index][period] += taken
+      }
+    }
+  }
+
   served = List.filled_by(capacities.size, period => {
     here = by_rank.filter(index => grid.held[index][period] > 0)
     own = here.filter(index => amounts[index].home == period)
@@ -328,6 +338,40 @@ test "rescues in nearly full plans match the model" (seed: u32, direction: Direc
       max_late: if rng.below(20) == 0 { overflow.unlimited } else { rng.below(limit) },
       is_divisible: rng.below(4) < divisible_in_4,
     })
+
+    expect overflow.make_way(capacities, amounts, direction)
+      == rescue_model(capacities, amounts, direction)
+  }
+}
+
+// Large, urgent amounts fill some periods and crowd the rest out. Each can then make way by going
+// far off, which opens room for long runs of returns, and leaves some of it to unserved work.
+test "plans with many returns match the model" (seed: u32, direction: Direction) {
+  var rng = random.new(seed)
+  for _ in 0..20 {
+    period_count = 4 + rng.below(9)
+    unit = [2, 5, 1 << 50][rng.below(3)]
+    divisible_in_4 = rng.below(3)
+    limit = 2 + rng.below(5)
+    var capacities = List.filled_by(period_count, _ => Int(rng.below(3 * unit)))
+    var amounts = List.filled_by(period_count * (1 + rng.below(2)), _ => Amount {
+      quantity: 1 + rng.below(2 * unit),
+      home: rng.below(period_count),
+      priority: rng.below(4),
+      max_early: rng.below(limit),
+      max_late: rng.below(limit),
+      is_divisible: rng.below(4) < divisible_in_4,
+    })
+
+    far = overflow.unlimited
+    for _ in 0..3 {
+      home = rng.below(period_count)
+      quantity = capacities[home] + rng.below(3 * unit)
+      capacities[home] = quantity
+      capacities[[0, period_count - 1][rng.below(2)]] += quantity
+      amounts.push(Amount { quantity, home, priority: 9, max_early: far, max_late: far })
+      amounts.push(Amount { quantity: 1, home })
+    }
 
     expect overflow.make_way(capacities, amounts, direction)
       == rescue_model(capacities, amounts, direction)
