@@ -11,6 +11,7 @@ part board, chains, draft, freeing, report, returns, rounds, rules, proofs/books
 
 must not panic
 
+import ./agenda { Agenda, Turn }
 import ./backlog { Wait }
 import ./rooms { Rooms }
 

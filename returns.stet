@@ -18,7 +18,9 @@ type Returns {
 }
 
 fn Returns.new(start: Board) -> Returns {
-  parts = start.placements()
+  var parts = start.placements()
+  parts.sort_by(part => start.wanted_by(part).start)
+
   var positions = Map<(Size, Size), Size>()
   for at, part in parts { positions[(part.amount, part.period)] = at }
 
@@ -26,42 +28,71 @@ fn Returns.new(start: Board) -> Returns {
 }
 
 fn Returns.play(edit self) {
-  loop {
-    move_count = @moves.size
-    var turns: List<Size> = List.filled_by(@parts.size, at => at)
-    turns.sort_by(at => @start.turn_of(@parts[at]))
-    for at in turns {
-      if @better_period(@parts[at]) is some(to) { @bring_back(at, to) }
+  var agenda = Agenda.new(@parts.map(part => @start.wanted_by(part).start))
+  for at, part in @parts {
+    if @better_period(part) is none {
+      @rest(at, edit agenda)
+    } else {
+      agenda.call(at, @start.turn_of(part))
+    }
+  }
+
+  while agenda.next() is some(at) {
+    if @better_period(@parts[at]) is some(to) {
+      agenda.wake(@parts[at].period)
+      @bring_back(at, to)
     }
 
-    if @moves.size == move_count { return }
+    @rest(at, edit agenda)
   }
 }
 
-// In a pass, a lower one goes first: by rank, and then in the amount's own order of periods.
-fn Board.turn_of(self, part: Placement) -> (Size, (Bool, Int)) {
+// Has a part sleep until room opens in a period that it would rather have.
+fn Returns.rest(self, at: Size, edit agenda: Agenda) {
+  wanted = @start.wanted_by(@parts[at])
+  if wanted.start < wanted.end { agenda.sleep(at, @start.turn_of(@parts[at]), wanted.end) }
+}
+
+// By rank, and then in the amount's own order of periods.
+fn Board.turn_of(self, part: Placement) -> Turn {
   (@ranks[part.amount], @amounts[part.amount].place_in_order(part.period, @direction))
+}
+
+// The periods that a part would rather have. Those are the nearer ones on its own side, its home,
+// and from the second side, all of the first. There are none if it has joined another part.
+fn Board.wanted_by(self, part: Placement) -> Span {
+  home = @amounts[part.amount].home
+  reach = @reaches[part.amount]
+  if part.period == home or part.quantity == 0 {
+    Span { start: home, end: home }
+  } else if part.period > home {
+    Span {
+      start: if @direction is :earlier_then_later { reach.start } else { home },
+      end: part.period,
+    }
+  } else {
+    Span {
+      start: part.period + 1,
+      end: if @direction is :later_then_earlier { reach.end } else { home + 1 },
+    }
+  }
 }
 
 // The period that a part should return to, if there is one.
 fn Returns.better_period(self, part: Placement) -> Size? {
-  if part.quantity == 0 { return none }
-
-  best = try @best_period(part.amount, part.quantity)
-  moved = Placement { ..part, period: best }
-  if @start.turn_of(moved) < @start.turn_of(part) { best } else { none }
+  wanted = @start.wanted_by(part)
+  if wanted.start < wanted.end { @best_period(part.amount, part.quantity, wanted) } else { none }
 }
 
-// The first period in an amount's own order that has this much room.
-fn Returns.best_period(self, index: Size, room: Int) -> Size? {
+// The first period in an amount's own order that has this much room, of a span around its home.
+fn Returns.best_period(self, index: Size, room: Int, span: Span) -> Size? {
   home = @start.amounts[index].home
-  reach = @start.reaches[index]
   match @start.direction {
     :later | :later_then_earlier => {
-      @rooms.first_with(room, home, reach.end) else @rooms.last_with(room, reach.start, home)
+      @rooms.first_with(room, home, span.end) else @rooms.last_with(room, span.start, home)
     }
     :earlier | :earlier_then_later => {
-      @rooms.last_with(room, reach.start, home + 1) else @rooms.first_with(room, home, reach.end)
+      @rooms.last_with(room, span.start, home + 1) else @rooms.first_with(room, home, span.end)
     }
   }
 }
@@ -87,8 +118,9 @@ fn Returns.bring_back(edit self, at: Size, to: Size) {
 // for it. This only takes room, so it gives no other work a reason to return.
 fn Returns.serve_leftovers(edit self) {
   for index in @start.order {
+    needed = @start.amounts[index].smallest_part()
     while @left[index] > 0 {
-      period = @best_period(index, @start.amounts[index].smallest_part()) else break
+      period = @best_period(index, needed, @start.reaches[index]) else break
       quantity = min(@left[index], @rooms.spare()[period])
       @left[index] -= quantity
       @rooms.use(period, quantity)

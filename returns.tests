@@ -1,0 +1,71 @@
+// The rounds seldom leave a plan in which parts join and then return again, or overtake each other.
+// So this starts from work that's scattered at random, and compares with plain passes over a board.
+import random
+
+fn Board.scatter(edit self, edit rng: random.Rng) {
+  for _ in 0..4 * @amounts.size {
+    index = rng.below(@amounts.size)
+    reach = @reaches[index]
+    period = reach.start + rng.below(reach.end - reach.start)
+    most = if @amounts[index].is_divisible { 1 + rng.below(3) } else { @left[index] }
+    quantity = min(most, @left[index])
+    if 0 < quantity <= @spare[period] { @put(index, period, quantity) }
+  }
+}
+
+fn Board.choices(self, index: Size) -> List<Size> { @own_order(index, Span { start: 0, end: 0 }) }
+
+fn Board.plain_pass(edit self, edit moves: List<Move>) -> Bool {
+  move_count = moves.size
+  for index in copy @order {
+    choices = @choices(index)
+    for at, from in choices {
+      quantity = @periods[from].first_where(part => part.amount == index)?.quantity else continue
+      to = choices[..at].first_where(period => @spare[period] >= quantity) else continue
+      move = Move { amount: index, from, to, quantity, made_way_for: index }
+      @make(move)
+      moves.push(move)
+    }
+  }
+
+  moves.size > move_count
+}
+
+fn Board.serve_plainly(edit self) {
+  for index in copy @order {
+    for period in @choices(index) {
+      if @left[index] > 0 and @spare[period] >= @amounts[index].smallest_part() {
+        @put(index, period, min(@left[index], @spare[period]))
+      }
+    }
+  }
+}
+
+test "scattered work returns as it does in plain passes" (seed: u32, direction: Direction) {
+  var rng = random.new(seed)
+  for _ in 0..10 {
+    period_count = 2 + rng.below(20)
+    limit = 2 + rng.below(period_count)
+    capacities = List.filled_by(period_count, _ => Int(rng.below(10)))
+    amounts = List.filled_by(1 + rng.below(period_count), _ => Amount {
+      quantity: rng.below(10),
+      home: rng.below(period_count),
+      priority: rng.below(3),
+      max_early: rng.below(limit),
+      max_late: rng.below(limit),
+      is_divisible: rng.below(3) > 0,
+    })
+
+    var start = Board.new(capacities, amounts, direction, [])
+    start.scatter(edit rng)
+
+    var plain = copy start, moves = List<Move>()
+    while plain.plain_pass(edit moves) {}
+    plain.serve_plainly()
+
+    var returns = Returns.new(start)
+    returns.play()
+    returns.serve_leftovers()
+    expect returns.moves == moves and returns.board().plan() == plain.plan()
+  }
+}
