@@ -109,10 +109,12 @@ fn Board.new(
   capacities: [Int],
   amounts: [Amount],
   direction: Direction,
+  order: [Size],
   placements: [Placement],
 ) -> Board {
   from capacities, amounts
-  proved require is_valid_input(capacities, amounts)
+  proved require is_valid_input(capacities, amounts) and is_serving_order(order, amounts, direction)
+  proved require every index in 0..amounts.size { order.has(index) }
   proved require every part in placements { is_allowed(part, amounts, capacities.size, direction) }
   proved require every index, amount in amounts { placed_of(placements, index) <= amount.quantity }
   proved require every period, capacity in capacities { load(placements, period) <= capacity }
@@ -129,7 +131,6 @@ fn Board.new(
     }
   }
 
-  order = serving_order(amounts, direction)
   var ranks: List<Size> = List.filled(amounts.size, 0)
   for rank, index in order {
     invariant ranks.size == amounts.size

@@ -275,7 +275,8 @@ pub fn make_way(capacities: [Int], amounts: [Amount], direction: Direction) -> R
   }
 
   start = spill(capacities, amounts, direction)
-  board = Board.new(capacities, amounts, direction, start.placements)
+  order = serving_order(amounts, direction)
+  board = Board.new(capacities, amounts, direction, order, start.placements)
   var rounds = Rounds { board }
   rounds.play()
   var returns = Returns.new(rounds.board)

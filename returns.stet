@@ -132,5 +132,5 @@ fn Returns.serve_leftovers(edit self) {
 // Where the work now stands.
 fn Returns.board(self) -> Board {
   placements = @parts.filter(part => part.quantity > 0)
-  Board.new(@start.capacities, @start.amounts, @start.direction, placements)
+  Board.new(@start.capacities, @start.amounts, @start.direction, @start.order, placements)
 }

@@ -56,7 +56,7 @@ test "scattered work returns as it does in plain passes" (seed: u32, direction: 
       is_divisible: rng.below(3) > 0,
     })
 
-    var start = Board.new(capacities, amounts, direction, [])
+    var start = Board.new(capacities, amounts, direction, serving_order(amounts, direction), [])
     start.scatter(edit rng)
 
     var plain = copy start, moves = List<Move>()
