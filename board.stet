@@ -125,6 +125,10 @@ fn Board.new(
     result.left[index] == amount.quantity - placed_of(placements, index)
   }
 
+  claim every period, capacity in capacities {
+    result.spare[period] == capacity - load(placements, period)
+  }
+
   claim every index in 0..amounts.size {
     every period in 0..capacities.size {
       result.held(index, period) == placed_at(placements, index, period)

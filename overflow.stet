@@ -7,7 +7,8 @@
 
 pub module
 
-part board, chains, draft, freeing, report, returns, rounds, rules, proofs/books, proofs/most
+part board, chains, draft, freeing, report, returns, rounds, rules
+part proofs/books, proofs/most, proofs/settled
 
 must not panic
 
@@ -233,6 +234,11 @@ pub fn make_way(capacities: [Int], amounts: [Amount], direction: Direction) -> R
     }
   }
 
+  // No placement would fit whole into the spare room of a period that its amount would rather have.
+  claim if succeeds {
+    every part in result.plan.placements { is_settled(part, result.plan.spare, amounts, direction) }
+  }
+
   // Making way costs nobody their work.
   claim if succeeds {
     before = spill(capacities, amounts, direction).placements
@@ -279,19 +285,25 @@ pub fn make_way(capacities: [Int], amounts: [Amount], direction: Direction) -> R
   board = Board.new(capacities, amounts, direction, order, start.placements)
   var rounds = Rounds { board }
   rounds.play()
-  var returns = Returns.new(rounds.board)
-  returns.play()
-  returns.serve_leftovers()
-  plan = returns.board().plan()
+  var last_step = Returns.new(rounds.board)
+  spec before_returns = last_step.parts
+  last_step.play()
+  last_step.serve_leftovers()
+  plan = last_step.board().plan()
+  prove every part in plan.placements { is_settled(part, plan.spare, amounts, direction) } by {
+    joined_parts_stay_settled(last_step, plan.placements, part)
+  }
+
   prove every other: List<Placement> {
     if are_all_divisible(amounts) and is_possible(other, capacities, amounts, direction) {
       total_of(other) <= total_of(plan.placements)
     }
   } by {
-    none_serves_more(rounds, plan.placements, other)
+    none_serves_more(rounds, before_returns, other)
+    serves_no_less(before_returns, plan.placements, amounts.size)
   }
 
-  Rescue { plan, moves: rounds.moves + returns.moves }
+  Rescue { plan, moves: rounds.moves + last_step.moves }
 }
 
 fn check_input(capacities: [Int], amounts: [Amount]) fails Problem {

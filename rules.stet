@@ -293,6 +293,21 @@ pub spec fn is_return(move: Move, amounts: [Amount], direction: Direction) -> Bo
     and prefers(amount, move.to, move.from, direction)
 }
 
+// A placement wouldn't fit whole into any period in its reach that its amount would rather have.
+pub spec fn is_settled(
+  part: Placement,
+  spare: [Int],
+  amounts: [Amount],
+  direction: Direction,
+) -> Bool {
+  amount = amounts.get(part.amount) else return false
+  every period, room in spare {
+    if can_reach(amount, period, direction) and prefers(amount, period, part.period, direction) {
+      room < part.quantity
+    }
+  }
+}
+
 // A plan keeps its books, its limits and its form, as the claims on `spill` describe them.
 pub spec fn is_sound(
   plan: Plan,

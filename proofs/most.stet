@@ -52,6 +52,19 @@ proof fn none_serves_more(rounds: Rounds, placements: [Placement], other: [Place
   parts_add_up(other, placements, free)
 }
 
+// A plan that serves each amount as much as another does serves as much in total.
+proof fn serves_no_less(less: [Placement], more: [Placement], amount_count: Size) {
+  require every part in less { part.amount < amount_count }
+  require every part in more { part.amount < amount_count }
+  require every index in 0..amount_count { placed_of(less, index) <= placed_of(more, index) }
+  claim total_of(less) <= total_of(more)
+
+  everyone = range_list(0, amount_count).map(_ => true)
+  parts_add_up(less, more, everyone)
+  prove total_of(less) == served_of(less, everyone)
+  prove total_of(more) == served_of(more, everyone)
+}
+
 // How much is placed in the chosen periods.
 spec fn load_in(placements: [Placement], is_chosen: [Bool]) -> Int {
   placements.sum(part => if is_chosen.get(part.period) == true { part.quantity } else { 0 })
