@@ -1,8 +1,8 @@
 // Harms that a plan must never do. They're stated without the terms for rank and preference that
-// the claims on `spill` use, so a mistake that those share with the code would show up here.
+// the calls' own claims use, so a mistake that those share with the code would show up here.
 import ./overflow {
   Amount, Direction, Placement, Plan, Unserved, placed_of, unserved_of, can_reach, is_crowded_out,
-  is_enough, load, load_ahead, spill,
+  is_enough, load, load_ahead, make_way, spill,
 }
 
 // How much of a period is held by work that should give way to an amount. That's less urgent
@@ -145,6 +145,38 @@ pub proof fn unlimited_sets_no_limit(period_count: Size, amount: Amount, directi
 
   claim if amount.max_late == overflow.unlimited and direction is not :earlier {
     every period in amount.home..=period_count { can_reach(amount, period, direction) }
+  }
+}
+
+// After making way, no work waits away from home while it would fit there, or on the way there.
+pub proof fn work_is_not_left_past_room(
+  capacities: [Int],
+  amounts: [Amount],
+  direction: Direction,
+) {
+  claim if make_way(capacities, amounts, direction) returns rescue {
+    every part in rescue.plan.placements {
+      every period, room in rescue.plan.spare {
+        home = amounts[part.amount].home
+        if home <= period < part.period or part.period < period <= home { room < part.quantity }
+      }
+    }
+  }
+}
+
+// A return never takes work out of its home, or further out on the same side.
+pub proof fn returns_do_not_send_work_away(
+  capacities: [Int],
+  amounts: [Amount],
+  direction: Direction,
+) {
+  claim if make_way(capacities, amounts, direction) returns rescue {
+    every move in rescue.moves {
+      if move.made_way_for == move.amount {
+        home = amounts[move.amount].home
+        not (home <= move.from <= move.to) and not (move.to <= move.from <= home)
+      }
+    }
   }
 }
 
