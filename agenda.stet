@@ -95,7 +95,6 @@ pub fn Agenda.wake(edit self, period: Size) {
   var first: Size = 0
   while @ends.first_with(period + 1, first, started) is some(item) {
     decreases started - first
-    invariant @remembers(old self, nobody)
     invariant every done in 0..first { not @waits_for(done, period) }
 
     @ends.set(item, 0)

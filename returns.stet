@@ -107,7 +107,6 @@ fn Returns.play(edit self) {
 
   loop {
     decreases (@regret(), agenda.due_count())
-    invariant identical(@start, old @start) and @left == old @left
     invariant @fits(agenda) and every each in 0..@parts.size { @is_watched(each, agenda) }
 
     at = agenda.next() else return

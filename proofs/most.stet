@@ -61,8 +61,6 @@ proof fn serves_no_less(less: [Placement], more: [Placement], amount_count: Size
 
   everyone = range_list(0, amount_count).map(_ => true)
   parts_add_up(less, more, everyone)
-  prove total_of(less) == served_of(less, everyone)
-  prove total_of(more) == served_of(more, everyone)
 }
 
 // How much is placed in the chosen periods.

@@ -83,13 +83,9 @@ proof fn joined_parts_stay_settled(state: Returns, placements: [Placement], join
   claim is_settled(joined, state.rooms.unused(), board.amounts, board.direction)
 
   prove placed_at(placements, joined.amount, joined.period) == joined.quantity
+
+  // Some part went into it, and that one is settled.
   prove any part in state.parts {
     part.amount == joined.amount and part.period == joined.period and part.quantity > 0
-  }
-
-  prove every part in state.parts {
-    if part.amount == joined.amount and part.period == joined.period {
-      part.quantity <= placed_at(state.parts, joined.amount, joined.period)
-    }
   }
 }
