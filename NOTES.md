@@ -30,6 +30,4 @@ These hold for the plans of both `spill` and `make_way`, unless they name one.
 - Chains with equally few moves are compared move by move, starting at the period being freed.
 - A move may take work back toward its home, so with `:later` it can go to an earlier period, though never to one before its home.
 - Room that a whole move frees beyond the need becomes spare, and work may return to it.
-- When the rounds are over, placed work returns, in passes, until one moves nothing. The amounts take turns by rank, and each goes through its placements in its own order of periods. A placement moves whole to the first better period whose spare room holds it, and joins any that the amount has there.
-- Each return is listed as a move that made way for its own amount. A move that it takes back stays listed.
-- After the last return, unserved work takes any spare room that's now enough for it, by rank and in its own order of periods.
+- Unserved work that gets room after the returns takes it in its own order of periods: home, and then the nearest, on the first side before the second.
