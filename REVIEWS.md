@@ -6,7 +6,7 @@ No wrong answer was found. `make_way` is far too slow on two kinds of input.
 ### What was tried
 - Both calls agreed, in every placement, move, backlog and spare, with a separate model written from the tickets and NOTES.md, on 280,000 drawn plans. Those had all four directions, many ties, zeros, `unlimited`, extreme priorities, and tiny quantities among huge ones. In 16,000 of them, unserved work took room that returns had left.
 - Empty and bad input, and totals at and past the largest Int, gave the right answers.
-- About 950 years within the stated limits were timed, and some longer plans. The times below are from `stet build`, on four cores.
+- Over 900 years within the stated limits were timed, and some longer plans. The times below are from `stet build`, on four cores.
 
 ### Bug 1: a year within the stated limits takes 80 s
 The input has 365 periods, 10,000 amounts, limits of up to seven, and 9.9% more work than capacity. Quantities are seconds of a day. Each day is mostly taken by a standing job, and the last 30 aren't booked yet.
