@@ -354,3 +354,29 @@ test "it refuses what spill does, in the same way" (
 
   expect make_way(capacities, amounts, direction) succeeds
 }
+
+// Starts from the plan of `spill`, and takes one step at a time, as a planner would.
+fn carry_out(capacities: [Int], amounts: [Amount], direction: Direction) {
+  var held = List.filled(amounts.size, List.filled(capacities.size, 0))
+  for part in spill(capacities, amounts, direction).placements {
+    held[part.amount][part.period] = part.quantity
+  }
+
+  for move in make_way(capacities, amounts, direction).moves {
+    expect move.quantity <= held[move.amount][move.from]
+    held[move.amount][move.from] -= move.quantity
+    held[move.amount][move.to] += move.quantity
+  }
+}
+
+test "work that's rescued and then moved is there when its move comes" {
+  amounts = [
+    Amount { quantity: 5, home: 0, priority: 2, max_late: 2, is_divisible: true },
+    Amount { quantity: 1, home: 0, priority: 1, max_late: 1, is_divisible: true },
+    Amount { quantity: 3, home: 0, max_late: 1, is_divisible: true },
+  ]
+
+  expect moved(make_way([3, 2, 4], amounts, :later))
+    == [(a, 1, 0, 2, b), (a, 2, 0, 2, c), (a, 1, 1, 2, c), (b, 1, 0, 1, c)]
+  carry_out([3, 2, 4], amounts, :later)
+}
