@@ -69,9 +69,6 @@ fn Board.undo(edit self, moves: [Move], start: ProofOnly<Board>) {
   }
 }
 
-// What some moves add to a period, of all amounts together.
-spec fn load_moved_in(moves: [Move], period: Int) -> Int { moves.sum(move => inflow(move, period)) }
-
 // The board is what these moves make of an earlier one.
 spec fn Board.comes_from(self, start: Board, moves: [Move]) -> Bool {
   @has_input_of(start)

@@ -72,12 +72,18 @@ pub data Plan {
 // that made way for its own amount is a return, to a period that the amount would rather have.
 pub data Move { amount: Size, from: Size, to: Size, quantity: Int, made_way_for: Size }
 
+// Work that was unserved, and takes room in a period once `moves_before` of the moves are made.
+pub data NewlyServed { amount: Size, period: Size, quantity: Int, moves_before: Size }
+
 pub data Rescue {
   // Where the work finally stands.
   plan: Plan,
 
   // In the order that they were made, so each has room when its turn comes.
   moves: List<Move>,
+
+  // In the order that they were placed. A later move may take one somewhere else.
+  newly_served: List<NewlyServed> = [],
 }
 
 // Why the input was refused. A case holds the position of the period or the amount at fault.
@@ -256,14 +262,29 @@ pub fn make_way(capacities: [Int], amounts: [Amount], direction: Direction) -> R
     }
   }
 
-  // Nothing else moves: the plan has all that the listed moves make of the first one.
+  // A planner can carry out the moves and the newly served parts one at a time.
+  claim if succeeds {
+    before = spill(capacities, amounts, direction).placements
+    can_be_carried_out(before, capacities, result.moves, result.newly_served)
+  }
+
+  // That leaves exactly the plan's placements.
   claim if succeeds {
     before = spill(capacities, amounts, direction).placements
     every index in 0..amounts.size {
       every period in 0..capacities.size {
         placed_at(result.plan.placements, index, period)
-          >= placed_at(before, index, period) + moved_in(result.moves, index, period)
+          == held_after(before, result.moves, result.newly_served, index, period)
       }
+    }
+  }
+
+  // Each amount's newly served parts add up to what it gained.
+  claim if succeeds {
+    before = spill(capacities, amounts, direction).placements
+    every index in 0..amounts.size {
+      placed_of(result.plan.placements, index)
+        == placed_of(before, index) + gain_of(result.newly_served, index)
     }
   }
 

@@ -284,6 +284,69 @@ pub spec fn moved_in(moves: [Move], amount: Int, period: Int) -> Int {
   moves.sum(move => if move.amount == amount { inflow(move, period) } else { 0 })
 }
 
+// What some moves add to a period, of all amounts together.
+pub spec fn load_moved_in(moves: [Move], period: Int) -> Int {
+  moves.sum(move => inflow(move, period))
+}
+
+pub spec fn gain_of(parts: [NewlyServed], amount: Int) -> Int {
+  parts.sum(part => if part.amount == amount { part.quantity } else { 0 })
+}
+
+// How much of an amount is in a period, once some steps have been carried out on a plan.
+pub spec fn held_after(
+  start: [Placement],
+  moves: [Move],
+  parts: [NewlyServed],
+  amount: Int,
+  period: Int,
+) -> Int {
+  placed_at(start, amount, period)
+    + moved_in(moves, amount, period)
+    + parts.sum(part => if part.amount == amount and part.period == period {
+      part.quantity
+    } else {
+      0
+    })
+}
+
+// How much is in a period by then.
+pub spec fn load_after(
+  start: [Placement],
+  moves: [Move],
+  parts: [NewlyServed],
+  period: Int,
+) -> Int {
+  load(start, period)
+    + load_moved_in(moves, period)
+    + parts.sum(part => if part.period == period { part.quantity } else { 0 })
+}
+
+// The moves are made in order, and each part is placed as soon as its `moves_before` have been. No
+// step is empty, takes work that isn't there, or puts a period over its capacity.
+pub spec fn can_be_carried_out(
+  start: [Placement],
+  capacities: [Int],
+  moves: [Move],
+  parts: [NewlyServed],
+) -> Bool {
+  decreases moves.size + parts.size
+
+  if parts.last() is some(part) and part.moves_before == moves.size {
+    return can_be_carried_out(start, capacities, moves, parts[..parts.size - 1])
+      and part.quantity > 0
+      and part.period < capacities.size
+      and load_after(start, moves, parts, part.period) <= capacities[part.period]
+  }
+
+  move = moves.last() else return parts.is_empty()
+  earlier = moves[..moves.size - 1]
+  can_be_carried_out(start, capacities, earlier, parts)
+    and 0 < move.quantity <= held_after(start, earlier, parts, move.amount, move.from)
+    and move.to < capacities.size
+    and load_after(start, moves, parts, move.to) <= capacities[move.to]
+}
+
 // A move is for its own amount, and takes it to a period in its reach that it would rather have.
 pub spec fn is_return(move: Move, amounts: [Amount], direction: Direction) -> Bool {
   amount = amounts.get(move.amount) else return false
