@@ -1,7 +1,7 @@
 # Notes
 
 ## Open questions about the spec
-- **Should unserved work get the room that returns leave behind?** The ticket ends with the returns, but they can empty a period that unserved work could use, and rule 5 forbids leaving it so. Take capacities [8, 5, 0, 5, 8] and `:later`, with five amounts that can't be split: A is 8, priority 3, late 4; B is 4; C is 4, priority 2, late 1; D is 5, priority 1, late 3; and E is 5, home 2, late 1. A makes way for B, C returns from 1 to 0, and D returns from 3 to 1. By the ticket, E would expire with period 3 empty. Here rule 5 wins, and E is served there. That happens only after the last return, and nothing moves for it, so the list of moves is always the ticket's. Another set of rounds might rescue more, but isn't played.
+None.
 
 ## Rules that must always hold
 These hold for the plans of both `spill` and `make_way`, unless they name one.
@@ -17,6 +17,8 @@ These hold for the plans of both `spill` and `make_way`, unless they name one.
 9. If every amount is divisible, no plan within the same capacities and reaches serves more in total than that of `make_way`.
 10. After making way, no placement would fit whole into the spare room of a period that its amount would rather have.
 11. A return costs nobody their work, and only ever takes work to a period that its amount would rather have.
+12. When the result of `make_way` is carried out on the plan of `spill`, no step takes work that isn't there or puts a period over its capacity, and the last leaves exactly the final plan's placements.
+13. Each amount's newly served parts add up to exactly what it gained over the plan of `spill`.
 
 ## Other rules that a user would notice
 - An amount of 0 is accepted, and is listed neither as placed nor as unserved.

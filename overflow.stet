@@ -7,7 +7,7 @@
 
 pub module
 
-part board, chains, draft, freeing, report, returns, rounds, rules
+part board, chains, draft, freeing, log, report, returns, rounds, rules
 part proofs/books, proofs/most, proofs/settled
 
 must not panic
@@ -304,13 +304,28 @@ pub fn make_way(capacities: [Int], amounts: [Amount], direction: Direction) -> R
   start = spill(capacities, amounts, direction)
   order = serving_order(amounts, direction)
   board = Board.new(capacities, amounts, direction, order, start.placements)
-  var rounds = Rounds { board }
+  log = Log { spilled: proof_only(start.placements), capacities: proof_only(capacities) }
+  var rounds = Rounds { board, log }
   rounds.play()
-  var last_step = Returns.new(rounds.board)
+  spec played = rounds
+  var last_step = Returns.new(rounds.board, rounds.log)
   spec before_returns = last_step.parts
   last_step.play()
   last_step.serve_leftovers()
   plan = last_step.board().plan()
+  prove last_step.log.spilled == start.placements
+  prove every index in 0..amounts.size {
+    placed_of(plan.placements, index)
+      == placed_of(start.placements, index) + gain_of(last_step.log.newly_served, index)
+  }
+
+  prove every index in 0..amounts.size { gain_of(last_step.log.newly_served, index) >= 0 }
+  prove every index in 0..amounts.size {
+    every period in 0..capacities.size {
+      placed_at(plan.placements, index, period) == last_step.log.held(index, period)
+    }
+  }
+
   prove every part in plan.placements { is_settled(part, plan.spare, amounts, direction) } by {
     joined_parts_stay_settled(last_step, plan.placements, part)
   }
@@ -320,11 +335,11 @@ pub fn make_way(capacities: [Int], amounts: [Amount], direction: Direction) -> R
       total_of(other) <= total_of(plan.placements)
     }
   } by {
-    none_serves_more(rounds, before_returns, other)
+    none_serves_more(played, before_returns, other)
     serves_no_less(before_returns, plan.placements, amounts.size)
   }
 
-  Rescue { plan, moves: rounds.moves + last_step.moves }
+  Rescue { plan, moves: last_step.log.moves, newly_served: last_step.log.newly_served }
 }
 
 fn check_input(capacities: [Int], amounts: [Amount]) fails Problem {

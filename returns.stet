@@ -14,7 +14,7 @@ type Returns {
   positions: Map<(Size, Size), Size>,
   rooms: Rooms,
   left: List<Int>,
-  moves: List<Move> = [],
+  log: Log,
 }
   claim @left.size == @start.amounts.size and @rooms.unused().size == @start.capacities.size
   claim every part in @parts { @start.can_hold(part) }
@@ -31,11 +31,15 @@ type Returns {
   }
   claim every index in 0..@start.amounts.size {
     every period in 0..@start.capacities.size {
-      placed_at(@parts, index, period)
-        >= @start.held(index, period) + moved_in(@moves, index, period)
+      placed_at(@parts, index, period) == @log.held(index, period)
     }
   }
-  claim every move in @moves { is_return(move, @start.amounts, @start.direction) }
+  claim @log.capacities == @start.capacities
+  claim every period, room in @rooms.unused() { room == @log.spare(period) }
+  claim every index, amount in @start.amounts {
+    @log.served(index) + @left[index] == amount.quantity
+  }
+  claim @log.has_no_vain_move(@start.amounts, @start.direction)
 
 // A part is a placement that's allowed, or else was one until it joined another.
 spec fn Board.can_hold(self, part: Placement) -> Bool {
@@ -61,7 +65,9 @@ spec fn Returns.is_settled(self, part: Placement) -> Bool {
   }
 }
 
-fn Returns.new(start: Board) -> Returns {
+fn Returns.new(start: Board, take log: Log) -> Returns {
+  proved require log.leads_to(start) and log.has_no_vain_move(start.amounts, start.direction)
+  claim result.log.spilled == (old log).spilled
   claim identical(result.start, start) and result.left == start.left
   claim result.rooms.unused() == start.spare and start.is_by_first_wanted(result.parts)
   claim every part in result.parts { start.allows(part.amount, part.period, part.quantity) }
@@ -84,7 +90,7 @@ fn Returns.new(start: Board) -> Returns {
     positions[(part.amount, part.period)] = at
   }
 
-  Returns { start, parts, positions, rooms: Rooms.new(start.spare), left: start.left }
+  Returns { start, parts, positions, rooms: Rooms.new(start.spare), left: start.left, log }
 }
 
 fn Returns.play(edit self) {
@@ -93,6 +99,7 @@ fn Returns.play(edit self) {
 
   // A return costs nobody their work.
   claim identical(@start, old @start) and @left == old @left
+  claim @log.spilled == old @log.spilled
 
   var agenda = Agenda.new(@parts.map(part => @start.wanted_by(part).start))
   for at, part in @parts {
@@ -207,7 +214,7 @@ fn Returns.bring_back(edit self, at: Size, to: Size) {
   spec part = old @parts[at]
   proved require @start.wants(@parts[at], to) and @parts[at].quantity <= @rooms.unused()[to]
   claim identical(@start, old @start) and @left == old @left and @parts.size == old @parts.size
-  claim @regret() < (old self).regret()
+  claim @regret() < (old self).regret() and @log.spilled == old @log.spilled
   claim @parts[at].quantity == 0 or @parts[at] == Placement { ..part, period: to }
   claim every other, before in old @parts {
     other == at
@@ -224,7 +231,10 @@ fn Returns.bring_back(edit self, at: Size, to: Size) {
 
   Placement { amount, period: from, quantity } = @parts[at]
   prove quantity <= load(@parts, from)
-  @moves.push(Move { amount, from, to, quantity, made_way_for: amount })
+  prove quantity <= placed_at(@parts, amount, from)
+  move = Move { amount, from, to, quantity, made_way_for: amount }
+  proof move_can_be_listed(@log, [], move)
+  @log.add_moves([move])
   @rooms.use(to, quantity)
   @rooms.set(from, @rooms.spare()[from] + quantity)
 
@@ -268,6 +278,7 @@ fn Returns.serve(edit self, index: Size) {
     @left[index] -= quantity
     @rooms.use(period, quantity)
     @parts.push(Placement { amount: index, period, quantity })
+    @log.add_part(index, period, quantity)
   }
 }
 

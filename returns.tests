@@ -31,14 +31,19 @@ fn Board.plain_pass(edit self, edit moves: List<Move>) -> Bool {
   moves.size > move_count
 }
 
-fn Board.serve_plainly(edit self) {
+fn Board.serve_plainly(edit self, moves_before: Size) -> List<NewlyServed> {
+  var parts = List<NewlyServed>()
   for index in copy @order {
     for period in @choices(index) {
       if @left[index] > 0 and @spare[period] >= @amounts[index].smallest_part() {
-        @put(index, period, min(@left[index], @spare[period]))
+        quantity = min(@left[index], @spare[period])
+        @put(index, period, quantity)
+        parts.push(NewlyServed { amount: index, period, quantity, moves_before })
       }
     }
   }
+
+  parts
 }
 
 test "scattered work returns as it does in plain passes" (seed: u32, direction: Direction) {
@@ -61,11 +66,13 @@ test "scattered work returns as it does in plain passes" (seed: u32, direction: 
 
     var plain = copy start, moves = List<Move>()
     while plain.plain_pass(edit moves) {}
-    plain.serve_plainly()
+    parts = plain.serve_plainly(moves.size)
 
-    var returns = Returns.new(start)
+    log = Log { spilled: proof_only(start.placements()), capacities: proof_only(capacities) }
+    var returns = Returns.new(start, log)
     returns.play()
     returns.serve_leftovers()
-    expect returns.moves == moves and returns.board().plan() == plain.plan()
+    expect returns.log.moves == moves and returns.log.newly_served == parts
+    expect returns.board().plan() == plain.plan()
   }
 }

@@ -4,30 +4,17 @@ part of overflow
 
 type Rounds {
   board: Board,
-  moves: List<Move> = [],
+  log: Log,
 
   // For periods where an attempt has failed since the plan last changed, the most room that chains
   // can free. Many amounts try the same periods, and would each repeat the same long searches.
   most_room: Map<Size, Int> = Map(),
 }
+  claim @log.leads_to(@board) and @log.has_no_vain_move(@board.amounts, @board.direction)
 
-// A later state, in which the moves since account for all work that has left a period, and each was
-// for an amount that has since been served more.
-spec fn Rounds.follows(self, start: Board) -> Bool {
-  @board.has_input_of(start)
-    and @board.left.size == start.left.size
-    and (every index, quantity in @board.left { quantity <= start.left[index] })
-    and (every index in 0..start.amounts.size {
-      every period in 0..start.capacities.size {
-        @board.held(index, period) >= start.held(index, period) + moved_in(@moves, index, period)
-      }
-    })
-    and every move in @moves {
-      start.allows_move(move)
-        and move.amount != move.made_way_for
-        and move.made_way_for < start.left.size
-        and @board.left[move.made_way_for] < start.left[move.made_way_for]
-    }
+// A later state of the same rounds.
+spec fn Rounds.follows(self, before: Rounds) -> Bool {
+  @board.has_input_of(before.board) and @log.spilled == before.log.spilled
 }
 
 // An amount has had its chance at a period, and nothing has changed since.
@@ -48,9 +35,7 @@ spec fn Rounds.is_done(self, index: Size) -> Bool {
 spec fn Rounds.is_idle_since(self, before: Rounds) -> Bool {
   @board.left == before.board.left
     and @board.spare == before.board.spare
-    and every period in 0..@board.capacities.size {
-      if before.most_room.has(period) { @most_room.has(period) }
-    }
+    and every period, _ in before.most_room { @most_room.has(period) }
 }
 
 // If all is divisible, the periods in `most_room` are full, and only the amount whose turn it is
@@ -78,24 +63,23 @@ const nobody = -1
 spec fn Board.lacking(self) -> Int { @left.sum() }
 
 fn Rounds.play(edit self) {
-  proved require @moves.is_empty() and @most_room.size == 0
-  spec start = old @board
-  claim @follows(start)
+  proved require @most_room.size == 0
+  claim @follows(old self)
   claim every index in 0..@board.amounts.size { @is_done(index) }
   claim @knows_dead_ends(nobody)
 
   loop {
     decreases @board.lacking()
-    invariant @follows(start) and @knows_dead_ends(nobody)
+    invariant @follows(old self) and @knows_dead_ends(nobody)
 
     spec was_lacking = @board.lacking()
     var has_served = false
     for rank in 0..@board.order.size {
-      invariant @follows(start) and @knows_dead_ends(nobody)
+      invariant @follows(old self) and @knows_dead_ends(nobody)
       invariant @board.lacking() <= was_lacking - if has_served { 1 } else { 0 }
-      invariant has_served or every index in start.order[..rank] { @is_done(index) }
+      invariant has_served or every index in @board.order[..rank] { @is_done(index) }
 
-      if @take_turn(@board.order[rank], proof_only(start)) { has_served = true }
+      if @take_turn(@board.order[rank]) { has_served = true }
     }
 
     if not has_served { return }
@@ -103,9 +87,9 @@ fn Rounds.play(edit self) {
 }
 
 // Returns whether any more of the amount was served.
-fn Rounds.take_turn(edit self, index: Size, start: ProofOnly<Board>) -> Bool {
-  proved require index < @board.amounts.size and @follows(start)
-  claim @follows(start)
+fn Rounds.take_turn(edit self, index: Size) -> Bool {
+  proved require index < @board.amounts.size
+  claim @follows(old self)
   claim if (old self).knows_dead_ends(nobody) { @knows_dead_ends(nobody) }
   claim if result {
     @board.lacking() < (old @board).lacking()
@@ -119,24 +103,14 @@ fn Rounds.take_turn(edit self, index: Size, start: ProofOnly<Board>) -> Bool {
   periods = @board.own_order(index, Span { start: 0, end: 0 })
   for at, period in periods {
     invariant if (old self).knows_dead_ends(nobody) { @knows_dead_ends(index) }
-    invariant @follows(start) and @board.left[index] > 0
+    invariant @follows(old self) and @board.left[index] > 0
     invariant if has_served {
       @board.lacking() < (old @board).lacking()
     } else {
       @is_idle_since(old self) and every done in periods[..at] { @has_tried(index, done) }
     }
 
-    spec before = self
-    if @try_period(index, period, start) { has_served = true }
-    prove if not has_served {
-      every done in periods[..at] { @has_tried(index, done) }
-    } by {
-      prove @is_idle_since(before)
-      prove every done in periods[..at] {
-        done < @board.capacities.size and before.has_tried(index, done)
-      }
-    }
-
+    if @try_period(index, period) { has_served = true }
     if @board.left[index] == 0 { break }
   }
 
@@ -147,10 +121,10 @@ fn Rounds.take_turn(edit self, index: Size, start: ProofOnly<Board>) -> Bool {
 }
 
 // Returns whether any more of the amount was served.
-fn Rounds.try_period(edit self, index: Size, period: Size, start: ProofOnly<Board>) -> Bool {
-  proved require index < @board.amounts.size and @board.left[index] > 0 and @follows(start)
+fn Rounds.try_period(edit self, index: Size, period: Size) -> Bool {
+  proved require index < @board.amounts.size and @board.left[index] > 0
   proved require @board.reaches[index].start <= period < @board.reaches[index].end
-  claim @follows(start)
+  claim @follows(old self)
   claim if (old self).knows_dead_ends(index) { @knows_dead_ends(index) }
   claim if result {
     @board.lacking() < (old @board).lacking()
@@ -168,28 +142,73 @@ fn Rounds.try_period(edit self, index: Size, period: Size, start: ProofOnly<Boar
   dead_end = @board.free_room(index, period, edit moves)
   room = @board.spare[period]
   if room >= needed {
-    @board.put(index, period, min(room, @board.left[index]))
-    @moves.append(moves)
+    @board.serve(index, period, moves, edit @log, proof_only(before))
     @most_room.clear()
     return true
   }
 
   // If no work can leave the periods that were searched, none of them can get more room than this
   // one has gathered from them all.
-  if dead_end is some(span) and (room == 0 or @board.is_sealed(span)) {
-    spec known = @most_room
-    for each in span.start..span.end {
-      invariant every other in 0..@board.capacities.size {
-        @most_room.has(other) == (known.has(other) or span.start <= other < each)
-      }
+  var failed = Span { start: period, end: period + 1 }
+  if dead_end is some(span) and (room == 0 or @board.is_sealed(span)) { failed = span }
+  @board.undo(moves, proof_only(before))
+  @remember(failed, room, index)
+  false
+}
 
-      @most_room[each] = room
-    }
+// Notes the most room that chains can free in some periods, as an amount's attempt has shown.
+fn Rounds.remember(edit self, span: Span, room: Int, _helped: Size) {
+  proved require span.start <= span.end <= @board.capacities.size
+  claim @follows(old self) and @is_idle_since(old self)
+  claim every period in span.start..span.end { @most_room.has(period) }
+  claim if (old self).knows_dead_ends(_helped)
+      and (not are_all_divisible(@board.amounts) or @board.is_stuck(span, _helped)) {
+    @knows_dead_ends(_helped)
   }
 
-  @most_room[period] = room
-  @board.undo(moves, proof_only(before))
-  false
+  for period in span.start..span.end {
+    invariant every other: Size {
+      @most_room.has(other) == ((old @most_room).has(other) or span.start <= other < period)
+    }
+
+    @most_room[period] = room
+  }
+}
+
+// These periods are full, and no divisible work but the helped amount's can leave them.
+spec fn Board.is_stuck(self, span: Span, helped: Size) -> Bool {
+  span.end <= @capacities.size and every period in span.start..span.end {
+    @spare[period] == 0 and every part in @periods[period] { @stays_in(span, part, helped) }
+  }
+}
+
+// Gives an amount the room that some moves have freed for it, and lists them and its new part.
+fn Board.serve(
+  edit self,
+  index: Size,
+  period: Size,
+  moves: [Move],
+  edit log: Log,
+  start: ProofOnly<Board>,
+) {
+  proved require @comes_from(start, moves) and log.leads_to(start)
+  proved require log.has_no_vain_move(@amounts, @direction)
+  proved require every move in moves { move.amount != index and move.made_way_for == index }
+  proved require index < @amounts.size and period < @capacities.size
+  proved require @allows(index, period, min(@spare[period], @left[index]))
+  claim @has_input_of(old self) and @lacking() < (old self).lacking()
+  claim log.leads_to(self) and log.spilled == (old log).spilled
+  claim log.has_no_vain_move(@amounts, @direction)
+
+  quantity = min(@spare[period], @left[index])
+  proof moves_can_be_listed(log, start, moves)
+  log.add_moves(moves)
+  log.add_part(index, period, quantity)
+  prove gain_of(log.newly_served, index) > 0 by {
+    prove gain_of((old log).newly_served, index) >= 0
+  }
+
+  @put(index, period, quantity)
 }
 
 // Whether all of the work in some periods has to stay among them.

@@ -51,3 +51,38 @@ proof fn one_move_less(start: Board, before: Board, after: Board, moves: [Move])
 
   claim after.comes_from(start, moves[..moves.size - 1])
 }
+
+// Moves that a board has made can be carried out, after the steps that led to it.
+proof fn moves_can_be_listed(log: Log, start: Board, moves: [Move]) {
+  require log.leads_to(start) and start.can_go_back(moves)
+  require every move in moves { start.allows_move(move) }
+  require every period, room in start.spare { room >= load_moved_in(moves, period) }
+  require every index in 0..start.amounts.size {
+    every period in 0..start.capacities.size {
+      start.held(index, period) + moved_in(moves, index, period) >= 0
+    }
+  }
+
+  claim can_be_carried_out(log.spilled, log.capacities, log.moves + moves, log.newly_served)
+  decreases moves.size
+
+  if moves.last() is some(move) {
+    earlier = moves[..moves.size - 1]
+    prove moves == earlier + [move]
+    moves_can_be_listed(log, start, earlier)
+    move_can_be_listed(log, earlier, move)
+  }
+}
+
+proof fn move_can_be_listed(log: Log, earlier: [Move], move: Move) {
+  require can_be_carried_out(log.spilled, log.capacities, log.moves + earlier, log.newly_served)
+  require move.from != move.to and move.to < log.capacities.size and move.quantity > 0
+  require move.quantity
+    <= log.held(move.amount, move.from) + moved_in(earlier, move.amount, move.from)
+  require move.quantity <= log.spare(move.to) - load_moved_in(earlier, move.to)
+
+  spec all = log.moves + earlier + [move]
+  claim can_be_carried_out(log.spilled, log.capacities, all, log.newly_served)
+
+  prove all[..all.size - 1] == log.moves + earlier
+}

@@ -59,6 +59,7 @@ spec fn Returns.is_watched(self, at: Int, agenda: Agenda) -> Bool {
 // A later state, in which room has only been taken, and still nothing could return.
 spec fn Returns.follows(self, before: Returns) -> Bool {
   identical(@start, before.start)
+    and @log.spilled == before.log.spilled
     and (every index, quantity in @left { quantity <= before.left[index] })
     and (every period, room in @rooms.unused() { room <= before.rooms.unused()[period] })
     and every part in @parts { @is_settled(part) }

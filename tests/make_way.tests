@@ -20,6 +20,13 @@ fn placed(rescue: Rescue) -> List<(Int, Int, Int)> {
   rescue.plan.placements.map(each => (Int(each.amount), each.quantity, Int(each.period)))
 }
 
+// Each newly served part as (amount, quantity, period, the moves before it).
+fn newly_served(rescue: Rescue) -> List<(Int, Int, Int, Int)> {
+  rescue.newly_served.map(each => {
+    (Int(each.amount), each.quantity, Int(each.period), Int(each.moves_before))
+  })
+}
+
 test "one move saves work that would expire" {
   amounts = [
     Amount { quantity: 8, home: 0, priority: 1, max_late: 1 },
@@ -285,6 +292,8 @@ test "unserved work gets the room that returns leave behind" {
   expect placed(rescue) == [(c, 4, 0), (b, 4, 0), (d, 5, 1), (e, 5, 3), (a, 8, 4)]
   expect rescue.plan.unserved.map(part => part.quantity) == if is_divisible { [2] } else { [] }
   expect rescue.plan.spare == [0, 0, 0, 0, 0]
+  expect newly_served(rescue) == [(b, 4, 0, 1), (e, 5, 3, 3)]
+  carry_out([8, 5, 0, 5, 8], amounts, :later)
 }
 
 test "a return comes before unserved work, even if that ranks higher" {
@@ -357,16 +366,25 @@ test "it refuses what spill does, in the same way" (
 
 // Starts from the plan of `spill`, and takes one step at a time, as a planner would.
 fn carry_out(capacities: [Int], amounts: [Amount], direction: Direction) {
+  start = spill(capacities, amounts, direction)
   var held = List.filled(amounts.size, List.filled(capacities.size, 0))
-  for part in spill(capacities, amounts, direction).placements {
-    held[part.amount][part.period] = part.quantity
-  }
+  for part in start.placements { held[part.amount][part.period] = part.quantity }
 
-  for move in make_way(capacities, amounts, direction).moves {
+  rescue = make_way(capacities, amounts, direction)
+  for made in 0..=rescue.moves.size {
+    for part in rescue.newly_served {
+      if part.moves_before == made { held[part.amount][part.period] += part.quantity }
+    }
+
+    for period, capacity in capacities { expect held.sum(row => row[period]) <= capacity }
+    move = rescue.moves.get(made) else break
     expect move.quantity <= held[move.amount][move.from]
     held[move.amount][move.from] -= move.quantity
     held[move.amount][move.to] += move.quantity
   }
+
+  for part in rescue.plan.placements { held[part.amount][part.period] -= part.quantity }
+  expect held.all(row => row.all(quantity => quantity == 0))
 }
 
 test "work that's rescued and then moved is there when its move comes" {
@@ -376,7 +394,47 @@ test "work that's rescued and then moved is there when its move comes" {
     Amount { quantity: 3, home: 0, max_late: 1, is_divisible: true },
   ]
 
-  expect moved(make_way([3, 2, 4], amounts, :later))
-    == [(a, 1, 0, 2, b), (a, 2, 0, 2, c), (a, 1, 1, 2, c), (b, 1, 0, 1, c)]
+  rescue = make_way([3, 2, 4], amounts, :later)
+  expect moved(rescue) == [(a, 1, 0, 2, b), (a, 2, 0, 2, c), (a, 1, 1, 2, c), (b, 1, 0, 1, c)]
+  expect newly_served(rescue) == [(b, 1, 0, 1), (c, 3, 0, 4)]
   carry_out([3, 2, 4], amounts, :later)
+}
+
+test "work that's rescued with no move of its own is listed too" {
+  amounts = [
+    Amount { quantity: 4, home: 0, priority: 1, max_late: 1 },
+    Amount { quantity: 2, home: 0 },
+    Amount { quantity: 1, home: 0, is_divisible: true },
+  ]
+
+  rescue = make_way([4, 4], amounts, :later)
+  expect moved(rescue) == [(a, 4, 0, 1, b)]
+  expect newly_served(rescue) == [(b, 2, 0, 1), (c, 1, 0, 1)]
+  carry_out([4, 4], amounts, :later)
+}
+
+test "work that's rescued in two periods is listed for each" {
+  amounts = [
+    Amount { quantity: 5, home: 0, priority: 1, max_late: 2, is_divisible: true },
+    Amount { quantity: 6, home: 0, max_late: 1, is_divisible: true },
+  ]
+
+  rescue = make_way([2, 3, 9], amounts, :later)
+  expect moved(rescue) == [(a, 2, 0, 2, b), (a, 3, 1, 2, b)]
+  expect newly_served(rescue) == [(b, 2, 0, 1), (b, 3, 1, 2)]
+  expect rescue.plan.unserved == [Unserved { amount: b, quantity: 1, expired_after: 1 }]
+  carry_out([2, 3, 9], amounts, :later)
+}
+
+// README.md warns of this.
+test "making an amount divisible can lose work, if other work can't be split" {
+  is_divisible = each(false, true)
+  amounts = [
+    Amount { quantity: 5, home: 0, priority: 2, max_late: 1, is_divisible },
+    Amount { quantity: 1, home: 0, priority: 2, max_late: 2 },
+    Amount { quantity: 6, home: 1, max_late: 2 },
+  ]
+
+  lost = make_way([1, 6, 6], amounts, :later).plan.unserved.map(part => part.quantity)
+  expect lost == if is_divisible { [4] } else { [] }
 }

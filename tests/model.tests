@@ -1,6 +1,6 @@
 // Compares the package with slow models. That of `spill` hands out one unit or one whole amount at
 // a time, and that of `make_way` tries every chain of one move, then of two, and so on.
-import overflow { Amount, Direction, Move, Placement, Plan, Rescue, Unserved }
+import overflow { Amount, Direction, Move, NewlyServed, Placement, Plan, Rescue, Unserved }
 import random
 
 fn can_reach(amount: Amount, period: Int, direction: Direction) -> Bool {
@@ -110,7 +110,8 @@ type Grid {
   by_rank: List<Size>,
   choices: List<List<Size>>,
   held: List<List<Int>>,
-  moves: List<Move>,
+  moves: List<Move> = [],
+  newly_served: List<NewlyServed> = [],
 }
 
 fn Grid.spare(self, period: Size) -> Int { @capacities[period] - @held.sum(row => row[period]) }
@@ -162,6 +163,13 @@ fn Grid.use_best_chain(edit self, helped: Size, freed: Size) -> Bool {
   false
 }
 
+fn Grid.serve(edit self, index: Size, period: Size, quantity: Int) {
+  if quantity == 0 { return }
+
+  @held[index][period] += quantity
+  @newly_served.push(NewlyServed { amount: index, period, quantity, moves_before: @moves.size })
+}
+
 // Returns whether anything moved.
 fn Grid.pass_of_returns(edit self) -> Bool {
   move_count = @moves.size
@@ -193,7 +201,7 @@ fn rescue_model(capacities: [Int], amounts: [Amount], direction: Direction) -> R
     held[part.amount][part.period] = part.quantity
   }
 
-  var grid = Grid { capacities, amounts, by_rank, choices, held, moves: [] }, has_served = true
+  var grid = Grid { capacities, amounts, by_rank, choices, held }, has_served = true
   while has_served {
     has_served = false
     for index in by_rank {
@@ -205,7 +213,7 @@ fn rescue_model(capacities: [Int], amounts: [Amount], direction: Direction) -> R
         while grid.spare(period) < lacking and grid.use_best_chain(index, period) {}
         taken = min(lacking, grid.spare(period))
         if amounts[index].is_divisible or taken == lacking {
-          grid.held[index][period] += taken
+          grid.serve(index, period, taken)
           if taken > 0 { has_served = true }
         } else {
           grid = before
@@ -221,7 +229,7 @@ fn rescue_model(capacities: [Int], amounts: [Amount], direction: Direction) -> R
     for period in choices[index] {
       taken = min(grid.lacking(index), grid.spare(period))
       if amounts[index].is_divisible or taken == grid.lacking(index) {
-        grid.held[index][period] += taken
+        grid.serve(index, period, taken)
       }
     }
   }
@@ -234,7 +242,8 @@ fn rescue_model(capacities: [Int], amounts: [Amount], direction: Direction) -> R
   })
 
   spare = List.filled_by(capacities.size, period => grid.spare(period))
-  Rescue { plan: report(served, spare, amounts, direction), moves: grid.moves }
+  plan = report(served, spare, amounts, direction)
+  Rescue { plan, moves: grid.moves, newly_served: grid.newly_served }
 }
 
 type Few = Int where 0 <= it <= 6
