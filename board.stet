@@ -5,6 +5,12 @@ part of overflow
 // The periods in start..end.
 data Span { start: Size, end: Size }
 
+fn Span.of(period: Size) -> Span {
+  proved require period < 1 << 56
+
+  Span { start: period, end: period + 1 }
+}
+
 fn Span.has(self, period: Size) -> Bool { @start <= period < @end }
 
 fn Span.covers(self, other: Span) -> Bool { @start <= other.start and other.end <= @end }

@@ -7,7 +7,7 @@
 
 pub module
 
-part board, chains, draft, freeing, log, report, returns, rounds, rules
+part board, ceilings, chains, draft, exits, freeing, log, report, returns, rounds, rules
 part proofs/books, proofs/most, proofs/settled
 
 must not panic
@@ -305,7 +305,7 @@ pub fn make_way(capacities: [Int], amounts: [Amount], direction: Direction) -> R
   order = serving_order(amounts, direction)
   board = Board.new(capacities, amounts, direction, order, start.placements)
   log = Log { spilled: proof_only(start.placements), capacities: proof_only(capacities) }
-  var rounds = Rounds { board, log }
+  var rounds = Rounds.new(board, log)
   rounds.play()
   spec played = rounds
   var last_step = Returns.new(rounds.board, rounds.log)

@@ -9,7 +9,14 @@ type Rounds {
   // For periods where an attempt has failed since the plan last changed, the most room that chains
   // can free. Many amounts try the same periods, and would each repeat the same long searches.
   most_room: Map<Size, Int> = Map(),
+  ceilings: Ceilings,
+
+  // The ceilings are surveyed again whenever failed attempts have taken as long as a survey does.
+  // So plans with few failures don't pay for them.
+  survey_cost: i128,
+  until_survey: i128,
 }
+  claim @ceilings.freed.size == @board.capacities.size
   claim @log.leads_to(@board) and @log.has_no_vain_move(@board.amounts, @board.direction)
 
 // A later state of the same rounds.
@@ -61,6 +68,16 @@ const nobody = -1
 
 // With a bare `sum` after `decreases`, an importer's `must terminate` can't be proved.
 spec fn Board.lacking(self) -> Int { @left.sum() }
+
+fn Rounds.new(take board: Board, take log: Log) -> Rounds {
+  proved require log.leads_to(board) and log.has_no_vain_move(board.amounts, board.direction)
+  claim result.board.has_input_of(old board) and result.log.spilled == (old log).spilled
+  claim result.most_room.size == 0
+
+  ceilings = Ceilings.of_capacities(board.capacities)
+  survey_cost = board.survey_cost()
+  Rounds { board, log, ceilings, survey_cost, until_survey: survey_cost }
+}
 
 fn Rounds.play(edit self) {
   proved require @most_room.size == 0
@@ -132,28 +149,58 @@ fn Rounds.try_period(edit self, index: Size, period: Size) -> Bool {
     @is_idle_since(old self) and @has_tried(index, period)
   }
 
-  needed = @board.amounts[index].smallest_part()
-  if @most_room.get(period) is some(most) and max(most, @board.spare[period]) < needed {
-    return false
-  }
+  if @is_in_vain(index, period) { return false }
 
   spec before = @board
   var moves = List<Move>()
   dead_end = @board.free_room(index, period, edit moves)
   room = @board.spare[period]
-  if room >= needed {
+  if room >= @board.amounts[index].smallest_part() {
     @board.serve(index, period, moves, edit @log, proof_only(before))
     @most_room.clear()
+    if not @ceilings.allow(@board.exit_of(index), period) {
+      @ceilings = Ceilings.of_capacities(@board.capacities)
+    }
+
     return true
   }
 
-  // If no work can leave the periods that were searched, none of them can get more room than this
+  // If no work could leave the periods that were searched, none of them can get more room than this
   // one has gathered from them all.
-  var failed = Span { start: period, end: period + 1 }
-  if dead_end is some(span) and (room == 0 or @board.is_sealed(span)) { failed = span }
+  searched = dead_end else Span.of(period)
+  failed = if moves.all(move => searched.has(move.to)) { searched } else { Span.of(period) }
   @board.undo(moves, proof_only(before))
   @remember(failed, room, index)
+  if not @board.amounts[index].is_divisible { @count_waste(moves.size, searched) }
   false
+}
+
+// Whether an attempt is already known to fail.
+fn Rounds.is_in_vain(self, index: Size, period: Size) -> Bool {
+  proved require index < @board.amounts.size and period < @board.capacities.size
+  proved require @board.left[index] > 0
+  claim if result { @has_tried(index, period) }
+
+  amount = @board.amounts[index]
+  needed = amount.smallest_part()
+  @board.spare[period] < needed
+    and ((not amount.is_divisible and @ceilings.freed[period] < needed)
+      or (@most_room.get(period) is some(most) and most < needed))
+}
+
+// Notes what a failed attempt has cost, and surveys the board if that's due.
+fn Rounds.count_waste(edit self, undone: Size, searched: Span) {
+  proved require searched.start <= searched.end
+  claim identical(@board, old @board) and identical(@most_room, old @most_room)
+  claim @follows(old self)
+
+  waste = 1 + 2 * undone + (searched.end - searched.start) / 4
+  if waste < @until_survey {
+    @until_survey -= waste
+  } else {
+    @ceilings = @board.survey()
+    @until_survey = @survey_cost
+  }
 }
 
 // Notes the most room that chains can free in some periods, as an amount's attempt has shown.
@@ -209,11 +256,4 @@ fn Board.serve(
   }
 
   @put(index, period, quantity)
-}
-
-// Whether all of the work in some periods has to stay among them.
-fn Board.is_sealed(self, span: Span) -> Bool {
-  proved require span.start <= span.end <= @capacities.size
-
-  @periods[span.start..span.end].all(parts => parts.all(part => span.covers(@reaches[part.amount])))
 }

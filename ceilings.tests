@@ -1,0 +1,100 @@
+// Small plans seldom waste enough for a survey to be due, so these make them on purpose.
+import random
+
+data Input { capacities: List<Int>, amounts: List<Amount> }
+
+fn draw_input(edit rng: random.Rng, divisible_in_4: Int) -> Input {
+  period_count = 2 + rng.below(10)
+  unit = [4, 12, 1 << 54][rng.below(3)]
+  limit = 2 + rng.below(3)
+  capacities = List.filled_by(period_count, _ => Int(rng.below(3 * unit)))
+  amounts = List.filled_by(period_count * (2 + rng.below(3)), _ => Amount {
+    quantity: rng.below(unit * (1 + rng.below(2))),
+    home: rng.below(period_count),
+    priority: rng.below(3),
+    max_early: rng.below(limit),
+    max_late: rng.below(limit),
+    is_divisible: rng.below(4) < divisible_in_4,
+  })
+
+  Input { capacities, amounts }
+}
+
+fn rounds_of(capacities: [Int], amounts: [Amount], direction: Direction) -> Rounds {
+  from capacities, amounts
+
+  spilled = spill(capacities, amounts, direction).placements
+  board = Board.new(capacities, amounts, direction, serving_order(amounts, direction), spilled)
+  Rounds.new(board, Log { spilled: proof_only(spilled), capacities: proof_only(capacities) })
+}
+
+// The room that chains free in a period, for an amount that isn't placed and never has enough.
+fn Board.most_freed(self, period: Size) -> Int {
+  var board = copy self, moves = List<Move>()
+  _ = board.free_room(@amounts.size - 1, period, edit moves)
+  board.spare[period]
+}
+
+const giant = Amount { quantity: 1 << 61, home: 0 }
+
+test "no period gets more room than its ceiling, however the rounds go on" (
+  seed: u32,
+  direction: Direction,
+) {
+  var rng = random.new(seed)
+  for _ in 0..10 {
+    input = draw_input(edit rng, rng.below(4))
+    amounts = input.amounts + [giant]
+    var rounds = rounds_of(input.capacities, amounts, direction)
+    rounds.ceilings = rounds.board.survey()
+    rounds.until_survey = Int.max_value()
+    for index in copy rounds.board.order {
+      _ = rounds.take_turn(index)
+      for period, ceiling in rounds.ceilings.freed {
+        expect rounds.board.most_freed(period) <= ceiling
+      }
+    }
+  }
+}
+
+test "if all is divisible, each period can get just its ceiling" (seed: u32, direction: Direction) {
+  var rng = random.new(seed)
+  input = draw_input(edit rng, 4)
+  amounts = input.amounts + [giant]
+  board = rounds_of(input.capacities, amounts, direction).board
+  for period, ceiling in board.survey().freed { expect board.most_freed(period) == ceiling }
+}
+
+test "a survey after every failure changes no step" (seed: u32, direction: Direction) {
+  var rng = random.new(seed)
+  for _ in 0..20 {
+    input = draw_input(edit rng, rng.below(4))
+    start = rounds_of(input.capacities, input.amounts, direction)
+    var always = Rounds { ..start, survey_cost: 0, until_survey: 0 }
+    var without = Rounds { ..start, until_survey: Int.max_value() }
+    always.play()
+    without.play()
+    expect always.log.moves == without.log.moves
+    expect always.log.newly_served == without.log.newly_served
+  }
+}
+
+// Drawn plans seldom need this. The first amount is stuck until the fourth is served and moves on.
+test "ceilings are dropped if newly served work could open room that they don't foresee" {
+  amounts = [
+    Amount { quantity: 3, home: 0, priority: 5, max_late: 1 },
+    Amount { quantity: 5, home: 1, priority: 5, max_late: 2, is_divisible: true },
+    Amount { quantity: 8, home: 2, priority: 5, max_late: 1 },
+    Amount { quantity: 5, home: 1, priority: 4, max_late: 1 },
+    Amount { quantity: 1, home: 2, priority: 3 },
+    Amount { quantity: 1, home: 1, priority: 2 },
+    Amount { quantity: 3, home: 0, priority: 1 },
+  ]
+
+  capacities: List<Int> = [3, 5, 8, 13]
+  var rounds = rounds_of(capacities, amounts, :later)
+  rounds.ceilings = rounds.board.survey()
+  expect rounds.ceilings.freed[0] == 0
+  rounds.play()
+  expect rounds.board.left.all(quantity => quantity == 0)
+}
