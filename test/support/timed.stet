@@ -1,10 +1,14 @@
 // Helpers for the scripts that time `make_way`.
 import overflow { Amount, Direction, Rescue }
 
-// A few seconds, with a margin for a machine that's slow or busy with the other scripts.
-const time_limit = 15s
-
-pub fn make_way(name: Str, capacities: [Int], amounts: [Amount], direction: Direction) -> Rescue {
+// The usual limit is a few seconds, with a margin for a machine that's slow or busy.
+pub fn make_way(
+  name: Str,
+  capacities: [Int],
+  amounts: [Amount],
+  direction: Direction,
+  time_limit: Duration = 15s,
+) -> Rescue {
   started = Clock.monotonic()
   rescue = overflow.make_way(capacities, amounts, direction)
   elapsed = Clock.monotonic() - started
