@@ -1,6 +1,7 @@
 // Makes way in years by the hour, whose orders may go far and mostly can't be split. It would take
 // minutes if the search for room went through all of the periods in an amount's reach.
-import overflow { Amount, unlimited }
+import overflow { Amount, Direction, unlimited }
+import random
 import ./support/timed { Answer }
 
 const hours = 8_760
@@ -31,4 +32,33 @@ fn time_unlimited_orders() {
   })
 }
 
-fn main() { time_unlimited_orders() }
+// `limit` is the most periods that an order may move, and `largest` the most that it may need.
+table Kind       | limit: Int | largest: Int | divisible_in_100: Int {
+  in_seconds     | unlimited  | 40_000       | 0
+  some_divisible | unlimited  | 40           | 1
+  with_limits    | 4_000      | 40           | 0
+}
+
+fn time_a_drawn_year(kind: Kind, direction: Direction, edit rng: random.Rng) {
+  amounts = List.filled_by(count, _ => Amount {
+    quantity: 1 + rng.below(kind.largest),
+    home: rng.below(hours),
+    priority: rng.below(10),
+    max_early: kind.limit - rng.below(2_000),
+    max_late: kind.limit - rng.below(2_000),
+    is_divisible: rng.below(100) < kind.divisible_in_100,
+  })
+
+  capacity = amounts.sum(amount => amount.quantity) / hours * 10 / 11
+  rescue = timed.make_way(kind.name, List.filled(hours, capacity), amounts, direction, 10s)
+  if rescue.newly_served.is_empty() { panic("nothing was rescued") }
+}
+
+fn main() {
+  var rng = random.new(1)
+  for direction in Direction.all {
+    for kind in Kind.all { time_a_drawn_year(kind, direction, edit rng) }
+  }
+
+  time_unlimited_orders()
+}
