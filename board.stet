@@ -2,19 +2,6 @@
 
 part of overflow
 
-// The periods in start..end.
-data Span { start: Size, end: Size }
-
-fn Span.of(period: Size) -> Span {
-  proved require period < 1 << 56
-
-  Span { start: period, end: period + 1 }
-}
-
-fn Span.has(self, period: Size) -> Bool { @start <= period < @end }
-
-fn Span.covers(self, other: Span) -> Bool { @start <= other.start and other.end <= @end }
-
 // All of the periods that it may use.
 fn Amount.whole_reach(self, direction: Direction, period_count: Size) -> Span {
   proved require is_valid_amount(self, period_count)
@@ -48,7 +35,7 @@ type Board {
 
   // Each period's placements, in order of rank.
   periods: List<List<Placement>>,
-  spare: List<Int>,
+  rooms: Rooms,
 
   // The part of each amount that isn't placed.
   left: List<Int>,
@@ -57,7 +44,7 @@ type Board {
   claim @reaches.size == @amounts.size
     and @ranks.size == @amounts.size
     and @left.size == @amounts.size
-  claim @periods.size == @capacities.size and @spare.size == @capacities.size
+  claim @periods.size == @capacities.size and @rooms.unused().size == @capacities.size
   claim every index, amount in @amounts {
     is_reach(@reaches[index], amount, @direction, @capacities.size)
   }
@@ -69,7 +56,7 @@ type Board {
     }
   }
   claim every parts in @periods { is_by_rank(parts, @ranks) }
-  claim every period, room in @spare {
+  claim every period, room in @rooms.unused() {
     room >= 0 and total_of(@periods[period]) + room == @capacities[period]
   }
   claim every index, amount in @amounts {
@@ -132,7 +119,7 @@ fn Board.new(
   }
 
   claim every period, capacity in capacities {
-    result.spare[period] == capacity - load(placements, period)
+    result.rooms.unused()[period] == capacity - load(placements, period)
   }
 
   claim every index in 0..amounts.size {
@@ -163,7 +150,7 @@ fn Board.new(
     order,
     ranks,
     periods: List.filled(capacities.size, List<Placement>()),
-    spare: copy capacities,
+    rooms: Rooms.new(capacities),
     left: amounts.map(amount => amount.quantity),
   }
 
@@ -176,7 +163,7 @@ fn Board.new(
     }
 
     invariant every period, capacity in capacities {
-      board.spare[period] == capacity - load(ranked[..at], period)
+      board.rooms.unused()[period] == capacity - load(ranked[..at], period)
     }
 
     invariant every index in 0..amounts.size {
@@ -215,10 +202,12 @@ fn Board.position(self, index: Size, period: Size) -> Size {
 
 // Places some of what's left of an amount.
 fn Board.put(edit self, index: Size, period: Size, quantity: Int) {
-  proved require @allows(index, period, quantity) and quantity <= min(@left[index], @spare[period])
+  proved require @allows(index, period, quantity)
+    and quantity <= min(@left[index], @rooms.unused()[period])
   claim @has_input_of(old self)
   claim @left == (old @left).with_item_at(index, (old @left)[index] - quantity)
-  claim @spare == (old @spare).with_item_at(period, (old @spare)[period] - quantity)
+  claim @rooms.unused()
+    == (old @rooms).unused().with_item_at(period, (old @rooms).unused()[period] - quantity)
   claim every other in 0..@amounts.size {
     every place in 0..@capacities.size {
       @held(other, place)
@@ -235,7 +224,7 @@ fn Board.put(edit self, index: Size, period: Size, quantity: Int) {
     @periods[period].insert(at, Placement { amount: index, period, quantity })
   }
 
-  @spare[period] -= quantity
+  @rooms.use(period, quantity)
   @left[index] -= quantity
 }
 
@@ -244,7 +233,8 @@ fn Board.lift(edit self, index: Size, period: Size, quantity: Int) {
   proved require @allows(index, period, quantity) and quantity <= @held(index, period)
   claim @has_input_of(old self)
   claim @left == (old @left).with_item_at(index, (old @left)[index] + quantity)
-  claim @spare == (old @spare).with_item_at(period, (old @spare)[period] + quantity)
+  claim @rooms.unused()
+    == (old @rooms).unused().with_item_at(period, (old @rooms).unused()[period] + quantity)
   claim every other in 0..@amounts.size {
     every place in 0..@capacities.size {
       @held(other, place)
@@ -261,7 +251,7 @@ fn Board.lift(edit self, index: Size, period: Size, quantity: Int) {
     @periods[period].remove(at)
   }
 
-  @spare[period] += quantity
+  @rooms.set(period, @rooms.spare()[period] + quantity)
   @left[index] += quantity
 }
 
@@ -275,8 +265,10 @@ spec fn Board.allows_move(self, move: Move) -> Bool {
 spec fn Board.is_after(self, before: Board, move: Move) -> Bool {
   @has_input_of(before)
     and @left == before.left
-    and @spare.size == before.spare.size
-    and (every period, room in @spare { room == before.spare[period] - inflow(move, period) })
+    and @rooms.unused().size == before.rooms.unused().size
+    and (every period, room in @rooms.unused() {
+      room == before.rooms.unused()[period] - inflow(move, period)
+    })
     and every index in 0..@amounts.size {
       every period in 0..@capacities.size {
         @held(index, period)
@@ -288,7 +280,7 @@ spec fn Board.is_after(self, before: Board, move: Move) -> Bool {
 
 fn Board.make(edit self, move: Move) {
   proved require @allows_move(move)
-  proved require move.quantity <= min(@held(move.amount, move.from), @spare[move.to])
+  proved require move.quantity <= min(@held(move.amount, move.from), @rooms.unused()[move.to])
   claim @is_after(old self, move)
 
   @lift(move.amount, move.from, move.quantity)
@@ -358,7 +350,7 @@ fn Board.listed_in(self, period: Size) -> List<Placement> {
 
 fn Board.plan(self) -> Plan {
   claim is_sound(result, @capacities, @amounts, @direction)
-  claim result.spare == @spare
+  claim result.spare == @rooms.unused()
   claim every part in result.unserved { @left[part.amount] > 0 }
   claim every index, amount in @amounts {
     placed_of(result.placements, index) + @left[index] == amount.quantity
@@ -375,5 +367,5 @@ fn Board.plan(self) -> Plan {
 
   unserved = list_unserved(@left, @amounts, @direction, @capacities.size)
   backlog = backlog_of(placements, unserved, @amounts, @direction, @capacities.size)
-  Plan { placements, unserved, backlog, spare: @spare }
+  Plan { placements, unserved, backlog, spare: @rooms.spare() }
 }

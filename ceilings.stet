@@ -38,7 +38,7 @@ fn Board.survey(self) -> Ceilings {
   // Only a whole move adds to a period's spare room, and by less than its quantity. That can let
   // smaller work move in its turn, so the largest goes first.
   parts.sort_by_int(part => ~part.quantity)
-  var spare = Rooms.new(@spare), loads = List<Load>()
+  var spare = copy @rooms, loads = List<Load>()
   for at, part in parts {
     invariant spare.unused().size == @capacities.size
     invariant every each in loads { each.fits(@capacities.size) }

@@ -32,7 +32,7 @@ fn rounds_of(capacities: [Int], amounts: [Amount], direction: Direction) -> Roun
 fn Board.most_freed(self, period: Size) -> Int {
   var board = copy self, moves = List<Move>()
   _ = board.free_room(@amounts.size - 1, period, edit moves)
-  board.spare[period]
+  board.rooms.spare()[period]
 }
 
 const giant = Amount { quantity: 1 << 61, home: 0 }

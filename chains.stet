@@ -17,7 +17,7 @@ type Search = chain(List<Move>) | dead_end(Span)
 spec fn Board.is_chain(self, moves: [Move], helped: Size, freed: Size) -> Bool {
   moves.size > 0
     and (every move in moves { @can_help(move, helped) and move.to != freed })
-    and moves[0].quantity <= (@spare.get(moves[0].to) else 0)
+    and moves[0].quantity <= (@rooms.unused().get(moves[0].to) else 0)
     and is_linked(moves)
     and moves[moves.size - 1].from == freed
 }
@@ -63,7 +63,7 @@ spec fn Board.is_branch(self, from: Step, step: Step, helped: Size) -> Bool {
 // All of these periods are full, but for the one being freed, and no divisible move leaves them.
 spec fn Board.is_dead_end(self, span: Span, helped: Size, freed: Size) -> Bool {
   span.start <= freed < span.end <= @capacities.size and every period in span.start..span.end {
-    (period == freed or @spare[period] == 0)
+    (period == freed or @rooms.unused()[period] == 0)
       and every part in @periods[period] { @stays_in(span, part, helped) }
   }
 }
@@ -78,7 +78,8 @@ spec fn Board.stays_in(self, span: Span, part: Placement, helped: Size) -> Bool 
 // Each period in the span has a step, and all but the one being freed are full.
 spec fn Board.has_steps_for(self, span: Span, steps: [Step], freed: Size) -> Bool {
   every period in span.start..span.end {
-    (period == freed or @spare.get(period) == 0) and any step in steps { step.period == period }
+    (period == freed or @rooms.unused().get(period) == 0)
+      and any step in steps { step.period == period }
   }
 }
 
@@ -94,11 +95,11 @@ spec fn Board.has_followed(self, steps: [Step], count: Int, seen: Span, helped: 
 fn Board.find_chain(self, helped: Size, freed: Size) -> Search {
   proved require helped < @amounts.size
     and freed < @capacities.size
-    and @spare[freed] < @left[helped]
+    and @rooms.unused()[freed] < @left[helped]
   claim if result is :chain(moves) { @is_chain(moves, helped, freed) }
   claim if result is :dead_end(span) { @is_dead_end(span, helped, freed) }
 
-  needed = @left[helped] - @spare[freed]
+  needed = @left[helped] - @rooms.spare()[freed]
   var steps: List<Step> = [Step { period: freed, before: 0, amount: helped, quantity: needed }]
   var seen = Span { start: freed, end: freed + 1 }, at = 0
   while at < steps.size {
@@ -128,7 +129,7 @@ fn Board.find_chain(self, helped: Size, freed: Size) -> Search {
       is_divisible = @amounts[part.amount].is_divisible
       most = min(step.quantity, part.quantity)
       if @first_room(part.amount, seen) is some(to) {
-        carried = min(most, @spare[to])
+        carried = min(most, @rooms.spare()[to])
         quantity = if is_divisible { carried } else { part.quantity }
         last = Move { amount: part.amount, from: step.period, to, quantity, made_way_for: helped }
         return :chain(@chain_back(last, steps, at, carried))
@@ -163,7 +164,7 @@ fn Board.find_chain(self, helped: Size, freed: Size) -> Search {
 fn Board.chain_back(self, last: Move, steps: [Step], end: Size, quantity: Int) -> List<Move> {
   spec helped = last.made_way_for
   proved require end < steps.size and @is_tree(steps, helped, steps[0].period)
-  proved require @can_help(last, helped) and last.quantity <= @spare[last.to]
+  proved require @can_help(last, helped) and last.quantity <= @rooms.unused()[last.to]
   proved require last.from == steps[end].period and last.to != steps[0].period
   proved require 0 < quantity <= min(last.quantity, steps[end].quantity)
   claim @is_chain(result, helped, steps[0].period)
@@ -190,36 +191,35 @@ fn Board.chain_back(self, last: Move, steps: [Step], end: Size, quantity: Int) -
 
 // The first period in an amount's own order that has room for any of it, apart from those skipped.
 fn Board.first_room(self, index: Size, skipped: Span) -> Size? {
-  proved require index < @amounts.size
+  proved require index < @amounts.size and @amounts[index].quantity > 0
   spec reach = @reaches[index]
   claim if result is some(period) {
     reach.start <= period < reach.end
       and not (skipped.start <= period < skipped.end)
-      and is_enough(@spare[period], @amounts[index])
+      and is_enough(@rooms.unused()[period], @amounts[index])
   } else {
     every period in reach.start..reach.end {
-      skipped.start <= period < skipped.end or not is_enough(@spare[period], @amounts[index])
+      skipped.start <= period < skipped.end
+        or not is_enough(@rooms.unused()[period], @amounts[index])
     }
   }
 
   amount = @amounts[index]
-  var best: Size? = none
-  for period in @reaches[index].start..@reaches[index].end {
-    if @spare[period] < amount.smallest_part() or skipped.has(period) { continue }
-    if best is some(other)
-        and amount.place_in_order(other, @direction) < amount.place_in_order(period, @direction) {
-      continue
+  needed = amount.smallest_part()
+  (earlier, later) = @sides(index)
+  match @direction {
+    :later | :later_then_earlier => {
+      later.first_with(needed, skipped, @rooms) else earlier.last_with(needed, skipped, @rooms)
     }
-
-    best = period
+    :earlier | :earlier_then_later => {
+      earlier.last_with(needed, skipped, @rooms) else later.first_with(needed, skipped, @rooms)
+    }
   }
-
-  best
 }
 
 // The periods in an amount's reach, in the order that it tries them, apart from those skipped.
 fn Board.own_order(self, index: Size, skipped: Span) -> List<Size> {
-  proved require index < @amounts.size
+  proved require index < @amounts.size and skipped.start <= skipped.end
   spec reach = @reaches[index]
   claim every period in result {
     reach.start <= period < reach.end and not (skipped.start <= period < skipped.end)
@@ -233,27 +233,27 @@ fn Board.own_order(self, index: Size, skipped: Span) -> List<Size> {
     every i in 0..j { result[i] != result[j] }
   }
 
-  var periods = List<Size>()
-  for period in @reaches[index].start..@reaches[index].end {
-    invariant every j in 0..periods.size {
-      periods[j] < period and every i in 0..j { periods[i] != periods[j] }
+  var periods = @reaches[index].without(skipped)
+  spec rising = periods
+  (earlier, _) = @sides(index)
+  cut = periods.partition_point(period => period < earlier.end)
+  match @direction {
+    :later | :later_then_earlier => {
+      periods[cut..].reverse()
+      periods.reverse()
     }
-
-    if not skipped.has(period) { periods.push(period) }
+    :earlier | :earlier_then_later => periods[..cut].reverse()
   }
 
-  periods.sort_by(period => @amounts[index].place_in_order(period, @direction))
+  prove is_permutation(periods, rising)
   periods
 }
 
-// A lower one is tried first: home, and then the nearest, on the first side before the second.
-fn Amount.place_in_order(self, period: Size, direction: Direction) -> (Bool, Int) {
-  proved require @home >= 0
+// An amount's reach as an earlier and a later side, with its home on the one that it tries first.
+fn Board.sides(self, index: Size) -> (Span, Span) {
+  proved require index < @amounts.size
 
-  is_second_side = match direction {
-    :later | :later_then_earlier => period < @home
-    :earlier | :earlier_then_later => period > @home
-  }
-
-  (is_second_side, (period - @home).abs())
+  home = @amounts[index].home
+  middle = if @direction is :later | :later_then_earlier { home } else { home + 1 }
+  (Span { ..@reaches[index], end: middle }, Span { ..@reaches[index], start: middle })
 }

@@ -22,11 +22,3 @@ fn Exit.is_open(self, seen: Span, rooms: Rooms) -> Bool {
     @reach.first_with(@need, seen, rooms) is not none
   }
 }
-
-// The first of its periods that has this much room, apart from those skipped.
-fn Span.first_with(self, room: Int, skipped: Span, rooms: Rooms) -> Size? {
-  proved require room > 0 and @end <= rooms.unused().size
-
-  rooms.first_with(room, @start, min(@end, skipped.start))
-    else rooms.first_with(room, max(@start, skipped.end), @end)
-}

@@ -8,16 +8,16 @@ fn Board.free_room(edit self, helped: Size, period: Size, edit moves: List<Move>
   proved require helped < @amounts.size and period < @capacities.size and moves.is_empty()
   claim @comes_from(old self, moves)
   claim every move in moves { move.amount != helped and move.made_way_for == helped }
-  claim @spare[period] >= (old @spare)[period]
-  claim if moves.is_empty() { identical(self, old self) } else { @spare[period] > 0 }
+  claim @rooms.unused()[period] >= (old @rooms).unused()[period]
+  claim if moves.is_empty() { identical(self, old self) } else { @rooms.unused()[period] > 0 }
   claim if result is some(span) {
     @is_dead_end(span, helped, period)
   } else {
-    @spare[period] >= @left[helped]
+    @rooms.unused()[period] >= @left[helped]
   }
 
-  while @spare[period] < @left[helped] {
-    decreases @left[helped] - @spare[period]
+  while @rooms.spare()[period] < @left[helped] {
+    decreases @left[helped] - @rooms.unused()[period]
 
     match @find_chain(helped, period) {
       :chain(chain) => @use_chain(chain, edit moves, proof_only(old self))
@@ -34,7 +34,7 @@ fn Board.use_chain(edit self, chain: [Move], edit moves: List<Move>, start: Proo
   spec freed = chain[chain.size - 1].from
   proved require @is_chain(chain, helped, freed) and @comes_from(start, moves)
   claim moves == old moves + chain and @comes_from(start, moves)
-  claim @spare[freed] > (old @spare)[freed]
+  claim @rooms.unused()[freed] > (old @rooms).unused()[freed]
 
   for at, move in chain {
     // The list of moves keeps up with the board, so that they can be undone.
@@ -43,8 +43,9 @@ fn Board.use_chain(edit self, chain: [Move], edit moves: List<Move>, start: Proo
       chain[later].quantity <= @held(chain[later].amount, chain[later].from)
     }
 
-    invariant if at < chain.size { chain[at].quantity <= @spare[chain[at].to] }
-    invariant @spare[freed] >= (old @spare)[freed] + if at == chain.size { 1 } else { 0 }
+    invariant if at < chain.size { chain[at].quantity <= @rooms.unused()[chain[at].to] }
+    invariant @rooms.unused()[freed]
+      >= (old @rooms).unused()[freed] + if at == chain.size { 1 } else { 0 }
 
     spec before = self
     @make(move)
@@ -73,9 +74,9 @@ fn Board.undo(edit self, moves: [Move], start: ProofOnly<Board>) {
 spec fn Board.comes_from(self, start: Board, moves: [Move]) -> Bool {
   @has_input_of(start)
     and @left == start.left
-    and @spare.size == start.spare.size
-    and (every period, room in @spare {
-      room == start.spare[period] - load_moved_in(moves, period)
+    and @rooms.unused().size == start.rooms.unused().size
+    and (every period, room in @rooms.unused() {
+      room == start.rooms.unused()[period] - load_moved_in(moves, period)
     })
     and (every index in 0..@amounts.size {
       every period in 0..@capacities.size {
@@ -93,6 +94,6 @@ spec fn Board.can_go_back(self, moves: [Move]) -> Bool {
   earlier = moves[..moves.size - 1]
   @can_go_back(earlier)
     and @held(move.amount, move.to) + moved_in(earlier, move.amount, move.to) >= 0
-    and @spare.get(move.from) is some(room)
+    and @rooms.unused().get(move.from) is some(room)
     and room >= load_moved_in(earlier, move.from)
 }

@@ -7,7 +7,7 @@
 
 pub module
 
-part board, ceilings, chains, draft, exits, freeing, log, report, returns, rounds, rules
+part board, ceilings, chains, draft, exits, freeing, log, report, returns, rounds, rules, spans
 part proofs/books, proofs/most, proofs/settled
 
 must not panic

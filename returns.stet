@@ -69,7 +69,7 @@ fn Returns.new(start: Board, take log: Log) -> Returns {
   proved require log.leads_to(start) and log.has_no_vain_move(start.amounts, start.direction)
   claim result.log.spilled == (old log).spilled
   claim identical(result.start, start) and result.left == start.left
-  claim result.rooms.unused() == start.spare and start.is_by_first_wanted(result.parts)
+  claim result.rooms.unused() == start.rooms.unused() and start.is_by_first_wanted(result.parts)
   claim every part in result.parts { start.allows(part.amount, part.period, part.quantity) }
   claim every index in 0..start.amounts.size {
     every period in 0..start.capacities.size {
@@ -90,7 +90,7 @@ fn Returns.new(start: Board, take log: Log) -> Returns {
     positions[(part.amount, part.period)] = at
   }
 
-  Returns { start, parts, positions, rooms: Rooms.new(start.spare), left: start.left, log }
+  Returns { start, parts, positions, rooms: start.rooms, left: start.left, log }
 }
 
 fn Returns.play(edit self) {
@@ -141,6 +141,18 @@ fn Board.turn_of(self, part: Placement) -> Turn {
   proved require part.amount < @amounts.size
 
   (@ranks[part.amount], @amounts[part.amount].place_in_order(part.period, @direction))
+}
+
+// A lower one is tried first: home, and then the nearest, on the first side before the second.
+fn Amount.place_in_order(self, period: Size, direction: Direction) -> (Bool, Int) {
+  proved require @home >= 0
+
+  is_second_side = match direction {
+    :later | :later_then_earlier => period < @home
+    :earlier | :earlier_then_later => period > @home
+  }
+
+  (is_second_side, (period - @home).abs())
 }
 
 // The periods that a part would rather have. Those are the nearer ones on its own side, its home,
@@ -287,7 +299,7 @@ fn Returns.board(self) -> Board {
   claim result.capacities == @start.capacities
     and result.amounts == @start.amounts
     and result.direction == @start.direction
-  claim result.left == @left and result.spare == @rooms.unused()
+  claim result.left == @left and result.rooms.unused() == @rooms.unused()
   claim every index in 0..@start.amounts.size {
     every period in 0..@start.capacities.size {
       result.held(index, period) == placed_at(@parts, index, period)

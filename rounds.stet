@@ -26,7 +26,7 @@ spec fn Rounds.follows(self, before: Rounds) -> Bool {
 
 // An amount has had its chance at a period, and nothing has changed since.
 spec fn Rounds.has_tried(self, index: Size, period: Size) -> Bool {
-  @board.spare.get(period) is some(room)
+  @board.rooms.unused().get(period) is some(room)
     and @board.amounts.get(index) is some(amount)
     and not is_enough(room, amount)
     and (not are_all_divisible(@board.amounts) or @most_room.has(period))
@@ -41,7 +41,7 @@ spec fn Rounds.is_done(self, index: Size) -> Bool {
 // Nothing was served, and what was known to be in vain still is.
 spec fn Rounds.is_idle_since(self, before: Rounds) -> Bool {
   @board.left == before.board.left
-    and @board.spare == before.board.spare
+    and @board.rooms.unused() == before.board.rooms.unused()
     and every period, _ in before.most_room { @most_room.has(period) }
 }
 
@@ -51,7 +51,7 @@ spec fn Rounds.is_idle_since(self, before: Rounds) -> Bool {
 spec fn Rounds.knows_dead_ends(self, helped: Int) -> Bool {
   not are_all_divisible(@board.amounts) or every period in 0..@board.capacities.size {
     if @most_room.has(period) {
-      @board.spare[period] == 0 and every part in @board.periods[period] {
+      @board.rooms.unused()[period] == 0 and every part in @board.periods[period] {
         part.amount == helped or @is_shut_in(part.amount)
       }
     }
@@ -127,6 +127,8 @@ fn Rounds.take_turn(edit self, index: Size) -> Bool {
       @is_idle_since(old self) and every done in periods[..at] { @has_tried(index, done) }
     }
 
+    if @is_in_vain(index, period) { continue }
+
     if @try_period(index, period) { has_served = true }
     if @board.left[index] == 0 { break }
   }
@@ -149,12 +151,10 @@ fn Rounds.try_period(edit self, index: Size, period: Size) -> Bool {
     @is_idle_since(old self) and @has_tried(index, period)
   }
 
-  if @is_in_vain(index, period) { return false }
-
   spec before = @board
   var moves = List<Move>()
   dead_end = @board.free_room(index, period, edit moves)
-  room = @board.spare[period]
+  room = @board.rooms.spare()[period]
   if room >= @board.amounts[index].smallest_part() {
     @board.serve(index, period, moves, edit @log, proof_only(before))
     @most_room.clear()
@@ -183,7 +183,7 @@ fn Rounds.is_in_vain(self, index: Size, period: Size) -> Bool {
 
   amount = @board.amounts[index]
   needed = amount.smallest_part()
-  @board.spare[period] < needed
+  @board.rooms.spare()[period] < needed
     and ((not amount.is_divisible and @ceilings.freed[period] < needed)
       or (@most_room.get(period) is some(most) and most < needed))
 }
@@ -225,7 +225,8 @@ fn Rounds.remember(edit self, span: Span, room: Int, _helped: Size) {
 // These periods are full, and no divisible work but the helped amount's can leave them.
 spec fn Board.is_stuck(self, span: Span, helped: Size) -> Bool {
   span.end <= @capacities.size and every period in span.start..span.end {
-    @spare[period] == 0 and every part in @periods[period] { @stays_in(span, part, helped) }
+    @rooms.unused()[period] == 0
+      and every part in @periods[period] { @stays_in(span, part, helped) }
   }
 }
 
@@ -242,12 +243,12 @@ fn Board.serve(
   proved require log.has_no_vain_move(@amounts, @direction)
   proved require every move in moves { move.amount != index and move.made_way_for == index }
   proved require index < @amounts.size and period < @capacities.size
-  proved require @allows(index, period, min(@spare[period], @left[index]))
+  proved require @allows(index, period, min(@rooms.unused()[period], @left[index]))
   claim @has_input_of(old self) and @lacking() < (old self).lacking()
   claim log.leads_to(self) and log.spilled == (old log).spilled
   claim log.has_no_vain_move(@amounts, @direction)
 
-  quantity = min(@spare[period], @left[index])
+  quantity = min(@rooms.spare()[period], @left[index])
   proof moves_can_be_listed(log, start, moves)
   log.add_moves(moves)
   log.add_part(index, period, quantity)
