@@ -65,7 +65,7 @@ spec fn Load.fits(self, period_count: Int) -> Bool {
 // Whether they still hold once an amount has been served in a period. They may not if it could move
 // on, and leave more spare room there than was foreseen.
 fn Ceilings.allow(self, exit: Exit, period: Size) -> Bool {
-  proved require exit.need >= 0 and exit.reach.end <= @freed.size and period < @freed.size
+  proved require exit.reach.end <= @freed.size and period < @freed.size
 
   exit.need - 1 <= @spare.spare()[period] or not exit.is_open(Span.of(period), @spare)
 }

@@ -4,7 +4,9 @@ part of overflow
 
 // Where some work may go, and the spare room that it needs there. Divisible work needs none, since
 // a chain can go on from a full period.
-data Exit { reach: Span, need: Int }
+data Exit { reach: Span, need: Need }
+
+type Need = Int where it >= 0
 
 fn Board.exit_of(self, index: Size) -> Exit {
   proved require index < @amounts.size
@@ -13,12 +15,80 @@ fn Board.exit_of(self, index: Size) -> Exit {
   Exit { reach: @reaches[index], need: if amount.is_divisible { 0 } else { amount.quantity } }
 }
 
+spec fn Exit.is_shut(self, seen: Span, spare: [Int]) -> Bool {
+  if @need == 0 {
+    @reach.start >= seen.start and @reach.end <= seen.end
+  } else {
+    @reach.is_found(none, @need, seen, spare)
+  }
+}
+
 fn Exit.is_open(self, seen: Span, rooms: Rooms) -> Bool {
-  proved require @need >= 0 and @reach.end <= rooms.unused().size
+  proved require @reach.end <= rooms.unused().size
+  claim result == not @is_shut(seen, rooms.unused())
 
   if @need == 0 {
     not seen.covers(@reach)
   } else {
     @reach.first_with(@need, seen, rooms) is not none
   }
+}
+
+// It's open whenever the other is.
+fn Exit.covers(self, other: Exit) -> Bool { @need <= other.need and @reach.covers(other.reach) }
+
+// The exit from a period, as one to each side. Of those, a few usually cover all of a period's.
+fn Exit.sides(self, period: Size) -> (Exit, Exit) {
+  proved require period < 1 << 56
+
+  (
+    Exit { ..self, reach: Span { ..@reach, end: period + 1 } },
+    Exit { ..self, reach: Span { ..@reach, start: period } },
+  )
+}
+
+spec fn is_covered(exits: [Exit], start: Int, end: Int, need: Int) -> Bool {
+  any exit in exits {
+    exit.need <= need and exit.reach.start <= start and end <= exit.reach.end
+  }
+}
+
+spec fn are_sides_covered(exits: [Exit], exit: Exit, period: Int) -> Bool {
+  is_covered(exits, exit.reach.start, period + 1, exit.need)
+    and is_covered(exits, period, exit.reach.end, exit.need)
+}
+
+// One list of exits covers all that another does.
+spec fn covers_all(exits: [Exit], others: [Exit]) -> Bool {
+  every other in others {
+    is_covered(exits, other.reach.start, other.reach.end, other.need)
+  }
+}
+
+spec fn all_end_by(exits: [Exit], period_count: Int) -> Bool {
+  every exit in exits { exit.reach.end <= period_count }
+}
+
+// Adds an exit to a list in which none covers another.
+fn admit(edit exits: List<Exit>, exit: Exit) {
+  claim covers_all(exits, old exits)
+  claim is_covered(exits, exit.reach.start, exit.reach.end, exit.need)
+  claim every each in exits { each == exit or (old exits).has(each) }
+
+  if exits.any(each => each.covers(exit)) { return }
+
+  exits.retain(each => not exit.covers(each))
+  exits.push(exit)
+}
+
+fn admit_sides(edit exits: List<Exit>, exit: Exit, period: Size) {
+  proved require period < 1 << 56
+  claim covers_all(exits, old exits) and are_sides_covered(exits, exit, period)
+  claim every each in exits {
+    each.reach.end <= max(exit.reach.end, period + 1) or (old exits).has(each)
+  }
+
+  (earlier, later) = exit.sides(period)
+  admit(edit exits, earlier)
+  admit(edit exits, later)
 }

@@ -7,8 +7,9 @@
 
 pub module
 
-part board, ceilings, chains, draft, exits, freeing, log, report, returns, rounds, rules, spans
-part proofs/books, proofs/most, proofs/settled
+part board, ceilings, chains, exits, freeing, log, returns, rounds, shelf
+part draft, report, rules, spans
+part proofs/books, proofs/most, proofs/settled, proofs/shelves
 
 must not panic
 

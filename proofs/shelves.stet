@@ -1,0 +1,20 @@
+// Shows what a shelf's sums and exits say about each of its parts.
+
+part of overflow
+
+proof fn held_is_within_shelf(shelf: Shelf, rank: Int) {
+  claim 0 <= shelf.held(rank) <= shelf.total()
+  claim shelf.held(rank) == 0 or shelf.ranks.start <= rank < shelf.ranks.end
+  decreases deepest - shelf.depth
+
+  if shelf.halves.size == 2 {
+    held_is_within_shelf(shelf.halves[0], rank)
+    held_is_within_shelf(shelf.halves[1], rank)
+  }
+}
+
+proof fn covered_exit_is_shut(exits: [Exit], exit: Exit, period: Size, seen: Span, spare: [Int]) {
+  require are_sides_covered(exits, exit, period)
+    and every each in exits { each.is_shut(seen, spare) }
+  claim exit.is_shut(seen, spare)
+}

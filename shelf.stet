@@ -1,0 +1,318 @@
+// One period's placements, in order of rank, and the search for the last that could move out.
+//
+// A period may hold any number, so a shelf whose row grows too long is split into halves, each for
+// half of its ranks. Every shelf knows the widest exits that its work has, and a search passes over
+// one whose exits are all shut.
+
+part of overflow
+
+const longest_row = 48
+
+// How many halvings led to a shelf. This is enough for the longest list, which has 2^56 items. The
+// calls that go down through the halves pass it on, since that shows that the stack is enough.
+const deepest = 56
+type Depth = Int where 0 <= it <= deepest
+
+// Some or all of the amount with this rank.
+data Part { rank: Size, quantity: Int, exit: Exit }
+
+type Shelf {
+  period: Size,
+  ranks: Span,
+  depth: Depth = 0,
+
+  // One of these is always empty.
+  row: List<Part> = [],
+  halves: List<Shelf> = [],
+
+  // These cover the exits of all of its parts.
+  exits: List<Exit> = [],
+  setting: ProofOnly<Setting>,
+}
+  claim @period < @setting.period_count and is_row(@row, @ranks, @setting)
+  claim @halves.is_empty() or (@row.is_empty() and @halves.size == 2 and @is_halved())
+  claim all_end_by(@exits, @setting.period_count)
+  claim every rank, exit in @setting.exits {
+    if @held(rank) > 0 { are_sides_covered(@exits, exit, @period) }
+  }
+
+// What all of a board's shelves share. `exits` has each rank's.
+data Setting { period_count: Size, exits: List<Exit> }
+
+spec fn is_row(parts: [Part], ranks: Span, setting: Setting) -> Bool {
+  (every part in parts { is_part(part, ranks, setting) }) and every j in 0..parts.size {
+    every i in 0..j { parts[i].rank < parts[j].rank }
+  }
+}
+
+spec fn is_part(part: Part, ranks: Span, setting: Setting) -> Bool {
+  ranks.start <= part.rank < min(ranks.end, setting.exits.size)
+    and part.quantity > 0
+    and part.exit == setting.exits[part.rank]
+    and part.exit.reach.end <= setting.period_count
+}
+
+spec fn Shelf.is_halved(self) -> Bool {
+  @halves.size == 2
+    and @halves[0].ranks.start == @ranks.start
+    and @ranks.start <= @halves[0].ranks.end <= @ranks.end
+    and @halves[0].ranks.end == @halves[1].ranks.start
+    and @halves[1].ranks.end == @ranks.end
+    and every half in @halves {
+      half.period == @period and half.setting == @setting and half.depth == @depth + 1
+    }
+}
+
+spec fn held_in(parts: [Part], rank: Int) -> Int {
+  parts.sum(part => if part.rank == rank { part.quantity } else { 0 })
+}
+
+spec fn total_in(parts: [Part]) -> Int { parts.sum(part => part.quantity) }
+
+spec fn Shelf.held(self, rank: Int) -> Int {
+  if @halves.size == 2 {
+    @halves[0].held(rank) + @halves[1].held(rank)
+  } else {
+    held_in(@row, rank)
+  }
+}
+
+spec fn Shelf.total(self) -> Int {
+  if @halves.size == 2 { @halves[0].total() + @halves[1].total() } else { total_in(@row) }
+}
+
+// It has this much more of one rank than it had, and is otherwise the same.
+spec fn Shelf.has_gained(self, before: Shelf, rank: Size, quantity: Int) -> Bool {
+  @period == before.period
+    and @ranks == before.ranks
+    and @depth == before.depth
+    and @setting == before.setting
+    and @total() == before.total() + quantity
+    and every other: Int {
+      @held(other) == before.held(other) + if other == rank { quantity } else { 0 }
+    }
+}
+
+// Adds a part, and joins it to any that has its rank.
+fn Shelf.add(edit self, part: Part, depth: Depth = 0) {
+  proved require depth == @depth
+  proved require is_part(part, @ranks, @setting) and @total() + part.quantity <= Int.max_value()
+  claim @has_gained(old self, part.rank, part.quantity)
+  decreases deepest - depth
+
+  if @halves.is_empty() {
+    add_to(edit @row, part, proof_only(@ranks), @setting)
+  } else {
+    proof held_is_within_shelf(@halves[0], part.rank)
+    proof held_is_within_shelf(@halves[1], part.rank)
+    @halves[Int(part.rank >= @halves[1].ranks.start)].add(part, depth + 1)
+  }
+
+  admit_sides(edit @exits, part.exit, @period)
+  if @row.size > longest_row and depth < deepest { @halve() }
+}
+
+fn add_to(edit row: List<Part>, part: Part, ranks: ProofOnly<Span>, setting: ProofOnly<Setting>) {
+  proved require is_row(row, ranks, setting) and is_part(part, ranks, setting)
+  proved require total_in(row) + part.quantity <= Int.max_value()
+  claim is_row(row, ranks, setting) and total_in(row) == total_in(old row) + part.quantity
+  claim every rank: Int {
+    held_in(row, rank) == held_in(old row, rank) + if rank == part.rank { part.quantity } else { 0 }
+  }
+
+  at = row.partition_point(each => each.rank < part.rank)
+  if at < row.size and row[at].rank == part.rank {
+    prove row[at].quantity <= total_in(row)
+    row[at].quantity += part.quantity
+  } else {
+    row.insert(at, part)
+  }
+}
+
+fn Shelf.halve(edit self) {
+  proved require @row.size > 0 and @depth < deepest
+  claim @has_gained(old self, 0, 0)
+
+  middle = (@ranks.start + @ranks.end) / 2
+  cut = @row.partition_point(part => part.rank < middle)
+  prove @row == @row[..cut] + @row[cut..]
+  @halves = [
+    @half(Span { ..@ranks, end: middle }, @row[..cut]),
+    @half(Span { ..@ranks, start: middle }, @row[cut..]),
+  ]
+
+  @row = []
+}
+
+fn Shelf.half(self, ranks: Span, row: [Part]) -> Shelf {
+  proved require is_row(row, ranks, @setting) and @depth < deepest
+  claim result.period == @period and result.setting == @setting and result.ranks == ranks
+  claim result.depth == @depth + 1 and result.row == row and result.halves.is_empty()
+
+  var exits = List<Exit>()
+  admit_row(edit exits, row, @period, proof_only(ranks), @setting)
+  Shelf { period: @period, ranks, depth: @depth + 1, row, exits, setting: @setting }
+}
+
+fn admit_row(
+  edit exits: List<Exit>,
+  row: [Part],
+  period: Size,
+  ranks: ProofOnly<Span>,
+  setting: ProofOnly<Setting>,
+) {
+  proved require is_row(row, ranks, setting) and period < setting.period_count and exits.is_empty()
+  claim all_end_by(exits, setting.period_count)
+  claim every rank, exit in setting.exits {
+    if held_in(row, rank) > 0 { are_sides_covered(exits, exit, period) }
+  } by {
+    prove if held_in(row, rank) > 0 {
+      any part in row { part.rank == rank }
+    }
+  }
+
+  for at, part in row {
+    invariant all_end_by(exits, setting.period_count)
+    invariant every done in row[..at] { are_sides_covered(exits, done.exit, period) }
+
+    admit_sides(edit exits, part.exit, period)
+  }
+}
+
+// Takes away some or all of a part. Returns whether that may have narrowed its exits.
+fn Shelf.remove(edit self, part: Part, depth: Depth = 0) -> Bool {
+  proved require depth == @depth and 0 < part.quantity <= @held(part.rank)
+  claim @has_gained(old self, part.rank, -part.quantity)
+  decreases deepest - depth
+
+  var is_narrower = false
+  if @halves.is_empty() {
+    is_narrower = remove_from(edit @row, part, proof_only(@ranks), @setting)
+  } else {
+    proof held_is_within_shelf(@halves[0], part.rank)
+    proof held_is_within_shelf(@halves[1], part.rank)
+    is_narrower = @halves[Int(part.rank >= @halves[1].ranks.start)].remove(part, depth + 1)
+  }
+
+  (earlier, later) = part.exit.sides(@period)
+  if not (is_narrower and (@has_lost(earlier) or @has_lost(later))) { return false }
+
+  @find_exits()
+  true
+}
+
+// Returns whether all of the part is gone.
+fn remove_from(
+  edit row: List<Part>,
+  part: Part,
+  ranks: ProofOnly<Span>,
+  setting: ProofOnly<Setting>,
+) -> Bool {
+  proved require is_row(row, ranks, setting) and 0 < part.quantity <= held_in(row, part.rank)
+  claim is_row(row, ranks, setting) and total_in(row) == total_in(old row) - part.quantity
+  claim every rank: Int {
+    held_in(row, rank) == held_in(old row, rank) - if rank == part.rank { part.quantity } else { 0 }
+  }
+
+  at = row.partition_point(each => each.rank < part.rank)
+  prove any each in row { each.rank == part.rank }
+  prove at < row.size and row[at].rank == part.rank
+  prove every other, each in row { other == at or each.rank != part.rank }
+  prove held_in(row, part.rank) == row[at].quantity
+  if row[at].quantity > part.quantity {
+    row[at].quantity -= part.quantity
+    return false
+  }
+
+  row.remove(at)
+  true
+}
+
+// Whether it lists an exit that none of its work has any more.
+fn Shelf.has_lost(self, exit: Exit) -> Bool {
+  @exits.has(exit)
+    and not @row.any(part => part.exit.covers(exit))
+    and not @halves.any(half => half.exits.has(exit))
+}
+
+fn Shelf.find_exits(edit self) {
+  claim @has_gained(old self, 0, 0)
+
+  @exits.clear()
+  if @halves.is_empty() {
+    admit_row(edit @exits, @row, @period, proof_only(@ranks), @setting)
+    return
+  }
+
+  @exits.extend(@halves[0].exits)
+  for at, exit in @halves[1].exits {
+    invariant all_end_by(@exits, @setting.period_count)
+    invariant covers_all(@exits, @halves[0].exits) and covers_all(@exits, @halves[1].exits[..at])
+
+    admit(edit @exits, exit)
+  }
+}
+
+// The part that's last in rank of those that could leave the periods seen, but for the helped one.
+fn Shelf.last_to_leave(self, helped: Size, seen: Span, rooms: Rooms, depth: Depth = 0) -> Part? {
+  proved require depth == @depth and rooms.unused().size == @setting.period_count
+  claim if result is some(part) {
+    is_part(part, @ranks, @setting)
+      and part.quantity == @held(part.rank)
+      and part.rank != helped
+      and not part.exit.is_shut(seen, rooms.unused())
+  }
+
+  claim every rank, exit in @setting.exits {
+    if @held(rank) > 0 and rank != helped {
+      exit.is_shut(seen, rooms.unused()) or (result is some(part) and rank <= part.rank)
+    }
+  }
+
+  decreases deepest - depth
+
+  if not @exits.any(exit => exit.is_open(seen, rooms)) {
+    prove every rank, exit in @setting.exits {
+      if @held(rank) > 0 { exit.is_shut(seen, rooms.unused()) }
+    } by {
+      if @held(rank) > 0 {
+        covered_exit_is_shut(@exits, exit, @period, seen, rooms.unused())
+      }
+    }
+
+    return none
+  }
+
+  if @halves.is_empty() {
+    prove every rank in 0..@setting.exits.size {
+      if held_in(@row, rank) > 0 {
+        any part in @row { part.rank == rank }
+      }
+    }
+
+    at = try @row.find_last_where(part => part.rank != helped and part.exit.is_open(seen, rooms))
+    prove every other, each in @row { other == at or each.rank != @row[at].rank }
+    prove held_in(@row, @row[at].rank) == @row[at].quantity
+    return @row[at]
+  }
+
+  prove every rank: Int {
+    (@halves[0].held(rank) == 0 or rank < @halves[0].ranks.end)
+      and (@halves[1].held(rank) == 0 or rank >= @halves[0].ranks.end)
+  } by {
+    held_is_within_shelf(@halves[0], rank)
+    held_is_within_shelf(@halves[1], rank)
+  }
+
+  @halves[1].last_to_leave(helped, seen, rooms, depth + 1)
+    else @halves[0].last_to_leave(helped, seen, rooms, depth + 1)
+}
+
+fn Shelf.parts(self, depth: Depth = 0) -> List<Part> {
+  proved require depth == @depth
+  claim is_row(result, @ranks, @setting) and total_in(result) == @total()
+  claim every rank: Int { held_in(result, rank) == @held(rank) }
+  decreases deepest - depth
+
+  if @halves.is_empty() { @row } else { @halves[0].parts(depth + 1) + @halves[1].parts(depth + 1) }
+}

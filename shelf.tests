@@ -1,0 +1,55 @@
+// Plans that the slow model can check are too small to split a shelf, so this compares one with a
+// plain list. It also checks that no exit stays listed once it's gone, which only affects speed.
+import random
+
+test "a shelf holds and finds what a plain list does" (seed: u32) {
+  var rng = random.new(seed)
+  period_count = 1 + rng.below(9)
+  period = rng.below(period_count)
+  exits = List.filled_by(1 + rng.below(600), _ => Exit {
+    reach: Span {
+      start: rng.below(period + 1),
+      end: period + 1 + rng.below(period_count - period),
+    },
+    need: if rng.below(40) == 0 { 0 } else { 1 + rng.below(30) },
+  })
+
+  var held = List.filled(exits.size, 0)
+  var shelf = Shelf {
+    period,
+    ranks: Span { start: 0, end: exits.size },
+    setting: proof_only(Setting { period_count, exits }),
+  }
+
+  // It mostly fills at first, and then mostly empties.
+  for step in 0..1_000 {
+    rank = rng.below(exits.size)
+    if rng.below(1_000) > step {
+      shelf.add(Part { rank, quantity: 2, exit: exits[rank] })
+      held[rank] += 2
+    } else if held[rank] > 0 {
+      quantity = 1 + rng.below(held[rank])
+      _ = shelf.remove(Part { rank, quantity, exit: exits[rank] })
+      held[rank] -= quantity
+    }
+
+    if step % 20 != 0 { continue }
+
+    parts = List
+      .filled_by(exits.size, each => Part { rank: each, quantity: held[each], exit: exits[each] })
+      .filter(part => part.quantity > 0)
+    expect shelf.parts() == parts
+    expect shelf.exits.all(exit => parts.any(part => part.exit.covers(exit)))
+
+    spare = List.filled_by(period_count, _ => Int(rng.below(5)))
+    seen = Span { start: rng.below(period + 1), end: period + 1 + rng.below(period_count - period) }
+    can_leave = parts.filter(part => {
+      others = List.filled_by(period_count, each => each).filter(each => not seen.has(each))
+      others.any(each => part.exit.reach.has(each) and spare[each] >= part.exit.need)
+    })
+
+    helped = if rng.below(2) == 0 { rank } else { can_leave.last()?.rank else rank }
+    expected = can_leave.last_where(part => part.rank != helped)
+    expect shelf.last_to_leave(helped, seen, Rooms.new(spare))?.rank == expected?.rank
+  }
+}
