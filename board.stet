@@ -33,8 +33,8 @@ type Board {
   order: List<Size>,
   ranks: List<Size>,
 
-  // Each period's placements, in order of rank.
-  periods: List<List<Placement>>,
+  periods: List<Shelf>,
+  setting: ProofOnly<Setting>,
   rooms: Rooms,
 
   // The part of each amount that isn't placed.
@@ -50,36 +50,41 @@ type Board {
   }
   claim is_serving_order(@order, @amounts, @direction)
   claim every index, rank in @ranks { rank < @order.size and @order[rank] == index }
-  claim every period, parts in @periods {
-    every part in parts {
-      part.period == period and is_allowed(part, @amounts, @capacities.size, @direction)
+  claim every rank, index in @order { @ranks[index] == rank }
+  claim @setting.period_count == @capacities.size and @setting.exits.size == @order.size
+  claim every index, amount in @amounts {
+    is_exit(@setting.exits[@ranks[index]], amount, @reaches[index])
+  }
+  claim every period, shelf in @periods {
+    shelf.period == period
+      and shelf.depth == 0
+      and shelf.setting == @setting
+      and shelf.ranks == Span { start: 0, end: @order.size }
+  }
+  claim every index in 0..@amounts.size {
+    every period in 0..@capacities.size {
+      @held(index, period) == 0 or @allows(index, period, @held(index, period))
     }
   }
-  claim every parts in @periods { is_by_rank(parts, @ranks) }
   claim every period, room in @rooms.unused() {
-    room >= 0 and total_of(@periods[period]) + room == @capacities[period]
+    room >= 0 and @periods[period].total() + room == @capacities[period]
   }
   claim every index, amount in @amounts {
-    @left[index] >= 0 and placed_in_all(@periods, index) + @left[index] == amount.quantity
+    @left[index] >= 0 and held_in_all(@periods, @ranks[index]) + @left[index] == amount.quantity
   }
   claim every index, amount in @amounts {
     amount.is_divisible or @left[index] == 0 or @left[index] == amount.quantity
   }
 
-// The order is strict, so no amount is listed twice.
-spec fn is_by_rank(parts: [Placement], ranks: [Size]) -> Bool {
-  (every part in parts { part.amount < ranks.size }) and every j in 0..parts.size {
-    every i in 0..j { ranks[parts[i].amount] < ranks[parts[j].amount] }
-  }
-}
-
-spec fn placed_in_all(periods: [List<Placement>], index: Int) -> Int {
-  periods.sum(parts => placed_of(parts, index))
-}
+spec fn held_in_all(periods: [Shelf], rank: Int) -> Int { periods.sum(shelf => shelf.held(rank)) }
 
 // How much of an amount is in a period.
 spec fn Board.held(self, index: Int, period: Int) -> Int {
-  if 0 <= period < @periods.size { placed_of(@periods[period], index) } else { 0 }
+  if 0 <= period < @periods.size and 0 <= index < @ranks.size {
+    @periods[period].held(@ranks[index])
+  } else {
+    0
+  }
 }
 
 // Whether this much of an amount would be a placement that's allowed, in a period.
@@ -140,64 +145,60 @@ fn Board.new(
     ranks[index] = rank
   }
 
-  // In this order each goes at the end of its period's list, so a crowded period isn't slow.
-  ranked = placements.sorted_by(part => ranks[part.amount])
+  prove every rank, index in order { ranks[index] == rank }
+  reaches = amounts.map(amount => amount.whole_reach(direction, capacities.size))
+  setting: ProofOnly<Setting> = proof_only(
+    Setting {
+      period_count: capacities.size,
+      exits: order.map(index => amounts[index].exit(reaches[index])),
+    }
+  )
+
+  all_ranks = Span { start: 0, end: order.size }
   var board = Board {
     capacities,
     amounts,
     direction,
-    reaches: amounts.map(amount => amount.whole_reach(direction, capacities.size)),
+    reaches,
     order,
     ranks,
-    periods: List.filled(capacities.size, List<Placement>()),
+    periods: List.filled_by(capacities.size, period => Shelf { period, ranks: all_ranks, setting }),
+    setting,
     rooms: Rooms.new(capacities),
     left: amounts.map(amount => amount.quantity),
   }
 
-  for at, part in ranked {
+  for at, part in placements {
     invariant board.capacities == capacities
       and board.amounts == amounts
       and board.direction == direction
     invariant every index, amount in amounts {
-      board.left[index] == amount.quantity - placed_of(ranked[..at], index)
+      board.left[index] == amount.quantity - placed_of(placements[..at], index)
     }
 
     invariant every period, capacity in capacities {
-      board.rooms.unused()[period] == capacity - load(ranked[..at], period)
+      board.rooms.unused()[period] == capacity - load(placements[..at], period)
     }
 
     invariant every index in 0..amounts.size {
       every period in 0..capacities.size {
-        board.held(index, period) == placed_at(ranked[..at], index, period)
+        board.held(index, period) == placed_at(placements[..at], index, period)
       }
     }
 
-    prove placed_of(ranked[..at], part.amount) + part.quantity <= placed_of(ranked, part.amount)
-    prove load(ranked[..at], part.period) + part.quantity <= load(ranked, part.period)
+    prove placed_of(placements[..at], part.amount) + part.quantity
+      <= placed_of(placements, part.amount)
+    prove load(placements[..at], part.period) + part.quantity <= load(placements, part.period)
     board.put(part.amount, part.period, part.quantity)
   }
 
   board
 }
 
-// Where an amount's placement is in a period's list, or else where it would go.
-fn Board.position(self, index: Size, period: Size) -> Size {
-  proved require index < @amounts.size and period < @capacities.size
-  spec parts = @periods[period]
-  claim result <= parts.size
-  claim every at, part in parts { (at < result) == (@ranks[part.amount] < @ranks[index]) }
-  claim every at, part in parts {
-    if at != result { part.amount != index }
-  }
+fn Board.part(self, index: Size, quantity: Int) -> Part {
+  proved require index < @amounts.size
 
-  claim @held(index, period)
-    == if result < parts.size and parts[result].amount == index {
-      parts[result].quantity
-    } else {
-      0
-    }
-
-  @periods[period].partition_point(part => @ranks[part.amount] < @ranks[index])
+  Part { rank: @ranks[index], quantity, exit: @exit_of(index) }
 }
 
 // Places some of what's left of an amount.
@@ -217,13 +218,7 @@ fn Board.put(edit self, index: Size, period: Size, quantity: Int) {
   }
 
   proof held_is_within_totals(self, index, period)
-  at = @position(index, period)
-  if at < @periods[period].size and @periods[period][at].amount == index {
-    @periods[period][at].quantity += quantity
-  } else {
-    @periods[period].insert(at, Placement { amount: index, period, quantity })
-  }
-
+  @periods[period].add(@part(index, quantity))
   @rooms.use(period, quantity)
   @left[index] -= quantity
 }
@@ -244,13 +239,7 @@ fn Board.lift(edit self, index: Size, period: Size, quantity: Int) {
   }
 
   proof held_is_within_totals(self, index, period)
-  at = @position(index, period)
-  if @periods[period][at].quantity > quantity {
-    @periods[period][at].quantity -= quantity
-  } else {
-    @periods[period].remove(at)
-  }
-
+  _ = @periods[period].remove(@part(index, quantity))
   @rooms.set(period, @rooms.spare()[period] + quantity)
   @left[index] += quantity
 }
@@ -293,10 +282,10 @@ fn Board.placements(self) -> List<Placement> {
   claim is_in_period_order(result)
   claim is_ranked_in_each_period(result, @amounts, @direction)
   claim every index in 0..@amounts.size {
-    placed_of(result, index) == placed_in_all(@periods, index)
+    placed_of(result, index) == held_in_all(@periods, @ranks[index])
   }
 
-  claim every period, parts in @periods { load(result, period) == total_of(parts) }
+  claim every period, shelf in @periods { load(result, period) == shelf.total() }
   claim every index in 0..@amounts.size {
     every period in 0..@capacities.size { placed_at(result, index, period) == @held(index, period) }
   }
@@ -310,7 +299,7 @@ fn Board.placements(self) -> List<Placement> {
     invariant has_no_repeats(all)
     invariant is_in_period_order(all)
     invariant every index in 0..@amounts.size {
-      placed_of(all, index) == placed_in_all(@periods[..period], index)
+      placed_of(all, index) == held_in_all(@periods[..period], @ranks[index])
     }
 
     invariant every index in 0..@amounts.size {
@@ -336,7 +325,7 @@ fn Board.listed_in(self, period: Size) -> List<Placement> {
   claim is_ranked_in_each_period(result, @amounts, @direction)
   claim every index in 0..@amounts.size { placed_of(result, index) == @held(index, period) }
   claim every each in 0..@capacities.size {
-    load(result, each) == if each == period { total_of(@periods[period]) } else { 0 }
+    load(result, each) == if each == period { @periods[period].total() } else { 0 }
   }
 
   claim every index in 0..@amounts.size {
@@ -345,7 +334,22 @@ fn Board.listed_in(self, period: Size) -> List<Placement> {
     }
   }
 
-  @periods[period].sorted_by(part => @amounts[part.amount].home != period)
+  parts = @periods[period].parts()
+  prove every at, part in parts { part.quantity == @held(@order[part.rank], period) } by {
+    prove every other, each in parts { other == at or each.rank != part.rank }
+    prove held_in(parts, part.rank) == part.quantity
+  }
+
+  var placements =
+    parts.map(part => Placement { amount: @order[part.rank], period, quantity: part.quantity })
+  prove every index in 0..@amounts.size {
+    placed_of(placements, index) == held_in(parts, @ranks[index])
+  } by {
+    prove every part in parts { (@order[part.rank] == index) == (part.rank == @ranks[index]) }
+  }
+
+  placements.sort_by(part => @amounts[part.amount].home != period)
+  placements
 }
 
 fn Board.plan(self) -> Plan {

@@ -63,16 +63,18 @@ spec fn Board.is_branch(self, from: Step, step: Step, helped: Size) -> Bool {
 // All of these periods are full, but for the one being freed, and no divisible move leaves them.
 spec fn Board.is_dead_end(self, span: Span, helped: Size, freed: Size) -> Bool {
   span.start <= freed < span.end <= @capacities.size and every period in span.start..span.end {
-    (period == freed or @rooms.unused()[period] == 0)
-      and every part in @periods[period] { @stays_in(span, part, helped) }
+    (period == freed or @rooms.unused()[period] == 0) and @keeps_within(span, period, helped)
   }
 }
 
-spec fn Board.stays_in(self, span: Span, part: Placement, helped: Size) -> Bool {
-  reach = @reaches.get(part.amount) else return false
-  part.amount == helped
-    or not @amounts[part.amount].is_divisible
-    or (span.start <= reach.start and reach.end <= span.end)
+// None of a period's divisible work could leave a span, but for the helped amount's.
+spec fn Board.keeps_within(self, span: Span, period: Int, helped: Size) -> Bool {
+  every index, reach in @reaches {
+    @held(index, period) <= 0
+      or index == helped
+      or not @amounts[index].is_divisible
+      or (span.start <= reach.start and reach.end <= span.end)
+  }
 }
 
 // Each period in the span has a step, and all but the one being freed are full.
@@ -85,10 +87,7 @@ spec fn Board.has_steps_for(self, span: Span, steps: [Step], freed: Size) -> Boo
 
 spec fn Board.has_followed(self, steps: [Step], count: Int, seen: Span, helped: Size) -> Bool {
   every at, step in steps {
-    if at < count {
-      @periods.get(step.period) is some(parts)
-        and every part in parts { @stays_in(seen, part, helped) }
-    }
+    if at < count { @keeps_within(seen, step.period, helped) }
   }
 }
 
@@ -112,7 +111,8 @@ fn Board.find_chain(self, helped: Size, freed: Size) -> Search {
     step = steps[at]
     spec was_seen = seen
     spec step_count = steps.size
-    for position, part in reverse @periods[step.period] {
+    while @last_to_leave(step.period, helped, seen) is some(part) {
+      decreases @capacities.size - seen.end + seen.start
       invariant seen.start <= was_seen.start and was_seen.end <= seen.end <= @capacities.size
       invariant at < steps.size
         and steps[at] == step
@@ -120,44 +120,54 @@ fn Board.find_chain(self, helped: Size, freed: Size) -> Search {
       invariant every each in steps { seen.start <= each.period < seen.end }
       invariant @is_tree(steps, helped, freed)
       invariant @has_steps_for(seen, steps, freed) and @has_followed(steps, at, seen, helped)
-      invariant every done in @periods[step.period][position..] { @stays_in(seen, done, helped) }
 
-      prove part.quantity <= @held(part.amount, step.period)
-      reach = @reaches[part.amount]
-      if part.amount == helped or seen.covers(reach) { continue }
-
-      is_divisible = @amounts[part.amount].is_divisible
       most = min(step.quantity, part.quantity)
       if @first_room(part.amount, seen) is some(to) {
         carried = min(most, @rooms.spare()[to])
-        quantity = if is_divisible { carried } else { part.quantity }
+        quantity = if @amounts[part.amount].is_divisible { carried } else { part.quantity }
         last = Move { amount: part.amount, from: step.period, to, quantity, made_way_for: helped }
         return :chain(@chain_back(last, steps, at, carried))
       }
 
-      if is_divisible {
-        periods = @own_order(part.amount, seen)
-        spec earlier = steps
-        steps.append(periods.map(period => Step {
-          period,
-          before: at,
-          amount: part.amount,
-          quantity: most,
-        }))
+      // Work that can't be split would have found room.
+      prove @amounts[part.amount].is_divisible
+      periods = @own_order(part.amount, seen)
+      spec earlier = steps
+      steps.append(periods.map(period => Step {
+        period,
+        before: at,
+        amount: part.amount,
+        quantity: most,
+      }))
 
-        prove every each in earlier.size..steps.size {
-          steps[each].period == periods[each - earlier.size]
-            and @is_branch(step, steps[each], helped)
-        }
-
-        seen = Span { start: min(seen.start, reach.start), end: max(seen.end, reach.end) }
+      prove every each in earlier.size..steps.size {
+        steps[each].period == periods[each - earlier.size] and @is_branch(step, steps[each], helped)
       }
+
+      reach = @reaches[part.amount]
+      seen = Span { start: min(seen.start, reach.start), end: max(seen.end, reach.end) }
     }
 
     at += 1
   }
 
   :dead_end(seen)
+}
+
+// The placement that's last in rank of those that could move from a period to one not yet seen.
+fn Board.last_to_leave(self, period: Size, helped: Size, seen: Span) -> Placement? {
+  proved require period < @capacities.size and helped < @amounts.size
+  claim if result is some(part) {
+    @allows(part.amount, period, part.quantity)
+      and part.quantity == @held(part.amount, period)
+      and part.amount != helped
+      and not @setting.exits[@ranks[part.amount]].is_shut(seen, @rooms.unused())
+  } else {
+    @keeps_within(seen, period, helped)
+  }
+
+  part = try @periods[period].last_to_leave(@ranks[helped], seen, @rooms)
+  Placement { amount: @order[part.rank], period, quantity: part.quantity }
 }
 
 // The last move, and then those that led to the step that it leaves, each carrying `quantity`.

@@ -8,11 +8,20 @@ data Exit { reach: Span, need: Need }
 
 type Need = Int where it >= 0
 
+spec fn is_exit(exit: Exit, amount: Amount, reach: Span) -> Bool {
+  exit.reach == reach and exit.need == if amount.is_divisible { 0 } else { amount.quantity }
+}
+
+fn Amount.exit(self, reach: Span) -> Exit {
+  proved require @quantity >= 0
+
+  Exit { reach, need: if @is_divisible { 0 } else { @quantity } }
+}
+
 fn Board.exit_of(self, index: Size) -> Exit {
   proved require index < @amounts.size
 
-  amount = @amounts[index]
-  Exit { reach: @reaches[index], need: if amount.is_divisible { 0 } else { amount.quantity } }
+  @amounts[index].exit(@reaches[index])
 }
 
 spec fn Exit.is_shut(self, seen: Span, spare: [Int]) -> Bool {

@@ -20,7 +20,7 @@ fn Board.plain_pass(edit self, edit moves: List<Move>) -> Bool {
   for index in copy @order {
     choices = @choices(index)
     for at, from in choices {
-      quantity = @periods[from].first_where(part => part.amount == index)?.quantity else continue
+      quantity = @listed_in(from).first_where(part => part.amount == index)?.quantity else continue
       to = choices[..at].first_where(period => @rooms.spare()[period] >= quantity) else continue
       move = Move { amount: index, from, to, quantity, made_way_for: index }
       @make(move)

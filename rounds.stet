@@ -51,8 +51,8 @@ spec fn Rounds.is_idle_since(self, before: Rounds) -> Bool {
 spec fn Rounds.knows_dead_ends(self, helped: Int) -> Bool {
   not are_all_divisible(@board.amounts) or every period in 0..@board.capacities.size {
     if @most_room.has(period) {
-      @board.rooms.unused()[period] == 0 and every part in @board.periods[period] {
-        part.amount == helped or @is_shut_in(part.amount)
+      @board.rooms.unused()[period] == 0 and every index in 0..@board.amounts.size {
+        @board.held(index, period) <= 0 or index == helped or @is_shut_in(index)
       }
     }
   }
@@ -225,8 +225,7 @@ fn Rounds.remember(edit self, span: Span, room: Int, _helped: Size) {
 // These periods are full, and no divisible work but the helped amount's can leave them.
 spec fn Board.is_stuck(self, span: Span, helped: Size) -> Bool {
   span.end <= @capacities.size and every period in span.start..span.end {
-    @rooms.unused()[period] == 0
-      and every part in @periods[period] { @stays_in(span, part, helped) }
+    @rooms.unused()[period] == 0 and @keeps_within(span, period, helped)
   }
 }
 

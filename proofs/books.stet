@@ -4,8 +4,12 @@ part of overflow
 
 proof fn held_is_within_totals(board: Board, index: Size, period: Size) {
   require index < board.amounts.size and period < board.capacities.size
-  claim 0 <= board.held(index, period) <= placed_in_all(board.periods, index)
-  claim board.held(index, period) <= total_of(board.periods[period])
+  claim 0 <= board.held(index, period) <= held_in_all(board.periods, board.ranks[index])
+  claim board.held(index, period) <= board.periods[period].total()
+
+  prove every shelf in board.periods { 0 <= shelf.held(board.ranks[index]) <= shelf.total() } by {
+    held_is_within_shelf(shelf, board.ranks[index])
+  }
 }
 
 // The parts of each amount add up, and so do those of all of them.

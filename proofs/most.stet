@@ -42,7 +42,7 @@ proof fn none_serves_more(rounds: Rounds, placements: [Placement], other: [Place
 
   prove every part in placements { dead_ends[part.period] != free[part.amount] } by {
     prove placed_at(placements, part.amount, part.period) >= part.quantity
-    prove any each in board.periods[part.period] { each.amount == part.amount }
+    prove board.held(part.amount, part.period) > 0
   }
 
   prove every part in other { dead_ends[part.period] or free[part.amount] }
