@@ -144,8 +144,7 @@ fn Board.find_chain(self, helped: Size, freed: Size) -> Search {
         steps[each].period == periods[each - earlier.size] and @is_branch(step, steps[each], helped)
       }
 
-      reach = @reaches[part.amount]
-      seen = Span { start: min(seen.start, reach.start), end: max(seen.end, reach.end) }
+      seen = seen.joined(@reaches[part.amount])
     }
 
     at += 1

@@ -78,23 +78,45 @@ spec fn all_end_by(exits: [Exit], period_count: Int) -> Bool {
   every exit in exits { exit.reach.end <= period_count }
 }
 
-// Adds an exit to a list in which none covers another.
+// If larger work may go further, few exits cover others, and a list of them all would cost more to
+// keep than it saves.
+const most_exits = 16
+
+// Adds an exit to a list in which none covers another. A full list gives way to one wide exit.
 fn admit(edit exits: List<Exit>, exit: Exit) {
   claim covers_all(exits, old exits)
   claim is_covered(exits, exit.reach.start, exit.reach.end, exit.need)
-  claim every each in exits { each == exit or (old exits).has(each) }
+  claim every end: Int {
+    if all_end_by(old exits, end) and exit.reach.end <= end { all_end_by(exits, end) }
+  }
 
   if exits.any(each => each.covers(exit)) { return }
 
   exits.retain(each => not exit.covers(each))
-  exits.push(exit)
+  if exits.size < most_exits {
+    exits.push(exit)
+    return
+  }
+
+  var wide = exit
+  for at, each in exits {
+    invariant wide.covers(exit) and every done in exits[..at] { wide.covers(done) }
+    invariant wide.reach.end == exit.reach.end
+      or any done in exits { done.reach.end == wide.reach.end }
+
+    wide = Exit { reach: wide.reach.joined(each.reach), need: min(wide.need, each.need) }
+  }
+
+  exits = [wide]
 }
 
 fn admit_sides(edit exits: List<Exit>, exit: Exit, period: Size) {
   proved require period < 1 << 56
   claim covers_all(exits, old exits) and are_sides_covered(exits, exit, period)
-  claim every each in exits {
-    each.reach.end <= max(exit.reach.end, period + 1) or (old exits).has(each)
+  claim every end: Int {
+    if all_end_by(old exits, end) and max(exit.reach.end, period + 1) <= end {
+      all_end_by(exits, end)
+    }
   }
 
   (earlier, later) = exit.sides(period)

@@ -2,16 +2,21 @@
 // plain list. It also checks that no exit stays listed once it's gone, which only affects speed.
 import random
 
+fn draw_span_around(period: Size, period_count: Size, edit rng: random.Rng) -> Span {
+  Span { start: rng.below(period + 1), end: period + 1 + rng.below(period_count - period) }
+}
+
 test "a shelf holds and finds what a plain list does" (seed: u32) {
   var rng = random.new(seed)
-  period_count = 1 + rng.below(9)
+
+  // In a long plan, larger work goes further, so that there are too many exits to list.
+  is_long = rng.below(4) == 0
+  period_count = 1 + rng.below(if is_long { 60 } else { 9 })
   period = rng.below(period_count)
-  exits = List.filled_by(1 + rng.below(600), _ => Exit {
-    reach: Span {
-      start: rng.below(period + 1),
-      end: period + 1 + rng.below(period_count - period),
-    },
-    need: if rng.below(40) == 0 { 0 } else { 1 + rng.below(30) },
+  exits = List.filled_by(1 + rng.below(600), _ => {
+    reach = draw_span_around(period, period_count, edit rng)
+    need = if is_long { reach.end - reach.start } else { 1 + rng.below(30) }
+    Exit { reach, need: if rng.below(200) == 0 { 0 } else { need } }
   })
 
   var held = List.filled(exits.size, 0)
@@ -39,10 +44,10 @@ test "a shelf holds and finds what a plain list does" (seed: u32) {
       .filled_by(exits.size, each => Part { rank: each, quantity: held[each], exit: exits[each] })
       .filter(part => part.quantity > 0)
     expect shelf.parts() == parts
-    expect shelf.exits.all(exit => parts.any(part => part.exit.covers(exit)))
+    expect is_long or shelf.exits.all(exit => parts.any(part => part.exit.covers(exit)))
 
-    spare = List.filled_by(period_count, _ => Int(rng.below(5)))
-    seen = Span { start: rng.below(period + 1), end: period + 1 + rng.below(period_count - period) }
+    spare = List.filled_by(period_count, _ => Int(rng.below(if is_long { 20 } else { 5 })))
+    seen = draw_span_around(period, period_count, edit rng)
     can_leave = parts.filter(part => {
       others = List.filled_by(period_count, each => each).filter(each => not seen.has(each))
       others.any(each => part.exit.reach.has(each) and spare[each] >= part.exit.need)

@@ -15,6 +15,11 @@ fn Span.has(self, period: Size) -> Bool { @start <= period < @end }
 
 fn Span.covers(self, other: Span) -> Bool { @start <= other.start and other.end <= @end }
 
+// The least span that covers both.
+fn Span.joined(self, other: Span) -> Span {
+  Span { start: min(@start, other.start), end: max(@end, other.end) }
+}
+
 spec fn Span.keeps(self, period: Int, skipped: Span) -> Bool {
   @start <= period < @end and not (skipped.start <= period < skipped.end)
 }
