@@ -434,3 +434,22 @@ test "if all is divisible, the total served meets a bound on every plan" (
   plan = overflow.make_way(capacities, amounts, direction).plan
   expect bounds.min() == plan.placements.sum(part => part.quantity)
 }
+
+// These hold too many placements for one row of a shelf.
+test "crowded periods match the model" {
+  direction = each(Direction.all)
+  divisible_in_2 = each(0..=2)
+  var rng = random.new(each(1..3))
+  amounts = List.filled_by(300, _ => Amount {
+    quantity: 1 + rng.below(12),
+    home: [0, 0, 1, 1, 1, 3, 3, 3][rng.below(8)],
+    priority: rng.below(3),
+    max_early: rng.below(3),
+    max_late: rng.below(3),
+    is_divisible: rng.below(2) < divisible_in_2,
+  })
+
+  capacities = List.filled(4, 450)
+  expect overflow.make_way(capacities, amounts, direction)
+    == rescue_model(capacities, amounts, direction)
+}
