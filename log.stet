@@ -36,10 +36,10 @@ spec fn Log.leads_to(self, board: Board) -> Bool {
     }
 }
 
-// Each move is a return, or else is for an amount that has gained.
-spec fn Log.has_no_vain_move(self, amounts: [Amount], direction: Direction) -> Bool {
+// Each part is of a real amount. Each move is a return, or else is for an amount that has gained.
+spec fn Log.has_no_vain_step(self, amounts: [Amount], direction: Direction) -> Bool {
   opaque
-  every move in @moves {
+  (every part in @newly_served { part.amount < amounts.size }) and every move in @moves {
     if move.made_way_for == move.amount {
       is_return(move, amounts, direction)
     } else {
@@ -59,6 +59,7 @@ fn Log.add_moves(edit self, moves: [Move]) {
 // Notes that unserved work takes room now, after the moves so far.
 fn Log.add_part(edit self, index: Size, period: Size, quantity: Int) {
   proved require period < @capacities.size and 0 < quantity <= @spare(period)
+  claim every part in @newly_served { part.amount == index or (old @newly_served).has(part) }
   claim @moves == old @moves and @spilled == old @spilled and @capacities == old @capacities
   claim every other: Int {
     gain_of(@newly_served, other)

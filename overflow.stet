@@ -269,6 +269,10 @@ pub fn make_way(capacities: [Int], amounts: [Amount], direction: Direction) -> R
     can_be_carried_out(before, capacities, result.moves, result.newly_served)
   }
 
+  claim if succeeds {
+    every part in result.newly_served { part.amount < amounts.size }
+  }
+
   // That leaves exactly the plan's placements.
   claim if succeeds {
     before = spill(capacities, amounts, direction).placements

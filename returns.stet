@@ -39,7 +39,7 @@ type Returns {
   claim every index, amount in @start.amounts {
     @log.served(index) + @left[index] == amount.quantity
   }
-  claim @log.has_no_vain_move(@start.amounts, @start.direction)
+  claim @log.has_no_vain_step(@start.amounts, @start.direction)
 
 // A part is a placement that's allowed, or else was one until it joined another.
 spec fn Board.can_hold(self, part: Placement) -> Bool {
@@ -66,7 +66,7 @@ spec fn Returns.is_settled(self, part: Placement) -> Bool {
 }
 
 fn Returns.new(start: Board, take log: Log) -> Returns {
-  proved require log.leads_to(start) and log.has_no_vain_move(start.amounts, start.direction)
+  proved require log.leads_to(start) and log.has_no_vain_step(start.amounts, start.direction)
   claim result.log.spilled == (old log).spilled
   claim identical(result.start, start) and result.left == start.left
   claim result.rooms.unused() == start.rooms.unused() and start.is_by_first_wanted(result.parts)

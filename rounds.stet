@@ -17,7 +17,7 @@ type Rounds {
   until_survey: i128,
 }
   claim @ceilings.freed.size == @board.capacities.size
-  claim @log.leads_to(@board) and @log.has_no_vain_move(@board.amounts, @board.direction)
+  claim @log.leads_to(@board) and @log.has_no_vain_step(@board.amounts, @board.direction)
 
 // A later state of the same rounds.
 spec fn Rounds.follows(self, before: Rounds) -> Bool {
@@ -70,7 +70,7 @@ const nobody = -1
 spec fn Board.lacking(self) -> Int { @left.sum() }
 
 fn Rounds.new(take board: Board, take log: Log) -> Rounds {
-  proved require log.leads_to(board) and log.has_no_vain_move(board.amounts, board.direction)
+  proved require log.leads_to(board) and log.has_no_vain_step(board.amounts, board.direction)
   claim result.board.has_input_of(old board) and result.log.spilled == (old log).spilled
   claim result.most_room.size == 0
 
@@ -170,7 +170,10 @@ fn Rounds.try_period(edit self, index: Size, period: Size) -> Bool {
   searched = dead_end else Span.of(period)
   failed = if moves.all(move => searched.has(move.to)) { searched } else { Span.of(period) }
   @board.undo(moves, proof_only(before))
-  @remember(failed, room, index)
+
+  // Without this step, the proof that the amount has had its chance here is slow.
+  prove failed.start <= period < failed.end and @board.rooms.unused()[period] <= room
+  @remember(failed, room, proof_only(index))
   if not @board.amounts[index].is_divisible { @count_waste(moves.size, searched) }
   false
 }
@@ -204,13 +207,13 @@ fn Rounds.count_waste(edit self, undone: Size, searched: Span) {
 }
 
 // Notes the most room that chains can free in some periods, as an amount's attempt has shown.
-fn Rounds.remember(edit self, span: Span, room: Int, _helped: Size) {
+fn Rounds.remember(edit self, span: Span, room: Int, helped: ProofOnly<Size>) {
   proved require span.start <= span.end <= @board.capacities.size
   claim @follows(old self) and @is_idle_since(old self)
   claim every period in span.start..span.end { @most_room.has(period) }
-  claim if (old self).knows_dead_ends(_helped)
-      and (not are_all_divisible(@board.amounts) or @board.is_stuck(span, _helped)) {
-    @knows_dead_ends(_helped)
+  claim if (old self).knows_dead_ends(helped)
+      and (not are_all_divisible(@board.amounts) or @board.is_stuck(span, helped)) {
+    @knows_dead_ends(helped)
   }
 
   for period in span.start..span.end {
@@ -239,13 +242,13 @@ fn Board.serve(
   start: ProofOnly<Board>,
 ) {
   proved require @comes_from(start, moves) and log.leads_to(start)
-  proved require log.has_no_vain_move(@amounts, @direction)
+  proved require log.has_no_vain_step(@amounts, @direction)
   proved require every move in moves { move.amount != index and move.made_way_for == index }
   proved require index < @amounts.size and period < @capacities.size
   proved require @allows(index, period, min(@rooms.unused()[period], @left[index]))
   claim @has_input_of(old self) and @lacking() < (old self).lacking()
   claim log.leads_to(self) and log.spilled == (old log).spilled
-  claim log.has_no_vain_move(@amounts, @direction)
+  claim log.has_no_vain_step(@amounts, @direction)
 
   quantity = min(@rooms.spare()[period], @left[index])
   proof moves_can_be_listed(log, start, moves)

@@ -18,6 +18,8 @@ data Part { rank: Size, quantity: Int, exit: Exit }
 
 type Shelf {
   period: Size,
+
+  // The ranks that it may hold.
   ranks: Span,
   depth: Depth = 0,
 

@@ -2,7 +2,7 @@
 
 part of overflow
 
-// The periods in start..end.
+// The periods in start..end, or for a shelf, the ranks.
 data Span { start: Size, end: Size }
 
 fn Span.of(period: Size) -> Span {
