@@ -19,6 +19,7 @@ These hold for the plans of both `spill` and `make_way`, unless they name one.
 11. A return costs nobody their work, and only ever takes work to a period that its amount would rather have.
 12. When the result of `make_way` is carried out on the plan of `spill`, no step takes work that isn't there or puts a period over its capacity, and the last leaves exactly the final plan's placements.
 13. Each amount's newly served parts add up to exactly what it gained over the plan of `spill`.
+14. No shortcut in the search changes a plan or a move: both are always those of the plain rules in README.md.
 
 ## Other rules that a user would notice
 - An amount of 0 is accepted, and is listed neither as placed nor as unserved.

@@ -1,4 +1,5 @@
 # Reviews
+Bugs 1 to 4 below have since been fixed, and the owner has settled questions 1 to 5. README.md says what holds today.
 
 ## 2027-01-09, at 9de5042
 No wrong answer was found. `make_way` is far too slow on two kinds of input.
