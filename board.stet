@@ -296,8 +296,6 @@ fn Board.placements(self) -> List<Placement> {
       part.period < period and is_allowed(part, @amounts, @capacities.size, @direction)
     }
 
-    invariant has_no_repeats(all)
-    invariant is_in_period_order(all)
     invariant every index in 0..@amounts.size {
       placed_of(all, index) == held_in_all(@periods[..period], @ranks[index])
     }

@@ -104,8 +104,9 @@ fn Board.find_chain(self, helped: Size, freed: Size) -> Search {
   while at < steps.size {
     decreases (@capacities.size - seen.end + seen.start, steps.size - at)
     invariant seen.start <= freed < seen.end <= @capacities.size
-    invariant every each in steps { seen.start <= each.period < seen.end }
     invariant @is_tree(steps, helped, freed)
+
+    // Once every step has been followed, these make the periods seen a dead end.
     invariant @has_steps_for(seen, steps, freed) and @has_followed(steps, at, seen, helped)
 
     step = steps[at]
@@ -132,17 +133,12 @@ fn Board.find_chain(self, helped: Size, freed: Size) -> Search {
       // Work that can't be split would have found room.
       prove @amounts[part.amount].is_divisible
       periods = @own_order(part.amount, seen)
-      spec earlier = steps
       steps.append(periods.map(period => Step {
         period,
         before: at,
         amount: part.amount,
         quantity: most,
       }))
-
-      prove every each in earlier.size..steps.size {
-        steps[each].period == periods[each - earlier.size] and @is_branch(step, steps[each], helped)
-      }
 
       seen = seen.joined(@reaches[part.amount])
     }
@@ -184,7 +180,6 @@ fn Board.chain_back(self, last: Move, steps: [Step], end: Size, quantity: Int) -
     invariant at < steps.size and quantity <= steps[at].quantity
     invariant chain[chain.size - 1].from == steps[at].period
       and chain[chain.size - 1].quantity >= quantity
-    invariant every move in chain { @can_help(move, helped) and move.to != steps[0].period }
     invariant every move in chain {
       every earlier in 0..at { steps[earlier].period != move.from }
     }

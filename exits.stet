@@ -101,8 +101,6 @@ fn admit(edit exits: List<Exit>, exit: Exit) {
   var wide = exit
   for at, each in exits {
     invariant wide.covers(exit) and every done in exits[..at] { wide.covers(done) }
-    invariant wide.reach.end == exit.reach.end
-      or any done in exits { done.reach.end == wide.reach.end }
 
     wide = Exit { reach: wide.reach.joined(each.reach), need: min(wide.need, each.need) }
   }

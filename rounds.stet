@@ -92,7 +92,6 @@ fn Rounds.play(edit self) {
     spec was_lacking = @board.lacking()
     var has_served = false
     for rank in 0..@board.order.size {
-      invariant @follows(old self) and @knows_dead_ends(nobody)
       invariant @board.lacking() <= was_lacking - if has_served { 1 } else { 0 }
       invariant has_served or every index in @board.order[..rank] { @is_done(index) }
 
@@ -170,11 +169,8 @@ fn Rounds.try_period(edit self, index: Size, period: Size) -> Bool {
   searched = dead_end else Span.of(period)
   failed = if moves.all(move => searched.has(move.to)) { searched } else { Span.of(period) }
   @board.undo(moves, proof_only(before))
-
-  // Without this step, the proof that the amount has had its chance here is slow.
-  prove failed.start <= period < failed.end and @board.rooms.unused()[period] <= room
-  @remember(failed, room, proof_only(index))
   if not @board.amounts[index].is_divisible { @count_waste(moves.size, searched) }
+  @remember(failed, room, proof_only(index))
   false
 }
 
@@ -210,7 +206,10 @@ fn Rounds.count_waste(edit self, undone: Size, searched: Span) {
 fn Rounds.remember(edit self, span: Span, room: Int, helped: ProofOnly<Size>) {
   proved require span.start <= span.end <= @board.capacities.size
   claim @follows(old self) and @is_idle_since(old self)
-  claim every period in span.start..span.end { @most_room.has(period) }
+  claim every period: Size {
+    if span.start <= period < span.end { @most_room.has(period) }
+  }
+
   claim if (old self).knows_dead_ends(helped)
       and (not are_all_divisible(@board.amounts) or @board.is_stuck(span, helped)) {
     @knows_dead_ends(helped)

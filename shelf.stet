@@ -124,7 +124,6 @@ fn add_to(edit row: List<Part>, part: Part, ranks: ProofOnly<Span>, setting: Pro
 
   at = row.partition_point(each => each.rank < part.rank)
   if at < row.size and row[at].rank == part.rank {
-    prove row[at].quantity <= total_in(row)
     row[at].quantity += part.quantity
   } else {
     row.insert(at, part)
@@ -137,7 +136,6 @@ fn Shelf.halve(edit self) {
 
   middle = (@ranks.start + @ranks.end) / 2
   cut = @row.partition_point(part => part.rank < middle)
-  prove @row == @row[..cut] + @row[cut..]
   @halves = [
     @half(Span { ..@ranks, end: middle }, @row[..cut]),
     @half(Span { ..@ranks, start: middle }, @row[cut..]),
@@ -167,14 +165,9 @@ fn admit_row(
   claim all_end_by(exits, setting.period_count)
   claim every rank, exit in setting.exits {
     if held_in(row, rank) > 0 { are_sides_covered(exits, exit, period) }
-  } by {
-    prove if held_in(row, rank) > 0 {
-      any part in row { part.rank == rank }
-    }
   }
 
   for at, part in row {
-    invariant all_end_by(exits, setting.period_count)
     invariant every done in row[..at] { are_sides_covered(exits, done.exit, period) }
 
     admit_sides(edit exits, part.exit, period)
@@ -218,9 +211,6 @@ fn remove_from(
 
   at = row.partition_point(each => each.rank < part.rank)
   prove any each in row { each.rank == part.rank }
-  prove at < row.size and row[at].rank == part.rank
-  prove every other, each in row { other == at or each.rank != part.rank }
-  prove held_in(row, part.rank) == row[at].quantity
   if row[at].quantity > part.quantity {
     row[at].quantity -= part.quantity
     return false
@@ -248,7 +238,6 @@ fn Shelf.find_exits(edit self) {
 
   @exits.extend(@halves[0].exits)
   for at, exit in @halves[1].exits {
-    invariant all_end_by(@exits, @setting.period_count)
     invariant covers_all(@exits, @halves[0].exits) and covers_all(@exits, @halves[1].exits[..at])
 
     admit(edit @exits, exit)
@@ -273,17 +262,7 @@ fn Shelf.last_to_leave(self, helped: Size, seen: Span, rooms: Rooms, depth: Dept
 
   decreases deepest - depth
 
-  if not @exits.any(exit => exit.is_open(seen, rooms)) {
-    prove every rank, exit in @setting.exits {
-      if @held(rank) > 0 { exit.is_shut(seen, rooms.unused()) }
-    } by {
-      if @held(rank) > 0 {
-        covered_exit_is_shut(@exits, exit, @period, seen, rooms.unused())
-      }
-    }
-
-    return none
-  }
+  if not @exits.any(exit => exit.is_open(seen, rooms)) { return none }
 
   if @halves.is_empty() {
     prove every rank in 0..@setting.exits.size {
@@ -293,8 +272,6 @@ fn Shelf.last_to_leave(self, helped: Size, seen: Span, rooms: Rooms, depth: Dept
     }
 
     at = try @row.find_last_where(part => part.rank != helped and part.exit.is_open(seen, rooms))
-    prove every other, each in @row { other == at or each.rank != @row[at].rank }
-    prove held_in(@row, @row[at].rank) == @row[at].quantity
     return @row[at]
   }
 

@@ -63,13 +63,7 @@ fn Span.without(self, skipped: Span) -> List<Size> {
   }
 
   var periods = List<Size>()
-  for period in @start..min(@end, skipped.start) {
-    invariant every j in 0..periods.size {
-      periods[j] < period and every i in 0..j { periods[i] != periods[j] }
-    }
-
-    periods.push(period)
-  }
+  for period in @start..min(@end, skipped.start) { periods.push(period) }
 
   for period in max(@start, skipped.end)..@end {
     invariant every j in 0..periods.size {

@@ -34,7 +34,6 @@ proof fn one_more_move(start: Board, before: Board, after: Board, moves: [Move],
     and after.is_after(before, move)
   claim after.comes_from(start, moves + [move])
 
-  held_is_within_totals(before, move.amount, move.to)
   prove (moves + [move])[..moves.size] == moves
 }
 
@@ -72,7 +71,6 @@ proof fn moves_can_be_listed(log: Log, start: Board, moves: [Move]) {
 
   if moves.last() is some(move) {
     earlier = moves[..moves.size - 1]
-    prove moves == earlier + [move]
     moves_can_be_listed(log, start, earlier)
     move_can_be_listed(log, earlier, move)
   }
@@ -87,6 +85,4 @@ proof fn move_can_be_listed(log: Log, earlier: [Move], move: Move) {
 
   spec all = log.moves + earlier + [move]
   claim can_be_carried_out(log.spilled, log.capacities, all, log.newly_served)
-
-  prove all[..all.size - 1] == log.moves + earlier
 }

@@ -12,9 +12,3 @@ proof fn held_is_within_shelf(shelf: Shelf, rank: Int) {
     held_is_within_shelf(shelf.halves[1], rank)
   }
 }
-
-proof fn covered_exit_is_shut(exits: [Exit], exit: Exit, period: Size, seen: Span, spare: [Int]) {
-  require are_sides_covered(exits, exit, period)
-    and every each in exits { each.is_shut(seen, spare) }
-  claim exit.is_shut(seen, spare)
-}
