@@ -36,8 +36,9 @@ fn Board.survey(self) -> Ceilings {
   proof totals_add_up(parts, @amounts, @left)
 
   // Only a whole move adds to a period's spare room, and by less than its quantity. That can let
-  // smaller work move in its turn, so the largest goes first.
-  parts.sort_by_int(part => ~part.quantity)
+  // smaller work move in its turn, so the largest goes first. With `sort_by_int`, an importer
+  // couldn't prove `must not panic`.
+  parts.sort_by(part => -part.quantity)
   var spare = copy @rooms, loads = List<Load>()
   for at, part in parts {
     invariant spare.unused().size == @capacities.size
@@ -54,7 +55,10 @@ fn Board.survey(self) -> Ceilings {
     loads.push(Load { span: if can_move { exit.reach } else { here }, quantity: part.quantity })
   }
 
-  loads.sort_by_int(each => each.span.start)
+  // The loads are the placed work, so their total fits in an Int.
+  prove total_of(parts) <= Int.max_value() by { prove @left.sum() >= 0 }
+  prove loads.sum(each => each.quantity) == total_of(parts)
+  loads.sort_by(each => each.span.start)
   Ceilings { freed: least_slack(@capacities, loads, @stretch_ends()), spare }
 }
 
