@@ -1,12 +1,4 @@
-// Each placement as (amount, period, quantity).
-fn Plan.placed(self) -> List<(Int, Int, Int)> {
-  @placements.map(each => (Int(each.amount), Int(each.period), each.quantity))
-}
-
-// Each unserved part as (amount, quantity).
-fn Plan.missed(self) -> List<(Int, Int)> {
-  @unserved.map(each => (Int(each.amount), each.quantity))
-}
+import ./tests/helpers { missed, placed }
 
 test "by default, an amount has priority 0, and can't be moved or split" {
   plain = Amount { quantity: 1, home: 0 }
@@ -15,7 +7,7 @@ test "by default, an amount has priority 0, and can't be moved or split" {
 
 test "amounts that fit stay at home" {
   plan = spill([5, 5], [Amount { quantity: 5, home: 1 }, Amount { quantity: 2, home: 0 }], :later)
-  expect plan.placed() == [(1, 0, 2), (0, 1, 5)]
+  expect placed(plan) == [(1, 2, 0), (0, 5, 1)]
   expect plan.unserved.is_empty() and plan.spare == [3, 0]
 }
 
@@ -25,13 +17,13 @@ test "a higher priority is served first, and a tie goes to the first in the list
   })
 
   plan = spill([2], amounts, :later)
-  expect plan.placed() == [(2, 0, 1), (1, 0, 1)]
-  expect plan.missed() == [(0, 1), (3, 1)]
+  expect placed(plan) == [(2, 1, 0), (1, 1, 0)]
+  expect missed(plan) == [(0, 1), (3, 1)]
 }
 
 test "a divisible amount is served in part" {
   plan = spill([3], [Amount { quantity: 5, home: 0, is_divisible: true }], :later)
-  expect plan.placed() == [(0, 0, 3)] and plan.missed() == [(0, 2)]
+  expect placed(plan) == [(0, 3, 0)] and missed(plan) == [(0, 2)]
 }
 
 test "a whole amount that doesn't fit leaves the room to a smaller one" {
@@ -40,14 +32,14 @@ test "a whole amount that doesn't fit leaves the room to a smaller one" {
     [Amount { quantity: 5, home: 0, priority: 1 }, Amount { quantity: 2, home: 0 }],
     :later,
   )
-  expect plan.placed() == [(1, 0, 2)] and plan.missed() == [(0, 5)]
+  expect placed(plan) == [(1, 2, 0)] and missed(plan) == [(0, 5)]
 }
 
 test "the excess goes in the chosen direction, nearest period first" {
   amounts = [Amount { quantity: 5, home: 2, max_early: 2, max_late: 2, is_divisible: true }]
   capacities = [9, 1, 1, 2, 9]
-  expect spill(capacities, amounts, :later).placed() == [(0, 2, 1), (0, 3, 2), (0, 4, 2)]
-  expect spill(capacities, amounts, :earlier).placed() == [(0, 0, 3), (0, 1, 1), (0, 2, 1)]
+  expect placed(spill(capacities, amounts, :later)) == [(0, 1, 2), (0, 2, 3), (0, 2, 4)]
+  expect placed(spill(capacities, amounts, :earlier)) == [(0, 3, 0), (0, 1, 1), (0, 1, 2)]
 }
 
 test "the second direction only gets what the first has no room for" {
@@ -59,7 +51,7 @@ test "the second direction only gets what the first has no room for" {
 test "nothing moves beyond its limits" {
   amounts = [Amount { quantity: 9, home: 3, max_early: 2, max_late: 1, is_divisible: true }]
   plan = spill([1, 1, 1, 1, 1, 1], amounts, each(:later_then_earlier, :earlier_then_later))
-  expect plan.spare == [1, 0, 0, 0, 0, 1] and plan.missed() == [(0, 5)]
+  expect plan.spare == [1, 0, 0, 0, 0, 1] and missed(plan) == [(0, 5)]
 }
 
 test "an unlimited amount reaches both ends of the plan" {
@@ -72,25 +64,25 @@ test "an unlimited amount reaches both ends of the plan" {
   }
 
   plan = spill([1, 1, 1, 1], [amount], each(:later_then_earlier, :earlier_then_later))
-  expect plan.spare == [0, 0, 0, 0] and plan.missed() == [(0, 5)]
+  expect plan.spare == [0, 0, 0, 0] and missed(plan) == [(0, 5)]
 }
 
 test "a whole amount passes over periods that are too small" {
   amounts = [Amount { quantity: 4, home: 2, max_early: 2, max_late: 2 }]
-  expect spill([4, 3, 3, 3, 5], amounts, :later).placed() == [(0, 4, 4)]
-  expect spill([4, 3, 3, 3, 5], amounts, :earlier).placed() == [(0, 0, 4)]
+  expect placed(spill([4, 3, 3, 3, 5], amounts, :later)) == [(0, 4, 4)]
+  expect placed(spill([4, 3, 3, 3, 5], amounts, :earlier)) == [(0, 4, 0)]
 }
 
 test "a period serves its own amounts before a spilled one of higher priority" {
   urgent = Amount { quantity: 5, home: 0, priority: 9, max_late: 1, is_divisible: true }
   plan = spill([1, 3], [urgent, Amount { quantity: 2, home: 1 }], :later)
-  expect plan.placed() == [(0, 0, 1), (1, 1, 2), (0, 1, 1)] and plan.missed() == [(0, 3)]
+  expect placed(plan) == [(0, 1, 0), (1, 2, 1), (0, 1, 1)] and missed(plan) == [(0, 3)]
 }
 
 test "spare room goes to the higher priority, even from further away" {
   near = Amount { quantity: 1, home: 1, max_late: 1 }
   far = Amount { quantity: 1, home: 0, priority: 1, max_late: 2 }
-  expect spill([0, 0, 1], [near, far], :later).placed() == [(1, 2, 1)]
+  expect placed(spill([0, 0, 1], [near, far], :later)) == [(1, 1, 2)]
 }
 
 test "among equal priorities, an amount that can move gives way to one that can't" {
@@ -109,7 +101,7 @@ test "among equal priorities, an amount that can move gives way to one that can'
 test "among equal priorities, spare room goes to the amount that expires first" {
   lasting = Amount { quantity: 1, home: 1, max_late: 2 }
   perishable = Amount { quantity: 1, home: 0, max_late: 2 }
-  expect spill([0, 0, 1, 1], [lasting, perishable], :later).placed() == [(1, 2, 1), (0, 3, 1)]
+  expect placed(spill([0, 0, 1, 1], [lasting, perishable], :later)) == [(1, 1, 2), (0, 1, 3)]
 }
 
 test "in a tie, limits count in full, however far they reach past the plan" {
@@ -120,28 +112,28 @@ test "in a tie, limits count in full, however far they reach past the plan" {
   both_ways = each(Direction.later_then_earlier, Direction.earlier_then_later)
 
   // The one unit of room is at home, or on one side.
-  expect spill([0, 1, 0], [loose_late, tight], :later).missed() == [(0, 1)]
-  expect spill([0, 0, 1], [loose_late, tight], :later).missed() == [(0, 1)]
-  expect spill([0, 1, 0], [loose_early, tight], :earlier).missed() == [(0, 1)]
-  expect spill([1, 0, 0], [loose_early, tight], :earlier).missed() == [(0, 1)]
-  expect spill([0, 0, 1], [loose_late, tight], both_ways).missed() == [(0, 1)]
-  expect spill([0, 0, 1], [loose_early, tight], both_ways).missed() == [(0, 1)]
+  expect missed(spill([0, 1, 0], [loose_late, tight], :later)) == [(0, 1)]
+  expect missed(spill([0, 0, 1], [loose_late, tight], :later)) == [(0, 1)]
+  expect missed(spill([0, 1, 0], [loose_early, tight], :earlier)) == [(0, 1)]
+  expect missed(spill([1, 0, 0], [loose_early, tight], :earlier)) == [(0, 1)]
+  expect missed(spill([0, 0, 1], [loose_late, tight], both_ways)) == [(0, 1)]
+  expect missed(spill([0, 0, 1], [loose_early, tight], both_ways)) == [(0, 1)]
 }
 
 test "a tie goes by the limit on the first side, and a single direction ignores the other" {
   ends_soon = Amount { quantity: 1, home: 0, max_early: unlimited }
   starts_late = Amount { quantity: 1, home: 0, max_late: unlimited }
   fixed = Amount { quantity: 1, home: 0 }
-  expect spill([1], [starts_late, ends_soon], :later_then_earlier).missed() == [(0, 1)]
-  expect spill([1], [ends_soon, starts_late], :earlier_then_later).missed() == [(0, 1)]
-  expect spill([1], [ends_soon, fixed], :later).missed() == [(1, 1)]
-  expect spill([1], [starts_late, fixed], :earlier).missed() == [(1, 1)]
+  expect missed(spill([1], [starts_late, ends_soon], :later_then_earlier)) == [(0, 1)]
+  expect missed(spill([1], [ends_soon, starts_late], :earlier_then_later)) == [(0, 1)]
+  expect missed(spill([1], [ends_soon, fixed], :later)) == [(1, 1)]
+  expect missed(spill([1], [starts_late, fixed], :earlier)) == [(1, 1)]
 }
 
 test "in a tie between unlimited amounts, their homes decide" {
   near = Amount { quantity: 1, home: 1, max_early: unlimited, max_late: unlimited }
-  expect spill([0, 0, 1], [near, Amount { ..near, home: 0 }], :later).placed() == [(1, 2, 1)]
-  expect spill([1, 0, 0], [near, Amount { ..near, home: 2 }], :earlier).placed() == [(1, 0, 1)]
+  expect placed(spill([0, 0, 1], [near, Amount { ..near, home: 0 }], :later)) == [(1, 1, 2)]
+  expect placed(spill([1, 0, 0], [near, Amount { ..near, home: 2 }], :earlier)) == [(1, 1, 0)]
 }
 
 test "late work is in the backlog until it's served, and early work never is" {

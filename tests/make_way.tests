@@ -1,4 +1,5 @@
 import overflow { Amount, Direction, Rescue, Unserved, make_way, spill }
+import ./helpers { moved, newly_served, placed }
 
 // The amounts' positions.
 const a = 0
@@ -7,25 +8,6 @@ const c = 2
 const d = 3
 const e = 4
 const f = 5
-
-// Each move as (amount, quantity, from, to, the amount that it made way for).
-fn moved(rescue: Rescue) -> List<(Int, Int, Int, Int, Int)> {
-  rescue.moves.map(each => {
-    (Int(each.amount), each.quantity, Int(each.from), Int(each.to), Int(each.made_way_for))
-  })
-}
-
-// Each placement as (amount, quantity, period).
-fn placed(rescue: Rescue) -> List<(Int, Int, Int)> {
-  rescue.plan.placements.map(each => (Int(each.amount), each.quantity, Int(each.period)))
-}
-
-// Each newly served part as (amount, quantity, period, the moves before it).
-fn newly_served(rescue: Rescue) -> List<(Int, Int, Int, Int)> {
-  rescue.newly_served.map(each => {
-    (Int(each.amount), each.quantity, Int(each.period), Int(each.moves_before))
-  })
-}
 
 test "one move saves work that would expire" {
   amounts = [
@@ -38,7 +20,7 @@ test "one move saves work that would expire" {
 
   rescue = make_way([0, 8, 8], amounts, :later)
   expect moved(rescue) == [(b, 8, 1, 2, a)]
-  expect placed(rescue) == [(a, 8, 1), (b, 8, 2)] and rescue.plan.unserved.is_empty()
+  expect placed(rescue.plan) == [(a, 8, 1), (b, 8, 2)] and rescue.plan.unserved.is_empty()
   expect rescue.plan.backlog == [8, 8, 0] and rescue.plan.spare == [0, 0, 0]
 }
 
@@ -53,7 +35,7 @@ test "a long chain rescues part of an amount" {
 
   rescue = make_way([6, 5, 5, 3], amounts, :later)
   expect moved(rescue) == [(d, 3, 2, 3, b), (c, 3, 1, 2, b), (a, 3, 0, 1, b)]
-  expect placed(rescue)
+  expect placed(rescue.plan)
     == [(a, 2, 0), (b, 4, 0), (c, 2, 1), (a, 3, 1), (d, 2, 2), (c, 3, 2), (d, 3, 3)]
   expect rescue.plan.unserved == [Unserved { amount: b, quantity: 1, expired_after: 0 }]
   expect rescue.plan.backlog == [3, 3, 3, 0] and rescue.plan.spare == [0, 0, 0, 0]
@@ -67,13 +49,14 @@ test "work that can't be split gets all of its room, or nothing moves" {
 
   short = make_way([10, 3], amounts, :later)
   expect short == Rescue { plan: spill([10, 3], amounts, :later), moves: [] }
-  expect placed(short) == [(a, 8, 0)]
+  expect placed(short.plan) == [(a, 8, 0)]
   expect short.plan.unserved == [Unserved { amount: b, quantity: 6, expired_after: 0 }]
   expect short.plan.backlog == [0, 0] and short.plan.spare == [2, 3]
 
   enough = make_way([10, 4], amounts, :later)
   expect moved(enough) == [(a, 4, 0, 1, b)]
-  expect placed(enough) == [(a, 4, 0), (b, 6, 0), (a, 4, 1)] and enough.plan.unserved.is_empty()
+  expect placed(enough.plan) == [(a, 4, 0), (b, 6, 0), (a, 4, 1)]
+    and enough.plan.unserved.is_empty()
   expect enough.plan.backlog == [4, 0] and enough.plan.spare == [0, 0]
 }
 
@@ -87,7 +70,7 @@ test "the last in rank moves first, to the first period in its own order" {
 
   both = make_way([2, 6, 2], amounts, :later_then_earlier)
   expect moved(both) == [(b, 2, 1, 2, c), (b, 1, 1, 0, c), (a, 1, 1, 0, c)]
-  expect placed(both) == [(a, 1, 0), (b, 1, 0), (a, 2, 1), (c, 4, 1), (b, 2, 2)]
+  expect placed(both.plan) == [(a, 1, 0), (b, 1, 0), (a, 2, 1), (c, 4, 1), (b, 2, 2)]
   expect both.plan.unserved.is_empty()
   expect both.plan.backlog == [0, 2, 0] and both.plan.spare == [0, 0, 0]
 
@@ -107,7 +90,7 @@ test "the fewest moves come before rank" {
 
   rescue = make_way([4, 2, 2], amounts, :later)
   expect moved(rescue) == [(a, 2, 0, 2, d)]
-  expect placed(rescue) == [(b, 2, 0), (d, 2, 0), (c, 2, 1), (a, 2, 2)]
+  expect placed(rescue.plan) == [(b, 2, 0), (d, 2, 0), (c, 2, 1), (a, 2, 2)]
   expect rescue.plan.unserved.is_empty()
   expect rescue.plan.backlog == [2, 2, 0] and rescue.plan.spare == [0, 0, 0]
 }
@@ -117,7 +100,7 @@ test "the more urgent is rescued first" {
   amounts = [Amount { ..two, quantity: 4, home: 1 }, two, Amount { ..two, priority: 1 }]
   rescue = make_way([0, 4, 2], amounts, :later)
   expect moved(rescue) == [(a, 2, 1, 2, c)]
-  expect placed(rescue) == [(a, 2, 1), (c, 2, 1), (a, 2, 2)]
+  expect placed(rescue.plan) == [(a, 2, 1), (c, 2, 1), (a, 2, 2)]
   expect rescue.plan.unserved == [Unserved { amount: b, quantity: 2, expired_after: 1 }]
   expect rescue.plan.backlog == [4, 2, 0] and rescue.plan.spare == [0, 0, 0]
 }
@@ -132,7 +115,7 @@ test "a second round uses room that the first one opened" {
 
   rescue = make_way([3, 5, 5], amounts, :later)
   expect moved(rescue) == [(c, 5, 1, 2, d), (b, 3, 0, 1, a)]
-  expect placed(rescue) == [(a, 3, 0), (d, 2, 1), (b, 3, 1), (c, 5, 2)]
+  expect placed(rescue.plan) == [(a, 3, 0), (d, 2, 1), (b, 3, 1), (c, 5, 2)]
   expect rescue.plan.unserved.is_empty()
   expect rescue.plan.backlog == [3, 5, 0] and rescue.plan.spare == [0, 0, 0]
 }
@@ -146,7 +129,7 @@ test "a chain may end in a whole move, and the room beyond the need becomes spar
 
   rescue = make_way([3, 7, 7], amounts, :later)
   expect moved(rescue) == [(c, 7, 1, 2, b), (a, 2, 0, 1, b)]
-  expect placed(rescue) == [(a, 1, 0), (b, 2, 0), (a, 2, 1), (c, 7, 2)]
+  expect placed(rescue.plan) == [(a, 1, 0), (b, 2, 0), (a, 2, 1), (c, 7, 2)]
   expect rescue.plan.unserved.is_empty()
   expect rescue.plan.backlog == [2, 7, 0] and rescue.plan.spare == [0, 5, 0]
 }
@@ -161,7 +144,7 @@ test "late work may move back toward its home" {
 
   rescue = make_way([5, 0, 3, 5], amounts, :later)
   expect moved(rescue) == [(a, 5, 0, 3, c), (b, 3, 2, 0, d)]
-  expect placed(rescue) == [(b, 3, 0), (c, 1, 0), (d, 3, 2), (a, 5, 3)]
+  expect placed(rescue.plan) == [(b, 3, 0), (c, 1, 0), (d, 3, 2), (a, 5, 3)]
 }
 
 test "work returns home, to room that was freed beyond the need" {
@@ -173,7 +156,8 @@ test "work returns home, to room that was freed beyond the need" {
 
   rescue = make_way([8, 6, 8], amounts, :later)
   expect moved(rescue) == [(a, 8, 0, 2, b), (c, 6, 1, 0, c)]
-  expect placed(rescue) == [(c, 6, 0), (b, 2, 0), (a, 8, 2)] and rescue.plan.unserved.is_empty()
+  expect placed(rescue.plan) == [(c, 6, 0), (b, 2, 0), (a, 8, 2)]
+    and rescue.plan.unserved.is_empty()
   expect rescue.plan.backlog == [8, 8, 0] and rescue.plan.spare == [0, 6, 0]
 }
 
@@ -186,7 +170,8 @@ test "all of a placement returns or none of it, even if it's divisible" {
 
   rescue = make_way([8, 6, 8], amounts, :later)
   expect moved(rescue) == [(a, 8, 0, 2, b)]
-  expect placed(rescue) == [(b, 3, 0), (c, 6, 1), (a, 8, 2)] and rescue.plan.unserved.is_empty()
+  expect placed(rescue.plan) == [(b, 3, 0), (c, 6, 1), (a, 8, 2)]
+    and rescue.plan.unserved.is_empty()
   expect rescue.plan.backlog == [14, 8, 0] and rescue.plan.spare == [5, 0, 0]
 }
 
@@ -199,7 +184,8 @@ test "a return joins the part that's already there" {
 
   rescue = make_way([10, 4, 8], amounts, :later)
   expect moved(rescue) == [(a, 8, 0, 2, b), (c, 4, 1, 0, c)]
-  expect placed(rescue) == [(c, 6, 0), (b, 2, 0), (a, 8, 2)] and rescue.plan.unserved.is_empty()
+  expect placed(rescue.plan) == [(c, 6, 0), (b, 2, 0), (a, 8, 2)]
+    and rescue.plan.unserved.is_empty()
   expect rescue.plan.backlog == [8, 8, 0] and rescue.plan.spare == [2, 4, 0]
 }
 
@@ -212,7 +198,7 @@ test "an amount's nearer part returns first" {
 
   rescue = make_way([8, 4, 3, 8], amounts, :later)
   expect moved(rescue) == [(a, 8, 0, 3, b), (c, 4, 1, 0, c), (c, 3, 2, 1, c)]
-  expect placed(rescue) == [(c, 4, 0), (b, 4, 0), (c, 3, 1), (a, 8, 3)]
+  expect placed(rescue.plan) == [(c, 4, 0), (b, 4, 0), (c, 3, 1), (a, 8, 3)]
   expect rescue.plan.unserved.is_empty()
   expect rescue.plan.backlog == [11, 8, 8, 0] and rescue.plan.spare == [0, 1, 3, 0]
 }
@@ -227,7 +213,7 @@ test "where there's room for one return, rank decides" {
 
   rescue = make_way([8, 7, 8], amounts, :later)
   expect moved(rescue) == [(a, 8, 0, 2, b), (d, 4, 1, 0, d)]
-  expect placed(rescue) == [(d, 4, 0), (b, 3, 0), (c, 3, 1), (a, 8, 2)]
+  expect placed(rescue.plan) == [(d, 4, 0), (b, 3, 0), (c, 3, 1), (a, 8, 2)]
   expect rescue.plan.unserved.is_empty()
   expect rescue.plan.backlog == [11, 8, 0] and rescue.plan.spare == [1, 4, 0]
 }
@@ -241,7 +227,8 @@ test "a second pass uses room that the first one opened" {
 
   rescue = make_way([6, 4, 4], amounts, :later)
   expect moved(rescue) == [(a, 4, 0, 2, b), (c, 3, 1, 0, c), (a, 4, 2, 1, a)]
-  expect placed(rescue) == [(b, 3, 0), (c, 3, 0), (a, 4, 1)] and rescue.plan.unserved.is_empty()
+  expect placed(rescue.plan) == [(b, 3, 0), (c, 3, 0), (a, 4, 1)]
+    and rescue.plan.unserved.is_empty()
   expect rescue.plan.backlog == [4, 0, 0] and rescue.plan.spare == [0, 0, 4]
 }
 
@@ -254,12 +241,13 @@ test "work returns from the second side to the first, and not the other way" {
 
   later = make_way([5, 0, 8, 8], amounts, :later_then_earlier)
   expect moved(later) == [(a, 8, 2, 3, b), (c, 5, 0, 2, c)]
-  expect placed(later) == [(b, 2, 2), (c, 5, 2), (a, 8, 3)] and later.plan.unserved.is_empty()
+  expect placed(later.plan) == [(b, 2, 2), (c, 5, 2), (a, 8, 3)] and later.plan.unserved.is_empty()
   expect later.plan.backlog == [0, 5, 8, 0] and later.plan.spare == [5, 0, 1, 0]
 
   earlier = make_way([5, 0, 8, 8], amounts, :earlier_then_later)
   expect moved(earlier) == [(a, 8, 2, 3, b)]
-  expect placed(earlier) == [(c, 5, 0), (b, 2, 2), (a, 8, 3)] and earlier.plan.unserved.is_empty()
+  expect placed(earlier.plan) == [(c, 5, 0), (b, 2, 2), (a, 8, 3)]
+    and earlier.plan.unserved.is_empty()
   expect earlier.plan.backlog == [0, 0, 8, 0] and earlier.plan.spare == [0, 0, 6, 0]
 }
 
@@ -272,7 +260,8 @@ test "a move that a return takes back stays listed" {
 
   rescue = make_way([10, 2, 8], amounts, :later)
   expect moved(rescue) == [(c, 2, 0, 1, b), (a, 8, 0, 2, b), (c, 2, 1, 0, c)]
-  expect placed(rescue) == [(c, 2, 0), (b, 4, 0), (a, 8, 2)] and rescue.plan.unserved.is_empty()
+  expect placed(rescue.plan) == [(c, 2, 0), (b, 4, 0), (a, 8, 2)]
+    and rescue.plan.unserved.is_empty()
   expect rescue.plan.backlog == [8, 8, 0] and rescue.plan.spare == [4, 2, 0]
 }
 
@@ -289,7 +278,7 @@ test "unserved work gets the room that returns leave behind" {
 
   rescue = make_way([8, 5, 0, 5, 8], amounts, :later)
   expect moved(rescue) == [(a, 8, 0, 4, b), (c, 4, 1, 0, c), (d, 5, 3, 1, d)]
-  expect placed(rescue) == [(c, 4, 0), (b, 4, 0), (d, 5, 1), (e, 5, 3), (a, 8, 4)]
+  expect placed(rescue.plan) == [(c, 4, 0), (b, 4, 0), (d, 5, 1), (e, 5, 3), (a, 8, 4)]
   expect rescue.plan.unserved.map(part => part.quantity) == if is_divisible { [2] } else { [] }
   expect rescue.plan.spare == [0, 0, 0, 0, 0]
   expect newly_served(rescue) == [(b, 4, 0, 1), (e, 5, 3, 3)]
