@@ -427,3 +427,108 @@ test "making an amount divisible can lose work, if other work can't be split" {
   lost = make_way([1, 6, 6], amounts, :later).plan.unserved.map(part => part.quantity)
   expect lost == if is_divisible { [4] } else { [] }
 }
+
+test "a chain may lead toward the start" {
+  amounts = [
+    Amount { quantity: 4, home: 1, priority: 1, max_early: 1, max_late: 5, is_divisible: true },
+    Amount { quantity: 4, home: 2, priority: 1, max_early: 1, is_divisible: true },
+    Amount { quantity: 5, home: 2, max_late: 5, is_divisible: true },
+  ]
+
+  rescue = make_way([3, 4, 4], amounts, :earlier)
+  expect moved(rescue) == [(a, 3, 1, 0, c), (b, 3, 2, 1, c)]
+  expect newly_served(rescue) == [(c, 3, 2, 2)]
+  expect rescue.plan.unserved == [Unserved { amount: c, quantity: 2, expired_after: 2 }]
+  expect rescue.plan.backlog == [0, 0, 0]
+}
+
+test "an attempt is undone at home, and the amount is served next door" {
+  amounts = [
+    Amount { quantity: 2, home: 0, priority: 2 },
+    Amount { quantity: 2, home: 0, priority: 2, max_late: 2, is_divisible: true },
+    Amount { quantity: 4, home: 1, priority: 1, max_late: 1 },
+    Amount { quantity: 4, home: 0, max_late: 1 },
+  ]
+
+  rescue = make_way([4, 4, 4], amounts, :later)
+  expect moved(rescue) == [(c, 4, 1, 2, d)] and newly_served(rescue) == [(d, 4, 1, 1)]
+  expect placed(rescue.plan) == [(a, 2, 0), (b, 2, 0), (d, 4, 1), (c, 4, 2)]
+  expect rescue.plan.backlog == [4, 4, 0]
+}
+
+test "work may be rescued on its second side" {
+  amounts = [
+    Amount { quantity: 4, home: 0 },
+    Amount { quantity: 4, home: 2, max_late: 1 },
+    Amount { quantity: 4, home: 1, priority: 1, max_early: 1, max_late: 1 },
+  ]
+
+  rescue = make_way([4, 0, 4, 4], amounts, :earlier_then_later)
+  expect moved(rescue) == [(b, 4, 2, 3, c)] and newly_served(rescue) == [(c, 4, 2, 1)]
+  expect rescue.plan.unserved.is_empty() and rescue.plan.backlog == [0, 4, 4, 0]
+}
+
+test "work is rescued in part, and the rest outlasts the plan" {
+  amounts = [
+    Amount { quantity: 3, home: 1, priority: 1, max_early: 1, is_divisible: true },
+    Amount { quantity: 5, home: 1, max_late: overflow.unlimited, is_divisible: true },
+  ]
+
+  rescue = make_way([2, 3], amounts, :later_then_earlier)
+  expect moved(rescue) == [(a, 2, 1, 0, b)] and newly_served(rescue) == [(b, 2, 1, 1)]
+  expect rescue.plan.unserved == [Unserved { amount: b, quantity: 3, expired_after: none }]
+  expect rescue.plan.backlog == [0, 3]
+}
+
+test "work that's served twice in one period is listed twice, and has one placement" {
+  amounts = [
+    Amount { quantity: 3, home: 0, priority: 2, max_late: 1 },
+    Amount { quantity: 1, home: 0, priority: 2, max_late: 2, is_divisible: true },
+    Amount { quantity: 4, home: 0, priority: 1, is_divisible: true },
+    Amount { quantity: 5, home: 1, priority: 1, max_late: 1 },
+    Amount { quantity: 2, home: 1 },
+  ]
+
+  rescue = make_way([4, 5, 6], amounts, :later)
+  expect moved(rescue) == [(b, 1, 0, 2, c), (d, 5, 1, 2, e), (a, 3, 0, 1, c)]
+  expect newly_served(rescue) == [(c, 1, 0, 1), (e, 2, 1, 2), (c, 3, 0, 3)]
+  expect placed(rescue.plan).filter(((_, _, period)) => period == 0) == [(c, 4, 0)]
+}
+
+test "work that was rescued may return" {
+  amounts = [
+    Amount { quantity: 5, home: 0, priority: 2, max_late: 2 },
+    Amount { quantity: 1, home: 0, max_late: 1 },
+    Amount { quantity: 3, home: 0, priority: 2, max_late: 1 },
+    Amount { quantity: 3, home: 0, priority: 1, is_divisible: true },
+  ]
+
+  rescue = make_way([4, 5, 5], amounts, :later)
+  expect moved(rescue) == [(a, 5, 1, 2, b), (c, 3, 0, 1, d), (b, 1, 1, 0, b)]
+  expect newly_served(rescue) == [(b, 1, 1, 1), (d, 2, 0, 2)]
+  expect placed(rescue.plan) == [(d, 3, 0), (b, 1, 0), (c, 3, 1), (a, 5, 2)]
+  expect rescue.plan.spare == [0, 2, 0]
+}
+
+test "two amounts share the room that returns leave" {
+  amounts = [
+    Amount { quantity: 8, home: 0, priority: 3, max_late: 4 },
+    Amount { quantity: 4, home: 0 },
+    Amount { quantity: 4, home: 0, priority: 2, max_late: 1 },
+    Amount { quantity: 5, home: 0, priority: 1, max_late: 3 },
+    Amount { quantity: 4, home: 2, priority: -1, max_late: 1, is_divisible: true },
+    Amount { quantity: 3, home: 2, max_late: 1 },
+  ]
+
+  rescue = make_way([8, 5, 0, 5, 8], amounts, :later)
+  expect moved(rescue) == [(a, 8, 0, 4, b), (c, 4, 1, 0, c), (d, 5, 3, 1, d)]
+  expect newly_served(rescue) == [(b, 4, 0, 1), (f, 3, 3, 3), (e, 2, 3, 3)]
+  expect rescue.plan.unserved == [Unserved { amount: e, quantity: 2, expired_after: 3 }]
+}
+
+test "an amount of nothing still needs a home" {
+  amounts = [Amount { quantity: 1, home: 0 }, Amount { quantity: 0, home: 1 }]
+  expect spill([1], amounts, :later) fails :no_such_home(1)
+  expect make_way([1], amounts, :later) fails :no_such_home(1)
+  expect "{overflow.Problem.no_such_home(1)}" == "the home of amount 1 isn't one of the periods"
+}
