@@ -3,7 +3,7 @@
 // A pass may move just one item, so passes that looked at them all would take quadratic time. Here
 // an item sleeps until room opens in its span, and the turns that it sleeps through are skipped.
 
-import ./rooms { Rooms }
+import ./max_tree { MaxTree }
 
 // In a pass, a lower one goes first.
 pub type Turn = (Size, (Bool, Int))
@@ -13,9 +13,9 @@ data Call { turn: Turn, item: Size }
 // An item is a position in `starts`, `ends` and `turns`.
 pub type Agenda {
   // Each item's span. The starts are in order, and an end is 0 unless the item is asleep. So a
-  // search for enough "room" among the ends finds the sleepers whose spans go past a period.
+  // search for large ends finds the sleepers whose spans go past a period.
   pub readonly starts: List<Size>,
-  ends: Rooms,
+  ends: MaxTree,
   turns: List<Turn>,
   this_pass: Heap<Call> = Heap(),
   next_pass: List<Call> = [],
@@ -23,7 +23,7 @@ pub type Agenda {
   // The turn that this pass has come to.
   now: Turn = first_turn,
 }
-  claim @ends.unused().size == @starts.size and @turns.size == @starts.size
+  claim @ends.values().size == @starts.size and @turns.size == @starts.size
   claim is_rising(@starts)
   claim every call in @this_pass.items() { call.item < @starts.size }
   claim every call in @next_pass { call.item < @starts.size }
@@ -44,7 +44,7 @@ pub spec fn Agenda.is_due(self, item: Int) -> Bool {
 pub spec fn Agenda.due_count(self) -> Int { @this_pass.size + @next_pass.size }
 
 pub spec fn Agenda.waits_for(self, item: Int, period: Int) -> Bool {
-  0 <= item < @starts.size and @starts[item] <= period < @ends.unused()[item]
+  0 <= item < @starts.size and @starts[item] <= period < @ends.values()[item]
 }
 
 // Every item but one is still due if it was, and otherwise still waits for all that it did.
@@ -52,7 +52,7 @@ pub spec fn Agenda.remembers(self, before: Agenda, but: Int) -> Bool {
   @starts == before.starts and every item in 0..@starts.size {
     item == but
       or @is_due(item)
-      or (not before.is_due(item) and @ends.unused()[item] == before.ends.unused()[item])
+      or (not before.is_due(item) and @ends.values()[item] == before.ends.values()[item])
   }
 }
 
@@ -65,7 +65,7 @@ pub fn Agenda.new(take starts: List<Size>) -> Agenda {
   claim result.starts == old starts
 
   count = starts.size
-  Agenda { starts, ends: Rooms.new(List.filled(count, 0)), turns: List.filled(count, first_turn) }
+  Agenda { starts, ends: MaxTree.new(List.filled(count, 0)), turns: List.filled(count, first_turn) }
 }
 
 // Gives an item a turn in the next pass.
@@ -93,7 +93,7 @@ pub fn Agenda.wake(edit self, period: Size) {
 
   started = @starts.partition_point(start => start <= period)
   var first: Size = 0
-  while @ends.first_with(period + 1, first, started) is some(item) {
+  while @ends.first_at_least(period + 1, first, started) is some(item) {
     decreases started - first
     invariant every done in 0..first { not @waits_for(done, period) }
 

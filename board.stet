@@ -35,7 +35,7 @@ type Board {
 
   periods: List<Shelf>,
   setting: ProofOnly<Setting>,
-  rooms: Rooms,
+  rooms: MaxTree,
 
   // The part of each amount that isn't placed.
   left: List<Int>,
@@ -44,7 +44,7 @@ type Board {
   claim @reaches.size == @amounts.size
     and @ranks.size == @amounts.size
     and @left.size == @amounts.size
-  claim @periods.size == @capacities.size and @rooms.unused().size == @capacities.size
+  claim @periods.size == @capacities.size and @rooms.values().size == @capacities.size
   claim every index, amount in @amounts {
     is_reach(@reaches[index], amount, @direction, @capacities.size)
   }
@@ -66,7 +66,7 @@ type Board {
       @held(index, period) == 0 or @allows(index, period, @held(index, period))
     }
   }
-  claim every period, room in @rooms.unused() {
+  claim every period, room in @rooms.values() {
     room >= 0 and @periods[period].total() + room == @capacities[period]
   }
   claim every index, amount in @amounts {
@@ -124,7 +124,7 @@ fn Board.new(
   }
 
   claim every period, capacity in capacities {
-    result.rooms.unused()[period] == capacity - load(placements, period)
+    result.rooms.values()[period] == capacity - load(placements, period)
   }
 
   claim every index in 0..amounts.size {
@@ -164,7 +164,7 @@ fn Board.new(
     ranks,
     periods: List.filled_by(capacities.size, period => Shelf { period, ranks: all_ranks, setting }),
     setting,
-    rooms: Rooms.new(capacities),
+    rooms: MaxTree.new(capacities),
     left: amounts.map(amount => amount.quantity),
   }
 
@@ -177,7 +177,7 @@ fn Board.new(
     }
 
     invariant every period, capacity in capacities {
-      board.rooms.unused()[period] == capacity - load(placements[..at], period)
+      board.rooms.values()[period] == capacity - load(placements[..at], period)
     }
 
     invariant every index in 0..amounts.size {
@@ -204,11 +204,11 @@ fn Board.part(self, index: Size, quantity: Int) -> Part {
 // Places some of what's left of an amount.
 fn Board.put(edit self, index: Size, period: Size, quantity: Int) {
   proved require @allows(index, period, quantity)
-    and quantity <= min(@left[index], @rooms.unused()[period])
+    and quantity <= min(@left[index], @rooms.values()[period])
   claim @has_input_of(old self)
   claim @left == (old @left).with_item_at(index, (old @left)[index] - quantity)
-  claim @rooms.unused()
-    == (old @rooms).unused().with_item_at(period, (old @rooms).unused()[period] - quantity)
+  claim @rooms.values()
+    == (old @rooms).values().with_item_at(period, (old @rooms).values()[period] - quantity)
   claim every other in 0..@amounts.size {
     every place in 0..@capacities.size {
       @held(other, place)
@@ -219,7 +219,7 @@ fn Board.put(edit self, index: Size, period: Size, quantity: Int) {
 
   proof held_is_within_totals(self, index, period)
   @periods[period].add(@part(index, quantity))
-  @rooms.use(period, quantity)
+  @rooms.subtract(period, quantity)
   @left[index] -= quantity
 }
 
@@ -228,8 +228,8 @@ fn Board.lift(edit self, index: Size, period: Size, quantity: Int) {
   proved require @allows(index, period, quantity) and quantity <= @held(index, period)
   claim @has_input_of(old self)
   claim @left == (old @left).with_item_at(index, (old @left)[index] + quantity)
-  claim @rooms.unused()
-    == (old @rooms).unused().with_item_at(period, (old @rooms).unused()[period] + quantity)
+  claim @rooms.values()
+    == (old @rooms).values().with_item_at(period, (old @rooms).values()[period] + quantity)
   claim every other in 0..@amounts.size {
     every place in 0..@capacities.size {
       @held(other, place)
@@ -240,7 +240,7 @@ fn Board.lift(edit self, index: Size, period: Size, quantity: Int) {
 
   proof held_is_within_totals(self, index, period)
   _ = @periods[period].remove(@part(index, quantity))
-  @rooms.set(period, @rooms.spare()[period] + quantity)
+  @rooms.set(period, @rooms.at(period) + quantity)
   @left[index] += quantity
 }
 
@@ -254,9 +254,9 @@ spec fn Board.allows_move(self, move: Move) -> Bool {
 spec fn Board.is_after(self, before: Board, move: Move) -> Bool {
   @has_input_of(before)
     and @left == before.left
-    and @rooms.unused().size == before.rooms.unused().size
-    and (every period, room in @rooms.unused() {
-      room == before.rooms.unused()[period] - inflow(move, period)
+    and @rooms.values().size == before.rooms.values().size
+    and (every period, room in @rooms.values() {
+      room == before.rooms.values()[period] - inflow(move, period)
     })
     and every index in 0..@amounts.size {
       every period in 0..@capacities.size {
@@ -269,7 +269,7 @@ spec fn Board.is_after(self, before: Board, move: Move) -> Bool {
 
 fn Board.make(edit self, move: Move) {
   proved require @allows_move(move)
-  proved require move.quantity <= min(@held(move.amount, move.from), @rooms.unused()[move.to])
+  proved require move.quantity <= min(@held(move.amount, move.from), @rooms.values()[move.to])
   claim @is_after(old self, move)
 
   @lift(move.amount, move.from, move.quantity)
@@ -352,7 +352,7 @@ fn Board.listed_in(self, period: Size) -> List<Placement> {
 
 fn Board.plan(self) -> Plan {
   claim is_sound(result, @capacities, @amounts, @direction)
-  claim result.spare == @rooms.unused()
+  claim result.spare == @rooms.values()
   claim every part in result.unserved { @left[part.amount] > 0 }
   claim every index, amount in @amounts {
     placed_of(result.placements, index) + @left[index] == amount.quantity
@@ -369,5 +369,5 @@ fn Board.plan(self) -> Plan {
 
   unserved = list_unserved(@left, @amounts, @direction, @capacities.size)
   backlog = backlog_of(placements, unserved, @amounts, @direction, @capacities.size)
-  Plan { placements, unserved, backlog, spare: @rooms.spare() }
+  Plan { placements, unserved, backlog, spare: @rooms.list() }
 }

@@ -9,28 +9,31 @@ part of overflow
 
 type Ceilings {
   // The most room that could be freed in each period.
-  freed: List<i128>,
+  most_freed: List<i128>,
 
   // The most that each could have spare while another is being freed. Work that can't be split is
   // stuck where it is if it exceeds all of these in the rest of its reach.
-  spare: Rooms,
+  most_spare: MaxTree,
 }
-  claim @freed.size == @spare.unused().size
+  claim @most_freed.size == @most_spare.values().size
 
 // Placed work, and the periods that it has to stay within.
 data Load { span: Span, quantity: Int }
 
 // These cost next to nothing, and hold for any plan.
 fn Ceilings.of_capacities(capacities: [Int]) -> Ceilings {
-  claim result.freed.size == capacities.size
+  claim result.most_freed.size == capacities.size
 
-  Ceilings { freed: capacities.map(capacity => i128(capacity)), spare: Rooms.new(capacities) }
+  Ceilings {
+    most_freed: capacities.map(capacity => i128(capacity)),
+    most_spare: MaxTree.new(capacities),
+  }
 }
 
 // These are for a board, and those that the rounds make of it, so long as they `allow` each part
 // that's newly served. If all is divisible, they're exact until the board changes.
 fn Board.survey(self) -> Ceilings {
-  claim result.freed.size == @capacities.size
+  claim result.most_freed.size == @capacities.size
 
   var parts = @placements()
   proof totals_add_up(parts, @amounts, @left)
@@ -39,17 +42,17 @@ fn Board.survey(self) -> Ceilings {
   // smaller work move in its turn, so the largest goes first. With `sort_by_int`, an importer
   // couldn't prove `must not panic`.
   parts.sort_by(part => -part.quantity)
-  var spare = copy @rooms, loads = List<Load>()
+  var most_spare = copy @rooms, loads = List<Load>()
   for at, part in parts {
-    invariant spare.unused().size == @capacities.size
+    invariant most_spare.values().size == @capacities.size
     invariant every each in loads { each.fits(@capacities.size) }
     invariant loads.sum(each => each.quantity) == total_of(parts[..at])
 
     exit = @exit_of(part.amount)
     here = Span.of(part.period)
-    can_move = exit.is_open(here, spare)
-    if can_move and spare.spare()[part.period] < exit.need - 1 {
-      spare.set(part.period, exit.need - 1)
+    can_move = exit.is_open(here, most_spare)
+    if can_move and most_spare.at(part.period) < exit.need - 1 {
+      most_spare.set(part.period, exit.need - 1)
     }
 
     loads.push(Load { span: if can_move { exit.reach } else { here }, quantity: part.quantity })
@@ -59,7 +62,7 @@ fn Board.survey(self) -> Ceilings {
   prove total_of(parts) <= Int.max_value() by { prove @left.sum() >= 0 }
   prove loads.sum(each => each.quantity) == total_of(parts)
   loads.sort_by(each => each.span.start)
-  Ceilings { freed: least_slack(@capacities, loads, @stretch_ends()), spare }
+  Ceilings { most_freed: least_slack(@capacities, loads, @stretch_ends()), most_spare }
 }
 
 spec fn Load.fits(self, period_count: Int) -> Bool {
@@ -69,9 +72,9 @@ spec fn Load.fits(self, period_count: Int) -> Bool {
 // Whether they still hold once an amount has been served in a period. They may not if it could move
 // on, and leave more spare room there than was foreseen.
 fn Ceilings.allow(self, exit: Exit, period: Size) -> Bool {
-  proved require exit.reach.end <= @freed.size and period < @freed.size
+  proved require exit.reach.end <= @most_freed.size and period < @most_freed.size
 
-  exit.need - 1 <= @spare.spare()[period] or not exit.is_open(Span.of(period), @spare)
+  exit.need - 1 <= @most_spare.at(period) or not exit.is_open(Span.of(period), @most_spare)
 }
 
 // For each period, the least that a span around it has left after the loads within that span. The

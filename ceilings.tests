@@ -32,7 +32,7 @@ fn rounds_of(capacities: [Int], amounts: [Amount], direction: Direction) -> Roun
 fn Board.most_freed(self, period: Size) -> Int {
   var board = copy self, moves = List<Move>()
   _ = board.free_room(@amounts.size - 1, period, edit moves)
-  board.rooms.spare()[period]
+  board.rooms.at(period)
 }
 
 const giant = Amount { quantity: 1 << 61, home: 0 }
@@ -50,7 +50,7 @@ test "no period gets more room than its ceiling, however the rounds go on" (
     rounds.until_survey = Int.max_value()
     for index in copy rounds.board.order {
       _ = rounds.take_turn(index)
-      for period, ceiling in rounds.ceilings.freed {
+      for period, ceiling in rounds.ceilings.most_freed {
         expect rounds.board.most_freed(period) <= ceiling
       }
     }
@@ -62,7 +62,7 @@ test "if all is divisible, each period can get just its ceiling" (seed: u32, dir
   input = draw_input(edit rng, 4)
   amounts = input.amounts + [giant]
   board = rounds_of(input.capacities, amounts, direction).board
-  for period, ceiling in board.survey().freed { expect board.most_freed(period) == ceiling }
+  for period, ceiling in board.survey().most_freed { expect board.most_freed(period) == ceiling }
 }
 
 test "a survey after every failure changes no step" (seed: u32, direction: Direction) {
@@ -94,7 +94,7 @@ test "ceilings are dropped if newly served work could open room that they don't 
   capacities: List<Int> = [3, 5, 8, 13]
   var rounds = rounds_of(capacities, amounts, :later)
   rounds.ceilings = rounds.board.survey()
-  expect rounds.ceilings.freed[0] == 0
+  expect rounds.ceilings.most_freed[0] == 0
   rounds.play()
   expect rounds.board.left.all(quantity => quantity == 0)
 }

@@ -17,7 +17,7 @@ type Search = chain(List<Move>) | dead_end(Span)
 spec fn Board.is_chain(self, moves: [Move], helped: Size, freed: Size) -> Bool {
   moves.size > 0
     and (every move in moves { @can_help(move, helped) and move.to != freed })
-    and moves[0].quantity <= (@rooms.unused().get(moves[0].to) else 0)
+    and moves[0].quantity <= (@rooms.values().get(moves[0].to) else 0)
     and is_linked(moves)
     and moves[moves.size - 1].from == freed
 }
@@ -63,7 +63,7 @@ spec fn Board.is_branch(self, from: Step, step: Step, helped: Size) -> Bool {
 // All of these periods are full, but for the one being freed, and no divisible move leaves them.
 spec fn Board.is_dead_end(self, span: Span, helped: Size, freed: Size) -> Bool {
   span.start <= freed < span.end <= @capacities.size and every period in span.start..span.end {
-    (period == freed or @rooms.unused()[period] == 0) and @keeps_within(span, period, helped)
+    (period == freed or @rooms.values()[period] == 0) and @keeps_within(span, period, helped)
   }
 }
 
@@ -80,7 +80,7 @@ spec fn Board.keeps_within(self, span: Span, period: Int, helped: Size) -> Bool 
 // Each period in the span has a step, and all but the one being freed are full.
 spec fn Board.has_steps_for(self, span: Span, steps: [Step], freed: Size) -> Bool {
   every period in span.start..span.end {
-    (period == freed or @rooms.unused().get(period) == 0)
+    (period == freed or @rooms.values().get(period) == 0)
       and any step in steps { step.period == period }
   }
 }
@@ -94,11 +94,11 @@ spec fn Board.has_followed(self, steps: [Step], count: Int, seen: Span, helped: 
 fn Board.find_chain(self, helped: Size, freed: Size) -> Search {
   proved require helped < @amounts.size
     and freed < @capacities.size
-    and @rooms.unused()[freed] < @left[helped]
+    and @rooms.values()[freed] < @left[helped]
   claim if result is :chain(moves) { @is_chain(moves, helped, freed) }
   claim if result is :dead_end(span) { @is_dead_end(span, helped, freed) }
 
-  needed = @left[helped] - @rooms.spare()[freed]
+  needed = @left[helped] - @rooms.at(freed)
   var steps: List<Step> = [Step { period: freed, before: 0, amount: helped, quantity: needed }]
   var seen = Span { start: freed, end: freed + 1 }, at = 0
   while at < steps.size {
@@ -124,7 +124,7 @@ fn Board.find_chain(self, helped: Size, freed: Size) -> Search {
 
       most = min(step.quantity, part.quantity)
       if @first_room(part.amount, seen) is some(to) {
-        carried = min(most, @rooms.spare()[to])
+        carried = min(most, @rooms.at(to))
         quantity = if @amounts[part.amount].is_divisible { carried } else { part.quantity }
         last = Move { amount: part.amount, from: step.period, to, quantity, made_way_for: helped }
         return :chain(@chain_back(last, steps, at, carried))
@@ -156,7 +156,7 @@ fn Board.last_to_leave(self, period: Size, helped: Size, seen: Span) -> Placemen
     @allows(part.amount, period, part.quantity)
       and part.quantity == @held(part.amount, period)
       and part.amount != helped
-      and not @setting.exits[@ranks[part.amount]].is_shut(seen, @rooms.unused())
+      and not @setting.exits[@ranks[part.amount]].is_shut(seen, @rooms.values())
   } else {
     @keeps_within(seen, period, helped)
   }
@@ -169,7 +169,7 @@ fn Board.last_to_leave(self, period: Size, helped: Size, seen: Span) -> Placemen
 fn Board.chain_back(self, last: Move, steps: [Step], end: Size, quantity: Int) -> List<Move> {
   spec helped = last.made_way_for
   proved require end < steps.size and @is_tree(steps, helped, steps[0].period)
-  proved require @can_help(last, helped) and last.quantity <= @rooms.unused()[last.to]
+  proved require @can_help(last, helped) and last.quantity <= @rooms.values()[last.to]
   proved require last.from == steps[end].period and last.to != steps[0].period
   proved require 0 < quantity <= min(last.quantity, steps[end].quantity)
   claim @is_chain(result, helped, steps[0].period)
@@ -200,11 +200,11 @@ fn Board.first_room(self, index: Size, skipped: Span) -> Size? {
   claim if result is some(period) {
     reach.start <= period < reach.end
       and not (skipped.start <= period < skipped.end)
-      and is_enough(@rooms.unused()[period], @amounts[index])
+      and is_enough(@rooms.values()[period], @amounts[index])
   } else {
     every period in reach.start..reach.end {
       skipped.start <= period < skipped.end
-        or not is_enough(@rooms.unused()[period], @amounts[index])
+        or not is_enough(@rooms.values()[period], @amounts[index])
     }
   }
 

@@ -7,26 +7,26 @@ type Draft {
   capacities: [Int],
   amounts: [Amount],
   direction: Direction,
-  rooms: Rooms,
+  rooms: MaxTree,
   left: List<Int>,
   placements: List<Placement>,
 }
   claim is_valid_input(@capacities, @amounts)
-  claim @left.size == @amounts.size and @rooms.unused().size == @capacities.size
+  claim @left.size == @amounts.size and @rooms.values().size == @capacities.size
   claim every part in @placements { is_allowed(part, @amounts, @capacities.size, @direction) }
   claim every index, amount in @amounts {
     @left[index] >= 0
       and placed_of(@placements, index) + @left[index] == amount.quantity
       and (amount.is_divisible or @left[index] == 0 or @left[index] == amount.quantity)
   }
-  claim every period, room in @rooms.unused() {
+  claim every period, room in @rooms.values() {
     room >= 0 and load(@placements, period) + room == @capacities[period]
   }
   claim every part in @placements {
     is_best_left(part.amount, part.period, @capacities, @amounts, @direction, @placements)
   }
   // A placement uses up its amount or its period, so the two never meet again.
-  claim every part in @placements { @left[part.amount] == 0 or @rooms.unused()[part.period] == 0 }
+  claim every part in @placements { @left[part.amount] == 0 or @rooms.values()[part.period] == 0 }
   claim has_no_repeats(@placements)
   claim is_ranked_in_each_period(@placements, @amounts, @direction)
   claim @placements.sum(part => part.quantity) + @left.sum()
@@ -38,9 +38,9 @@ spec fn Draft.follows(self, before: Draft) -> Bool {
     and @amounts == before.amounts
     and @direction == before.direction
     and @left.size == before.left.size
-    and @rooms.unused().size == before.rooms.unused().size
+    and @rooms.values().size == before.rooms.values().size
     and (every index, quantity in @left { quantity <= before.left[index] })
-    and (every period, room in @rooms.unused() { room <= before.rooms.unused()[period] })
+    and (every period, room in @rooms.values() { room <= before.rooms.values()[period] })
     and every index in 0..@amounts.size {
       every period in 0..@capacities.size {
         load_ahead(@placements, period, index, @amounts, @direction)
@@ -52,7 +52,7 @@ spec fn Draft.follows(self, before: Draft) -> Bool {
 // Nothing more of an amount could be placed on one side.
 spec fn Draft.is_done(self, index: Int, side: Side) -> Bool {
   amount = @amounts.get(index) else return false
-  @left.get(index) == 0 or every period, room in @rooms.unused() {
+  @left.get(index) == 0 or every period, room in @rooms.values() {
     if can_reach(amount, period, @direction) and side_of(amount, period) == side {
       not is_enough(room, amount)
         and is_crowded_out(index, period, @capacities, @amounts, @direction, @placements)
@@ -90,7 +90,7 @@ fn Draft.new(capacities: [Int], amounts: [Amount], direction: Direction) -> Draf
   proved require is_valid_input(capacities, amounts)
 
   left = amounts.map(amount => amount.quantity)
-  Draft { capacities, amounts, direction, rooms: Rooms.new(capacities), left, placements: [] }
+  Draft { capacities, amounts, direction, rooms: MaxTree.new(capacities), left, placements: [] }
 }
 
 fn Draft.fill_homes(edit self, order: [Size]) {
@@ -170,8 +170,8 @@ fn Draft.fill(edit self, index: Size, side: Side) {
     }
 
     nearest = match side {
-      :earlier => @rooms.last_with(amount.smallest_part(), start, end)
-      :home | :later => @rooms.first_with(amount.smallest_part(), start, end)
+      :earlier => @rooms.last_at_least(amount.smallest_part(), start, end)
+      :home | :later => @rooms.first_at_least(amount.smallest_part(), start, end)
     }
 
     period = nearest else return
@@ -183,15 +183,15 @@ fn Draft.fill(edit self, index: Size, side: Side) {
 fn Draft.place(edit self, index: Size, period: Size) {
   proved require index < @amounts.size and period < @capacities.size
   proved require can_reach(@amounts[index], period, @direction)
-  proved require @left[index] > 0 and is_enough(@rooms.unused()[period], @amounts[index])
+  proved require @left[index] > 0 and is_enough(@rooms.values()[period], @amounts[index])
   proved require @is_turn_of(index, period != @amounts[index].home)
   proved require is_best_left(index, period, @capacities, @amounts, @direction, @placements)
   claim @follows(old self)
   claim @left[index] < (old @left)[index]
 
-  quantity = min(@left[index], @rooms.spare()[period])
+  quantity = min(@left[index], @rooms.at(period))
   @left[index] -= quantity
-  @rooms.use(period, quantity)
+  @rooms.subtract(period, quantity)
   @placements.push(Placement { amount: index, period, quantity })
 }
 

@@ -32,9 +32,9 @@ spec fn Exit.is_shut(self, seen: Span, spare: [Int]) -> Bool {
   }
 }
 
-fn Exit.is_open(self, seen: Span, rooms: Rooms) -> Bool {
-  proved require @reach.end <= rooms.unused().size
-  claim result == not @is_shut(seen, rooms.unused())
+fn Exit.is_open(self, seen: Span, rooms: MaxTree) -> Bool {
+  proved require @reach.end <= rooms.values().size
+  claim result == not @is_shut(seen, rooms.values())
 
   if @need == 0 {
     not seen.covers(@reach)

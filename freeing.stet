@@ -8,16 +8,16 @@ fn Board.free_room(edit self, helped: Size, period: Size, edit moves: List<Move>
   proved require helped < @amounts.size and period < @capacities.size and moves.is_empty()
   claim @comes_from(old self, moves)
   claim every move in moves { move.amount != helped and move.made_way_for == helped }
-  claim @rooms.unused()[period] >= (old @rooms).unused()[period]
-  claim if moves.is_empty() { identical(self, old self) } else { @rooms.unused()[period] > 0 }
+  claim @rooms.values()[period] >= (old @rooms).values()[period]
+  claim if moves.is_empty() { identical(self, old self) } else { @rooms.values()[period] > 0 }
   claim if result is some(span) {
     @is_dead_end(span, helped, period)
   } else {
-    @rooms.unused()[period] >= @left[helped]
+    @rooms.values()[period] >= @left[helped]
   }
 
-  while @rooms.spare()[period] < @left[helped] {
-    decreases @left[helped] - @rooms.unused()[period]
+  while @rooms.at(period) < @left[helped] {
+    decreases @left[helped] - @rooms.values()[period]
 
     match @find_chain(helped, period) {
       :chain(chain) => @use_chain(chain, edit moves, proof_only(old self))
@@ -34,7 +34,7 @@ fn Board.use_chain(edit self, chain: [Move], edit moves: List<Move>, start: Proo
   spec freed = chain[chain.size - 1].from
   proved require @is_chain(chain, helped, freed) and @comes_from(start, moves)
   claim moves == old moves + chain and @comes_from(start, moves)
-  claim @rooms.unused()[freed] > (old @rooms).unused()[freed]
+  claim @rooms.values()[freed] > (old @rooms).values()[freed]
 
   for at, move in chain {
     // The list of moves keeps up with the board, so that they can be undone.
@@ -43,9 +43,9 @@ fn Board.use_chain(edit self, chain: [Move], edit moves: List<Move>, start: Proo
       chain[later].quantity <= @held(chain[later].amount, chain[later].from)
     }
 
-    invariant if at < chain.size { chain[at].quantity <= @rooms.unused()[chain[at].to] }
-    invariant @rooms.unused()[freed]
-      >= (old @rooms).unused()[freed] + if at == chain.size { 1 } else { 0 }
+    invariant if at < chain.size { chain[at].quantity <= @rooms.values()[chain[at].to] }
+    invariant @rooms.values()[freed]
+      >= (old @rooms).values()[freed] + if at == chain.size { 1 } else { 0 }
 
     spec before = self
     @make(move)
@@ -74,9 +74,9 @@ fn Board.undo(edit self, moves: [Move], start: ProofOnly<Board>) {
 spec fn Board.comes_from(self, start: Board, moves: [Move]) -> Bool {
   @has_input_of(start)
     and @left == start.left
-    and @rooms.unused().size == start.rooms.unused().size
-    and (every period, room in @rooms.unused() {
-      room == start.rooms.unused()[period] - load_moved_in(moves, period)
+    and @rooms.values().size == start.rooms.values().size
+    and (every period, room in @rooms.values() {
+      room == start.rooms.values()[period] - load_moved_in(moves, period)
     })
     and (every index in 0..@amounts.size {
       every period in 0..@capacities.size {
@@ -94,6 +94,6 @@ spec fn Board.can_go_back(self, moves: [Move]) -> Bool {
   earlier = moves[..moves.size - 1]
   @can_go_back(earlier)
     and @held(move.amount, move.to) + moved_in(earlier, move.amount, move.to) >= 0
-    and @rooms.unused().get(move.from) is some(room)
+    and @rooms.values().get(move.from) is some(room)
     and room >= load_moved_in(earlier, move.from)
 }

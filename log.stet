@@ -27,7 +27,7 @@ spec fn Log.served(self, index: Int) -> Int {
 spec fn Log.leads_to(self, board: Board) -> Bool {
   opaque
   @capacities == board.capacities
-    and (every period, room in board.rooms.unused() { room == @spare(period) })
+    and (every period, room in board.rooms.values() { room == @spare(period) })
     and (every index, amount in board.amounts {
       @served(index) + board.left[index] == amount.quantity
     })

@@ -15,7 +15,7 @@ must not panic
 
 import ./agenda { Agenda, Turn }
 import ./backlog { Wait }
-import ./rooms { Rooms }
+import ./max_tree { MaxTree }
 
 // For a `max_early` or a `max_late` that sets no limit.
 pub const unlimited: Int = Int.max_value()
@@ -216,7 +216,7 @@ pub fn spill(capacities: [Int], amounts: [Amount], direction: Direction) -> Plan
 
   unserved = list_unserved(draft.left, amounts, direction, capacities.size)
   backlog = backlog_of(draft.placements, unserved, amounts, direction, capacities.size)
-  Plan { placements, backlog, unserved, spare: draft.rooms.spare() }
+  Plan { placements, backlog, unserved, spare: draft.rooms.list() }
 }
 
 // Starts from the plan of `spill`, and moves placed work so that unserved work can have its room.

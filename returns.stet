@@ -12,11 +12,11 @@ type Returns {
 
   // Where the part for an amount and a period is in `parts`.
   positions: Map<(Size, Size), Size>,
-  rooms: Rooms,
+  rooms: MaxTree,
   left: List<Int>,
   log: Log,
 }
-  claim @left.size == @start.amounts.size and @rooms.unused().size == @start.capacities.size
+  claim @left.size == @start.amounts.size and @rooms.values().size == @start.capacities.size
   claim every part in @parts { @start.can_hold(part) }
   claim every key, at in @positions {
     @parts.get(at) is some(part) and (part.amount, part.period) == key and part.quantity > 0
@@ -26,7 +26,7 @@ type Returns {
       and placed_of(@parts, index) + @left[index] == amount.quantity
       and (amount.is_divisible or @left[index] == 0 or @left[index] == amount.quantity)
   }
-  claim every period, room in @rooms.unused() {
+  claim every period, room in @rooms.values() {
     room >= 0 and load(@parts, period) + room == @start.capacities[period]
   }
   claim every index in 0..@start.amounts.size {
@@ -35,7 +35,7 @@ type Returns {
     }
   }
   claim @log.capacities == @start.capacities
-  claim every period, room in @rooms.unused() { room == @log.spare(period) }
+  claim every period, room in @rooms.values() { room == @log.spare(period) }
   claim every index, amount in @start.amounts {
     @log.served(index) + @left[index] == amount.quantity
   }
@@ -60,7 +60,7 @@ spec fn Board.wants(self, part: Placement, period: Int) -> Bool {
 
 // No period that a part wants has room for it.
 spec fn Returns.is_settled(self, part: Placement) -> Bool {
-  every period, room in @rooms.unused() {
+  every period, room in @rooms.values() {
     if @start.wants(part, period) { room < part.quantity }
   }
 }
@@ -69,7 +69,7 @@ fn Returns.new(start: Board, take log: Log) -> Returns {
   proved require log.leads_to(start) and log.has_no_vain_step(start.amounts, start.direction)
   claim result.log.spilled == (old log).spilled
   claim identical(result.start, start) and result.left == start.left
-  claim result.rooms.unused() == start.rooms.unused() and start.is_by_first_wanted(result.parts)
+  claim result.rooms.values() == start.rooms.values() and start.is_by_first_wanted(result.parts)
   claim every part in result.parts { start.allows(part.amount, part.period, part.quantity) }
   claim every index in 0..start.amounts.size {
     every period in 0..start.capacities.size {
@@ -184,7 +184,7 @@ fn Returns.better_period(self, part: Placement) -> Size? {
   proved require @start.can_hold(part)
   claim if result is some(to) {
     @start.wants(part, to)
-      and @rooms.unused()[to] >= part.quantity
+      and @rooms.values()[to] >= part.quantity
       and @is_settled(Placement { ..part, period: to })
   } else {
     @is_settled(part)
@@ -201,21 +201,22 @@ fn Returns.best_period(self, index: Size, room: Int, span: Span) -> Size? {
   spec reach = @start.reaches[index]
   proved require reach.start <= span.start <= amount.home < span.end <= reach.end
   claim if result is some(best) {
-    span.start <= best < span.end and @rooms.unused()[best] >= room
+    span.start <= best < span.end and @rooms.values()[best] >= room
   }
 
   claim every period in span.start..span.end {
-    @rooms.unused()[period] < room
+    @rooms.values()[period] < room
       or (result is some(best) and not prefers(amount, period, best, @start.direction))
   }
 
   home = @start.amounts[index].home
   match @start.direction {
     :later | :later_then_earlier => {
-      @rooms.first_with(room, home, span.end) else @rooms.last_with(room, span.start, home)
+      @rooms.first_at_least(room, home, span.end) else @rooms.last_at_least(room, span.start, home)
     }
     :earlier | :earlier_then_later => {
-      @rooms.last_with(room, span.start, home + 1) else @rooms.first_with(room, home, span.end)
+      @rooms.last_at_least(room, span.start, home + 1)
+        else @rooms.first_at_least(room, home, span.end)
     }
   }
 }
@@ -224,7 +225,7 @@ fn Returns.best_period(self, index: Size, room: Int, span: Span) -> Size? {
 fn Returns.bring_back(edit self, at: Size, to: Size) {
   proved require at < @parts.size
   spec part = old @parts[at]
-  proved require @start.wants(@parts[at], to) and @parts[at].quantity <= @rooms.unused()[to]
+  proved require @start.wants(@parts[at], to) and @parts[at].quantity <= @rooms.values()[to]
   claim identical(@start, old @start) and @left == old @left and @parts.size == old @parts.size
   claim @regret() < (old self).regret() and @log.spilled == old @log.spilled
   claim @parts[at].quantity == 0 or @parts[at] == Placement { ..part, period: to }
@@ -237,8 +238,8 @@ fn Returns.bring_back(edit self, at: Size, to: Size) {
         and @parts[other].quantity >= before.quantity)
   }
 
-  claim every period, room in @rooms.unused() {
-    period == part.period or room <= (old @rooms).unused()[period]
+  claim every period, room in @rooms.values() {
+    period == part.period or room <= (old @rooms).values()[period]
   }
 
   Placement { amount, period: from, quantity } = @parts[at]
@@ -247,8 +248,8 @@ fn Returns.bring_back(edit self, at: Size, to: Size) {
   move = Move { amount, from, to, quantity, made_way_for: amount }
   proof move_can_be_listed(@log, [], move)
   @log.add_moves([move])
-  @rooms.use(to, quantity)
-  @rooms.set(from, @rooms.spare()[from] + quantity)
+  @rooms.subtract(to, quantity)
+  @rooms.set(from, @rooms.at(from) + quantity)
 
   _ = @positions.swap_remove((amount, from))
   if @positions.get((amount, to)) is some(other) {
@@ -286,9 +287,9 @@ fn Returns.serve(edit self, index: Size) {
 
     needed = @start.amounts[index].smallest_part()
     period = @best_period(index, needed, @start.reaches[index]) else return
-    quantity = min(@left[index], @rooms.spare()[period])
+    quantity = min(@left[index], @rooms.at(period))
     @left[index] -= quantity
-    @rooms.use(period, quantity)
+    @rooms.subtract(period, quantity)
     @parts.push(Placement { amount: index, period, quantity })
     @log.add_part(index, period, quantity)
   }
@@ -299,7 +300,7 @@ fn Returns.board(self) -> Board {
   claim result.capacities == @start.capacities
     and result.amounts == @start.amounts
     and result.direction == @start.direction
-  claim result.left == @left and result.rooms.unused() == @rooms.unused()
+  claim result.left == @left and result.rooms.values() == @rooms.values()
   claim every index in 0..@start.amounts.size {
     every period in 0..@start.capacities.size {
       result.held(index, period) == placed_at(@parts, index, period)

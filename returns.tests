@@ -9,7 +9,7 @@ fn Board.scatter(edit self, edit rng: random.Rng) {
     period = reach.start + rng.below(reach.end - reach.start)
     most = if @amounts[index].is_divisible { 1 + rng.below(3) } else { @left[index] }
     quantity = min(most, @left[index])
-    if 0 < quantity <= @rooms.spare()[period] { @put(index, period, quantity) }
+    if 0 < quantity <= @rooms.at(period) { @put(index, period, quantity) }
   }
 }
 
@@ -21,7 +21,7 @@ fn Board.plain_pass(edit self, edit moves: List<Move>) -> Bool {
     choices = @choices(index)
     for at, from in choices {
       quantity = @listed_in(from).first_where(part => part.amount == index)?.quantity else continue
-      to = choices[..at].first_where(period => @rooms.spare()[period] >= quantity) else continue
+      to = choices[..at].first_where(period => @rooms.at(period) >= quantity) else continue
       move = Move { amount: index, from, to, quantity, made_way_for: index }
       @make(move)
       moves.push(move)
@@ -35,8 +35,8 @@ fn Board.serve_plainly(edit self, moves_before: Size) -> List<NewlyServed> {
   var parts = List<NewlyServed>()
   for index in copy @order {
     for period in @choices(index) {
-      if @left[index] > 0 and @rooms.spare()[period] >= @amounts[index].smallest_part() {
-        quantity = min(@left[index], @rooms.spare()[period])
+      if @left[index] > 0 and @rooms.at(period) >= @amounts[index].smallest_part() {
+        quantity = min(@left[index], @rooms.at(period))
         @put(index, period, quantity)
         parts.push(NewlyServed { amount: index, period, quantity, moves_before })
       }

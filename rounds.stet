@@ -16,7 +16,7 @@ type Rounds {
   survey_cost: i128,
   until_survey: i128,
 }
-  claim @ceilings.freed.size == @board.capacities.size
+  claim @ceilings.most_freed.size == @board.capacities.size
   claim @log.leads_to(@board) and @log.has_no_vain_step(@board.amounts, @board.direction)
 
 // A later state of the same rounds.
@@ -26,7 +26,7 @@ spec fn Rounds.follows(self, before: Rounds) -> Bool {
 
 // An amount has had its chance at a period, and nothing has changed since.
 spec fn Rounds.has_tried(self, index: Size, period: Size) -> Bool {
-  @board.rooms.unused().get(period) is some(room)
+  @board.rooms.values().get(period) is some(room)
     and @board.amounts.get(index) is some(amount)
     and not is_enough(room, amount)
     and (not are_all_divisible(@board.amounts) or @most_room.has(period))
@@ -41,7 +41,7 @@ spec fn Rounds.is_done(self, index: Size) -> Bool {
 // Nothing was served, and what was known to be in vain still is.
 spec fn Rounds.is_idle_since(self, before: Rounds) -> Bool {
   @board.left == before.board.left
-    and @board.rooms.unused() == before.board.rooms.unused()
+    and @board.rooms.values() == before.board.rooms.values()
     and every period, _ in before.most_room { @most_room.has(period) }
 }
 
@@ -51,7 +51,7 @@ spec fn Rounds.is_idle_since(self, before: Rounds) -> Bool {
 spec fn Rounds.knows_dead_ends(self, helped: Int) -> Bool {
   not are_all_divisible(@board.amounts) or every period in 0..@board.capacities.size {
     if @most_room.has(period) {
-      @board.rooms.unused()[period] == 0 and every index in 0..@board.amounts.size {
+      @board.rooms.values()[period] == 0 and every index in 0..@board.amounts.size {
         @board.held(index, period) <= 0 or index == helped or @is_shut_in(index)
       }
     }
@@ -153,7 +153,7 @@ fn Rounds.try_period(edit self, index: Size, period: Size) -> Bool {
   spec before = @board
   var moves = List<Move>()
   dead_end = @board.free_room(index, period, edit moves)
-  room = @board.rooms.spare()[period]
+  room = @board.rooms.at(period)
   if room >= @board.amounts[index].smallest_part() {
     @board.serve(index, period, moves, edit @log, proof_only(before))
     @most_room.clear()
@@ -182,8 +182,8 @@ fn Rounds.is_in_vain(self, index: Size, period: Size) -> Bool {
 
   amount = @board.amounts[index]
   needed = amount.smallest_part()
-  @board.rooms.spare()[period] < needed
-    and ((not amount.is_divisible and @ceilings.freed[period] < needed)
+  @board.rooms.at(period) < needed
+    and ((not amount.is_divisible and @ceilings.most_freed[period] < needed)
       or (@most_room.get(period) is some(most) and most < needed))
 }
 
@@ -227,7 +227,7 @@ fn Rounds.remember(edit self, span: Span, room: Int, helped: ProofOnly<Size>) {
 // These periods are full, and no divisible work but the helped amount's can leave them.
 spec fn Board.is_stuck(self, span: Span, helped: Size) -> Bool {
   span.end <= @capacities.size and every period in span.start..span.end {
-    @rooms.unused()[period] == 0 and @keeps_within(span, period, helped)
+    @rooms.values()[period] == 0 and @keeps_within(span, period, helped)
   }
 }
 
@@ -244,12 +244,12 @@ fn Board.serve(
   proved require log.has_no_vain_step(@amounts, @direction)
   proved require every move in moves { move.amount != index and move.made_way_for == index }
   proved require index < @amounts.size and period < @capacities.size
-  proved require @allows(index, period, min(@rooms.unused()[period], @left[index]))
+  proved require @allows(index, period, min(@rooms.values()[period], @left[index]))
   claim @has_input_of(old self) and @lacking() < (old self).lacking()
   claim log.leads_to(self) and log.spilled == (old log).spilled
   claim log.has_no_vain_step(@amounts, @direction)
 
-  quantity = min(@rooms.spare()[period], @left[index])
+  quantity = min(@rooms.at(period), @left[index])
   proof moves_can_be_listed(log, start, moves)
   log.add_moves(moves)
   log.add_part(index, period, quantity)

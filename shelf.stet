@@ -245,18 +245,18 @@ fn Shelf.find_exits(edit self) {
 }
 
 // The part that's last in rank of those that could leave the periods seen, but for the helped one.
-fn Shelf.last_to_leave(self, helped: Size, seen: Span, rooms: Rooms, depth: Depth = 0) -> Part? {
-  proved require depth == @depth and rooms.unused().size == @setting.period_count
+fn Shelf.last_to_leave(self, helped: Size, seen: Span, rooms: MaxTree, depth: Depth = 0) -> Part? {
+  proved require depth == @depth and rooms.values().size == @setting.period_count
   claim if result is some(part) {
     is_part(part, @ranks, @setting)
       and part.quantity == @held(part.rank)
       and part.rank != helped
-      and not part.exit.is_shut(seen, rooms.unused())
+      and not part.exit.is_shut(seen, rooms.values())
   }
 
   claim every rank, exit in @setting.exits {
     if @held(rank) > 0 and rank != helped {
-      exit.is_shut(seen, rooms.unused()) or (result is some(part) and rank <= part.rank)
+      exit.is_shut(seen, rooms.values()) or (result is some(part) and rank <= part.rank)
     }
   }
 

@@ -55,6 +55,6 @@ test "a shelf holds and finds what a plain list does" (seed: u32) {
 
     helped = if rng.below(2) == 0 { rank } else { can_leave.last()?.rank else rank }
     expected = can_leave.last_where(part => part.rank != helped)
-    expect shelf.last_to_leave(helped, seen, Rooms.new(spare))?.rank == expected?.rank
+    expect shelf.last_to_leave(helped, seen, MaxTree.new(spare))?.rank == expected?.rank
   }
 }

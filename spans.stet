@@ -36,21 +36,21 @@ spec fn Span.is_found(self, found: Size?, room: Int, skipped: Span, spare: [Int]
 }
 
 // The first of its periods that has this much room, apart from those skipped.
-fn Span.first_with(self, room: Int, skipped: Span, rooms: Rooms) -> Size? {
-  proved require room > 0 and @end <= rooms.unused().size
-  claim @is_found(result, room, skipped, rooms.unused())
+fn Span.first_with(self, room: Int, skipped: Span, rooms: MaxTree) -> Size? {
+  proved require room > 0 and @end <= rooms.values().size
+  claim @is_found(result, room, skipped, rooms.values())
 
-  rooms.first_with(room, @start, min(@end, skipped.start))
-    else rooms.first_with(room, max(@start, skipped.end), @end)
+  rooms.first_at_least(room, @start, min(@end, skipped.start))
+    else rooms.first_at_least(room, max(@start, skipped.end), @end)
 }
 
 // The last of its periods that has this much room, apart from those skipped.
-fn Span.last_with(self, room: Int, skipped: Span, rooms: Rooms) -> Size? {
-  proved require room > 0 and @end <= rooms.unused().size
-  claim @is_found(result, room, skipped, rooms.unused())
+fn Span.last_with(self, room: Int, skipped: Span, rooms: MaxTree) -> Size? {
+  proved require room > 0 and @end <= rooms.values().size
+  claim @is_found(result, room, skipped, rooms.values())
 
-  rooms.last_with(room, max(@start, skipped.end), @end)
-    else rooms.last_with(room, @start, min(@end, skipped.start))
+  rooms.last_at_least(room, max(@start, skipped.end), @end)
+    else rooms.last_at_least(room, @start, min(@end, skipped.start))
 }
 
 // Its periods in order, apart from those skipped.

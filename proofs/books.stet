@@ -42,7 +42,7 @@ proof fn last_move_can_be_undone(start: Board, board: Board, moves: [Move]) {
 
   spec move = moves[moves.size - 1]
   claim board.allows_move(move)
-  claim move.quantity <= min(board.held(move.amount, move.to), board.rooms.unused()[move.from])
+  claim move.quantity <= min(board.held(move.amount, move.to), board.rooms.values()[move.from])
 }
 
 proof fn one_move_less(start: Board, before: Board, after: Board, moves: [Move]) {
@@ -59,7 +59,7 @@ proof fn one_move_less(start: Board, before: Board, after: Board, moves: [Move])
 proof fn moves_can_be_listed(log: Log, start: Board, moves: [Move]) {
   require log.leads_to(start) and start.can_go_back(moves)
   require every move in moves { start.allows_move(move) }
-  require every period, room in start.rooms.unused() { room >= load_moved_in(moves, period) }
+  require every period, room in start.rooms.values() { room >= load_moved_in(moves, period) }
   require every index in 0..start.amounts.size {
     every period in 0..start.capacities.size {
       start.held(index, period) + moved_in(moves, index, period) >= 0

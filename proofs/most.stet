@@ -21,7 +21,7 @@ proof fn none_serves_more(rounds: Rounds, placements: [Placement], other: [Place
     placed_of(placements, index) + board.left[index] == amount.quantity
   }
 
-  require every period, room in board.rooms.unused() {
+  require every period, room in board.rooms.values() {
     load(placements, period) + room == board.capacities[period]
   }
 

@@ -51,7 +51,7 @@ spec fn Returns.fits(self, agenda: Agenda) -> Bool {
 // A part has a turn coming, or else can't return now and will be woken before it could.
 spec fn Returns.is_watched(self, at: Int, agenda: Agenda) -> Bool {
   part = @parts.get(at) else return false
-  agenda.is_due(at) or every period, room in @rooms.unused() {
+  agenda.is_due(at) or every period, room in @rooms.values() {
     if @start.wants(part, period) { room < part.quantity and agenda.waits_for(at, period) }
   }
 }
@@ -61,13 +61,13 @@ spec fn Returns.follows(self, before: Returns) -> Bool {
   identical(@start, before.start)
     and @log.spilled == before.log.spilled
     and (every index, quantity in @left { quantity <= before.left[index] })
-    and (every period, room in @rooms.unused() { room <= before.rooms.unused()[period] })
+    and (every period, room in @rooms.values() { room <= before.rooms.values()[period] })
     and every part in @parts { @is_settled(part) }
 }
 
 spec fn Returns.has_no_room_for(self, index: Int) -> Bool {
   amount = @start.amounts.get(index) else return false
-  @left[index] == 0 or every period, room in @rooms.unused() {
+  @left[index] == 0 or every period, room in @rooms.values() {
     if can_reach(amount, period, @start.direction) { not is_enough(room, amount) }
   }
 }
@@ -81,7 +81,7 @@ proof fn joined_parts_stay_settled(state: Returns, placements: [Placement], join
   require placed_at(placements, joined.amount, joined.period)
     == placed_at(state.parts, joined.amount, joined.period)
 
-  claim is_settled(joined, state.rooms.unused(), board.amounts, board.direction)
+  claim is_settled(joined, state.rooms.values(), board.amounts, board.direction)
 
   prove placed_at(placements, joined.amount, joined.period) == joined.quantity
 

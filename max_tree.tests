@@ -7,18 +7,18 @@ test "a search finds what a scan does, as room is used up and opens again" {
   var spare = List.filled(size, 0)
   for _ in 0..40 { spare[rng.below(size)] = rng.below(9) }
 
-  var rooms = Rooms.new(spare)
+  var rooms = MaxTree.new(spare)
   for _ in 0..200 {
     start = rng.below(size + 1)
     end = start + rng.below(size + 1 - start)
     room = 1 + rng.below(8)
     first = spare[start..end].find_where(each => each >= room).map(at => start + at)
     last = spare[start..end].find_last_where(each => each >= room).map(at => start + at)
-    expect rooms.first_with(room, start, end) == first
-    expect rooms.last_with(room, start, end) == last
+    expect rooms.first_at_least(room, start, end) == first
+    expect rooms.last_at_least(room, start, end) == last
 
     if first is some(period) {
-      rooms.use(period, room)
+      rooms.subtract(period, room)
       spare[period] -= room
     }
 
@@ -30,5 +30,5 @@ test "a search finds what a scan does, as room is used up and opens again" {
   }
 
   // A group's entry that was too high would give the same answers, but slowly.
-  expect rooms.levels == Rooms.new(spare).levels
+  expect rooms.levels == MaxTree.new(spare).levels
 }
