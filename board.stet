@@ -59,7 +59,7 @@ type Board {
     shelf.period == period
       and shelf.depth == 0
       and shelf.setting == @setting
-      and shelf.ranks == Span { start: 0, end: @order.size }
+      and shelf.ranks == Ranks { start: 0, end: @order.size }
   }
   claim every index in 0..@amounts.size {
     every period in 0..@capacities.size {
@@ -154,7 +154,7 @@ fn Board.new(
     }
   )
 
-  all_ranks = Span { start: 0, end: order.size }
+  all_ranks = Ranks { start: 0, end: order.size }
   var board = Board {
     capacities,
     amounts,
@@ -195,10 +195,10 @@ fn Board.new(
   board
 }
 
-fn Board.part(self, index: Size, quantity: Int) -> Part {
+fn Board.entry(self, index: Size, quantity: Int) -> Entry {
   proved require index < @amounts.size
 
-  Part { rank: @ranks[index], quantity, exit: @exit_of(index) }
+  Entry { rank: @ranks[index], quantity, exit: @exit_of(index) }
 }
 
 // Places some of what's left of an amount.
@@ -218,7 +218,7 @@ fn Board.put(edit self, index: Size, period: Size, quantity: Int) {
   }
 
   proof held_is_within_totals(self, index, period)
-  @periods[period].add(@part(index, quantity))
+  @periods[period].add(@entry(index, quantity))
   @rooms.subtract(period, quantity)
   @left[index] -= quantity
 }
@@ -239,7 +239,7 @@ fn Board.lift(edit self, index: Size, period: Size, quantity: Int) {
   }
 
   proof held_is_within_totals(self, index, period)
-  _ = @periods[period].remove(@part(index, quantity))
+  _ = @periods[period].remove(@entry(index, quantity))
   @rooms.set(period, @rooms.at(period) + quantity)
   @left[index] += quantity
 }
@@ -332,18 +332,20 @@ fn Board.listed_in(self, period: Size) -> List<Placement> {
     }
   }
 
-  parts = @periods[period].parts()
-  prove every at, part in parts { part.quantity == @held(@order[part.rank], period) } by {
-    prove every other, each in parts { other == at or each.rank != part.rank }
-    prove held_in(parts, part.rank) == part.quantity
+  entries = @periods[period].entries()
+  prove every at, entry in entries { entry.quantity == @held(@order[entry.rank], period) } by {
+    prove every other, each in entries { other == at or each.rank != entry.rank }
+    prove held_in(entries, entry.rank) == entry.quantity
   }
 
   var placements =
-    parts.map(part => Placement { amount: @order[part.rank], period, quantity: part.quantity })
+    entries.map(entry => Placement { amount: @order[entry.rank], period, quantity: entry.quantity })
   prove every index in 0..@amounts.size {
-    placed_of(placements, index) == held_in(parts, @ranks[index])
+    placed_of(placements, index) == held_in(entries, @ranks[index])
   } by {
-    prove every part in parts { (@order[part.rank] == index) == (part.rank == @ranks[index]) }
+    prove every entry in entries {
+      (@order[entry.rank] == index) == (entry.rank == @ranks[index])
+    }
   }
 
   placements.sort_by(part => @amounts[part.amount].home != period)

@@ -161,8 +161,8 @@ fn Board.last_to_leave(self, period: Size, helped: Size, seen: Span) -> Placemen
     @keeps_within(seen, period, helped)
   }
 
-  part = try @periods[period].last_to_leave(@ranks[helped], seen, @rooms)
-  Placement { amount: @order[part.rank], period, quantity: part.quantity }
+  entry = try @periods[period].last_to_leave(@ranks[helped], seen, @rooms)
+  Placement { amount: @order[entry.rank], period, quantity: entry.quantity }
 }
 
 // The last move, and then those that led to the step that it leaves, each carrying `quantity`.

@@ -14,20 +14,23 @@ const deepest = 56
 type Depth = Int where 0 <= it <= deepest
 
 // Some or all of the amount with this rank.
-data Part { rank: Size, quantity: Int, exit: Exit }
+data Entry { rank: Size, quantity: Int, exit: Exit }
+
+// The ranks in start..end.
+data Ranks { start: Size, end: Size }
 
 type Shelf {
   period: Size,
 
   // The ranks that it may hold.
-  ranks: Span,
+  ranks: Ranks,
   depth: Depth = 0,
 
   // One of these is always empty.
-  row: List<Part> = [],
+  row: List<Entry> = [],
   halves: List<Shelf> = [],
 
-  // These cover the exits of all of its parts.
+  // These cover the exits of all of its entries.
   exits: List<Exit> = [],
   setting: ProofOnly<Setting>,
 }
@@ -41,17 +44,17 @@ type Shelf {
 // What all of a board's shelves share. `exits` has each rank's.
 data Setting { period_count: Size, exits: List<Exit> }
 
-spec fn is_row(parts: [Part], ranks: Span, setting: Setting) -> Bool {
-  (every part in parts { is_part(part, ranks, setting) }) and every j in 0..parts.size {
-    every i in 0..j { parts[i].rank < parts[j].rank }
+spec fn is_row(entries: [Entry], ranks: Ranks, setting: Setting) -> Bool {
+  (every entry in entries { is_entry(entry, ranks, setting) }) and every j in 0..entries.size {
+    every i in 0..j { entries[i].rank < entries[j].rank }
   }
 }
 
-spec fn is_part(part: Part, ranks: Span, setting: Setting) -> Bool {
-  ranks.start <= part.rank < min(ranks.end, setting.exits.size)
-    and part.quantity > 0
-    and part.exit == setting.exits[part.rank]
-    and part.exit.reach.end <= setting.period_count
+spec fn is_entry(entry: Entry, ranks: Ranks, setting: Setting) -> Bool {
+  ranks.start <= entry.rank < min(ranks.end, setting.exits.size)
+    and entry.quantity > 0
+    and entry.exit == setting.exits[entry.rank]
+    and entry.exit.reach.end <= setting.period_count
 }
 
 spec fn Shelf.is_halved(self) -> Bool {
@@ -65,11 +68,11 @@ spec fn Shelf.is_halved(self) -> Bool {
     }
 }
 
-spec fn held_in(parts: [Part], rank: Int) -> Int {
-  parts.sum(part => if part.rank == rank { part.quantity } else { 0 })
+spec fn held_in(entries: [Entry], rank: Int) -> Int {
+  entries.sum(entry => if entry.rank == rank { entry.quantity } else { 0 })
 }
 
-spec fn total_in(parts: [Part]) -> Int { parts.sum(part => part.quantity) }
+spec fn total_in(entries: [Entry]) -> Int { entries.sum(entry => entry.quantity) }
 
 spec fn Shelf.held(self, rank: Int) -> Int {
   if @halves.size == 2 {
@@ -95,38 +98,44 @@ spec fn Shelf.has_gained(self, before: Shelf, rank: Size, quantity: Int) -> Bool
     }
 }
 
-// Adds a part, and joins it to any that has its rank.
-fn Shelf.add(edit self, part: Part, depth: Depth = 0) {
+// Adds an entry, and joins it to any that has its rank.
+fn Shelf.add(edit self, entry: Entry, depth: Depth = 0) {
   proved require depth == @depth
-  proved require is_part(part, @ranks, @setting) and @total() + part.quantity <= Int.max_value()
-  claim @has_gained(old self, part.rank, part.quantity)
+  proved require is_entry(entry, @ranks, @setting) and @total() + entry.quantity <= Int.max_value()
+  claim @has_gained(old self, entry.rank, entry.quantity)
   decreases deepest - depth
 
   if @halves.is_empty() {
-    add_to(edit @row, part, proof_only(@ranks), @setting)
+    add_to(edit @row, entry, proof_only(@ranks), @setting)
   } else {
-    proof held_is_within_shelf(@halves[0], part.rank)
-    proof held_is_within_shelf(@halves[1], part.rank)
-    @halves[Int(part.rank >= @halves[1].ranks.start)].add(part, depth + 1)
+    proof held_is_within_shelf(@halves[0], entry.rank)
+    proof held_is_within_shelf(@halves[1], entry.rank)
+    @halves[Int(entry.rank >= @halves[1].ranks.start)].add(entry, depth + 1)
   }
 
-  admit_sides(edit @exits, part.exit, @period)
+  admit_sides(edit @exits, entry.exit, @period)
   if @row.size > longest_row and depth < deepest { @halve() }
 }
 
-fn add_to(edit row: List<Part>, part: Part, ranks: ProofOnly<Span>, setting: ProofOnly<Setting>) {
-  proved require is_row(row, ranks, setting) and is_part(part, ranks, setting)
-  proved require total_in(row) + part.quantity <= Int.max_value()
-  claim is_row(row, ranks, setting) and total_in(row) == total_in(old row) + part.quantity
+fn add_to(
+  edit row: List<Entry>,
+  entry: Entry,
+  ranks: ProofOnly<Ranks>,
+  setting: ProofOnly<Setting>,
+) {
+  proved require is_row(row, ranks, setting) and is_entry(entry, ranks, setting)
+  proved require total_in(row) + entry.quantity <= Int.max_value()
+  claim is_row(row, ranks, setting) and total_in(row) == total_in(old row) + entry.quantity
   claim every rank: Int {
-    held_in(row, rank) == held_in(old row, rank) + if rank == part.rank { part.quantity } else { 0 }
+    held_in(row, rank)
+      == held_in(old row, rank) + if rank == entry.rank { entry.quantity } else { 0 }
   }
 
-  at = row.partition_point(each => each.rank < part.rank)
-  if at < row.size and row[at].rank == part.rank {
-    row[at].quantity += part.quantity
+  at = row.partition_point(each => each.rank < entry.rank)
+  if at < row.size and row[at].rank == entry.rank {
+    row[at].quantity += entry.quantity
   } else {
-    row.insert(at, part)
+    row.insert(at, entry)
   }
 }
 
@@ -135,16 +144,16 @@ fn Shelf.halve(edit self) {
   claim @has_gained(old self, 0, 0)
 
   middle = (@ranks.start + @ranks.end) / 2
-  cut = @row.partition_point(part => part.rank < middle)
+  cut = @row.partition_point(entry => entry.rank < middle)
   @halves = [
-    @half(Span { ..@ranks, end: middle }, @row[..cut]),
-    @half(Span { ..@ranks, start: middle }, @row[cut..]),
+    @half(Ranks { ..@ranks, end: middle }, @row[..cut]),
+    @half(Ranks { ..@ranks, start: middle }, @row[cut..]),
   ]
 
   @row = []
 }
 
-fn Shelf.half(self, ranks: Span, row: [Part]) -> Shelf {
+fn Shelf.half(self, ranks: Ranks, row: [Entry]) -> Shelf {
   proved require is_row(row, ranks, @setting) and @depth < deepest
   claim result.period == @period and result.setting == @setting and result.ranks == ranks
   claim result.depth == @depth + 1 and result.row == row and result.halves.is_empty()
@@ -156,9 +165,9 @@ fn Shelf.half(self, ranks: Span, row: [Part]) -> Shelf {
 
 fn admit_row(
   edit exits: List<Exit>,
-  row: [Part],
+  row: [Entry],
   period: Size,
-  ranks: ProofOnly<Span>,
+  ranks: ProofOnly<Ranks>,
   setting: ProofOnly<Setting>,
 ) {
   proved require is_row(row, ranks, setting) and period < setting.period_count and exits.is_empty()
@@ -167,52 +176,53 @@ fn admit_row(
     if held_in(row, rank) > 0 { are_sides_covered(exits, exit, period) }
   }
 
-  for at, part in row {
+  for at, entry in row {
     invariant every done in row[..at] { are_sides_covered(exits, done.exit, period) }
 
-    admit_sides(edit exits, part.exit, period)
+    admit_sides(edit exits, entry.exit, period)
   }
 }
 
-// Takes away some or all of a part. Returns whether that may have narrowed its exits.
-fn Shelf.remove(edit self, part: Part, depth: Depth = 0) -> Bool {
-  proved require depth == @depth and 0 < part.quantity <= @held(part.rank)
-  claim @has_gained(old self, part.rank, -part.quantity)
+// Takes away some or all of an entry. Returns whether that may have narrowed its exits.
+fn Shelf.remove(edit self, entry: Entry, depth: Depth = 0) -> Bool {
+  proved require depth == @depth and 0 < entry.quantity <= @held(entry.rank)
+  claim @has_gained(old self, entry.rank, -entry.quantity)
   decreases deepest - depth
 
   var is_narrower = false
   if @halves.is_empty() {
-    is_narrower = remove_from(edit @row, part, proof_only(@ranks), @setting)
+    is_narrower = remove_from(edit @row, entry, proof_only(@ranks), @setting)
   } else {
-    proof held_is_within_shelf(@halves[0], part.rank)
-    proof held_is_within_shelf(@halves[1], part.rank)
-    is_narrower = @halves[Int(part.rank >= @halves[1].ranks.start)].remove(part, depth + 1)
+    proof held_is_within_shelf(@halves[0], entry.rank)
+    proof held_is_within_shelf(@halves[1], entry.rank)
+    is_narrower = @halves[Int(entry.rank >= @halves[1].ranks.start)].remove(entry, depth + 1)
   }
 
-  (earlier, later) = part.exit.sides(@period)
+  (earlier, later) = entry.exit.sides(@period)
   if not (is_narrower and (@has_lost(earlier) or @has_lost(later))) { return false }
 
   @find_exits()
   true
 }
 
-// Returns whether all of the part is gone.
+// Returns whether all of the entry is gone.
 fn remove_from(
-  edit row: List<Part>,
-  part: Part,
-  ranks: ProofOnly<Span>,
+  edit row: List<Entry>,
+  entry: Entry,
+  ranks: ProofOnly<Ranks>,
   setting: ProofOnly<Setting>,
 ) -> Bool {
-  proved require is_row(row, ranks, setting) and 0 < part.quantity <= held_in(row, part.rank)
-  claim is_row(row, ranks, setting) and total_in(row) == total_in(old row) - part.quantity
+  proved require is_row(row, ranks, setting) and 0 < entry.quantity <= held_in(row, entry.rank)
+  claim is_row(row, ranks, setting) and total_in(row) == total_in(old row) - entry.quantity
   claim every rank: Int {
-    held_in(row, rank) == held_in(old row, rank) - if rank == part.rank { part.quantity } else { 0 }
+    held_in(row, rank)
+      == held_in(old row, rank) - if rank == entry.rank { entry.quantity } else { 0 }
   }
 
-  at = row.partition_point(each => each.rank < part.rank)
-  prove any each in row { each.rank == part.rank }
-  if row[at].quantity > part.quantity {
-    row[at].quantity -= part.quantity
+  at = row.partition_point(each => each.rank < entry.rank)
+  prove any each in row { each.rank == entry.rank }
+  if row[at].quantity > entry.quantity {
+    row[at].quantity -= entry.quantity
     return false
   }
 
@@ -223,7 +233,7 @@ fn remove_from(
 // Whether it lists an exit that none of its work has any more.
 fn Shelf.has_lost(self, exit: Exit) -> Bool {
   @exits.has(exit)
-    and not @row.any(part => part.exit.covers(exit))
+    and not @row.any(entry => entry.exit.covers(exit))
     and not @halves.any(half => half.exits.has(exit))
 }
 
@@ -244,19 +254,19 @@ fn Shelf.find_exits(edit self) {
   }
 }
 
-// The part that's last in rank of those that could leave the periods seen, but for the helped one.
-fn Shelf.last_to_leave(self, helped: Size, seen: Span, rooms: MaxTree, depth: Depth = 0) -> Part? {
+// The entry that's last in rank of those that could leave the periods seen, but for the helped one.
+fn Shelf.last_to_leave(self, helped: Size, seen: Span, rooms: MaxTree, depth: Depth = 0) -> Entry? {
   proved require depth == @depth and rooms.values().size == @setting.period_count
-  claim if result is some(part) {
-    is_part(part, @ranks, @setting)
-      and part.quantity == @held(part.rank)
-      and part.rank != helped
-      and not part.exit.is_shut(seen, rooms.values())
+  claim if result is some(entry) {
+    is_entry(entry, @ranks, @setting)
+      and entry.quantity == @held(entry.rank)
+      and entry.rank != helped
+      and not entry.exit.is_shut(seen, rooms.values())
   }
 
   claim every rank, exit in @setting.exits {
     if @held(rank) > 0 and rank != helped {
-      exit.is_shut(seen, rooms.values()) or (result is some(part) and rank <= part.rank)
+      exit.is_shut(seen, rooms.values()) or (result is some(entry) and rank <= entry.rank)
     }
   }
 
@@ -267,11 +277,11 @@ fn Shelf.last_to_leave(self, helped: Size, seen: Span, rooms: MaxTree, depth: De
   if @halves.is_empty() {
     prove every rank in 0..@setting.exits.size {
       if held_in(@row, rank) > 0 {
-        any part in @row { part.rank == rank }
+        any entry in @row { entry.rank == rank }
       }
     }
 
-    at = try @row.find_last_where(part => part.rank != helped and part.exit.is_open(seen, rooms))
+    at = try @row.find_last_where(entry => entry.rank != helped and entry.exit.is_open(seen, rooms))
     return @row[at]
   }
 
@@ -287,11 +297,15 @@ fn Shelf.last_to_leave(self, helped: Size, seen: Span, rooms: MaxTree, depth: De
     else @halves[0].last_to_leave(helped, seen, rooms, depth + 1)
 }
 
-fn Shelf.parts(self, depth: Depth = 0) -> List<Part> {
+fn Shelf.entries(self, depth: Depth = 0) -> List<Entry> {
   proved require depth == @depth
   claim is_row(result, @ranks, @setting) and total_in(result) == @total()
   claim every rank: Int { held_in(result, rank) == @held(rank) }
   decreases deepest - depth
 
-  if @halves.is_empty() { @row } else { @halves[0].parts(depth + 1) + @halves[1].parts(depth + 1) }
+  if @halves.is_empty() {
+    @row
+  } else {
+    @halves[0].entries(depth + 1) + @halves[1].entries(depth + 1)
+  }
 }

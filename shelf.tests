@@ -22,7 +22,7 @@ test "a shelf holds and finds what a plain list does" (seed: u32) {
   var held = List.filled(exits.size, 0)
   var shelf = Shelf {
     period,
-    ranks: Span { start: 0, end: exits.size },
+    ranks: Ranks { start: 0, end: exits.size },
     setting: proof_only(Setting { period_count, exits }),
   }
 
@@ -30,31 +30,31 @@ test "a shelf holds and finds what a plain list does" (seed: u32) {
   for step in 0..1_000 {
     rank = rng.below(exits.size)
     if rng.below(1_000) > step {
-      shelf.add(Part { rank, quantity: 2, exit: exits[rank] })
+      shelf.add(Entry { rank, quantity: 2, exit: exits[rank] })
       held[rank] += 2
     } else if held[rank] > 0 {
       quantity = 1 + rng.below(held[rank])
-      _ = shelf.remove(Part { rank, quantity, exit: exits[rank] })
+      _ = shelf.remove(Entry { rank, quantity, exit: exits[rank] })
       held[rank] -= quantity
     }
 
     if step % 20 != 0 { continue }
 
-    parts = List
-      .filled_by(exits.size, each => Part { rank: each, quantity: held[each], exit: exits[each] })
-      .filter(part => part.quantity > 0)
-    expect shelf.parts() == parts
-    expect is_long or shelf.exits.all(exit => parts.any(part => part.exit.covers(exit)))
+    entries = List
+      .filled_by(exits.size, each => Entry { rank: each, quantity: held[each], exit: exits[each] })
+      .filter(entry => entry.quantity > 0)
+    expect shelf.entries() == entries
+    expect is_long or shelf.exits.all(exit => entries.any(entry => entry.exit.covers(exit)))
 
     spare = List.filled_by(period_count, _ => Int(rng.below(if is_long { 20 } else { 5 })))
     seen = draw_span_around(period, period_count, edit rng)
-    can_leave = parts.filter(part => {
+    can_leave = entries.filter(entry => {
       others = List.filled_by(period_count, each => each).filter(each => not seen.has(each))
-      others.any(each => part.exit.reach.has(each) and spare[each] >= part.exit.need)
+      others.any(each => entry.exit.reach.has(each) and spare[each] >= entry.exit.need)
     })
 
     helped = if rng.below(2) == 0 { rank } else { can_leave.last()?.rank else rank }
-    expected = can_leave.last_where(part => part.rank != helped)
+    expected = can_leave.last_where(entry => entry.rank != helped)
     expect shelf.last_to_leave(helped, seen, MaxTree.new(spare))?.rank == expected?.rank
   }
 }

@@ -2,7 +2,7 @@
 
 part of overflow
 
-// The periods in start..end, or for a shelf, the ranks.
+// The periods in start..end.
 data Span { start: Size, end: Size }
 
 fn Span.of(period: Size) -> Span {

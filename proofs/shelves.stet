@@ -1,4 +1,4 @@
-// Shows what a shelf's sums and exits say about each of its parts.
+// Shows what a shelf's sums and exits say about each of its entries.
 
 part of overflow
 
