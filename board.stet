@@ -113,7 +113,10 @@ fn Board.new(
   from capacities, amounts
   proved require is_valid_input(capacities, amounts) and is_serving_order(order, amounts, direction)
   proved require every index in 0..amounts.size { order.has(index) }
-  proved require every part in placements { is_allowed(part, amounts, capacities.size, direction) }
+  proved require every placement in placements {
+    is_allowed(placement, amounts, capacities.size, direction)
+  }
+
   proved require every index, amount in amounts { placed_of(placements, index) <= amount.quantity }
   proved require every period, capacity in capacities { load(placements, period) <= capacity }
   claim result.capacities == capacities
@@ -168,7 +171,7 @@ fn Board.new(
     left: amounts.map(amount => amount.quantity),
   }
 
-  for at, part in placements {
+  for at, placement in placements {
     invariant board.capacities == capacities
       and board.amounts == amounts
       and board.direction == direction
@@ -186,10 +189,11 @@ fn Board.new(
       }
     }
 
-    prove placed_of(placements[..at], part.amount) + part.quantity
-      <= placed_of(placements, part.amount)
-    prove load(placements[..at], part.period) + part.quantity <= load(placements, part.period)
-    board.put(part.amount, part.period, part.quantity)
+    prove placed_of(placements[..at], placement.amount) + placement.quantity
+      <= placed_of(placements, placement.amount)
+    prove load(placements[..at], placement.period) + placement.quantity
+      <= load(placements, placement.period)
+    board.put(placement.amount, placement.period, placement.quantity)
   }
 
   board
@@ -277,7 +281,10 @@ fn Board.make(edit self, move: Move) {
 }
 
 fn Board.placements(self) -> List<Placement> {
-  claim every part in result { is_allowed(part, @amounts, @capacities.size, @direction) }
+  claim every placement in result {
+    is_allowed(placement, @amounts, @capacities.size, @direction)
+  }
+
   claim has_no_repeats(result)
   claim is_in_period_order(result)
   claim is_ranked_in_each_period(result, @amounts, @direction)
@@ -292,8 +299,8 @@ fn Board.placements(self) -> List<Placement> {
 
   var all = List<Placement>()
   for period in 0..@periods.size {
-    invariant every part in all {
-      part.period < period and is_allowed(part, @amounts, @capacities.size, @direction)
+    invariant every placement in all {
+      placement.period < period and is_allowed(placement, @amounts, @capacities.size, @direction)
     }
 
     invariant every index in 0..@amounts.size {
@@ -315,8 +322,8 @@ fn Board.placements(self) -> List<Placement> {
 // A period's placements, with its own amounts before the spilled ones.
 fn Board.listed_in(self, period: Size) -> List<Placement> {
   proved require period < @capacities.size
-  claim every part in result {
-    part.period == period and is_allowed(part, @amounts, @capacities.size, @direction)
+  claim every placement in result {
+    placement.period == period and is_allowed(placement, @amounts, @capacities.size, @direction)
   }
 
   claim has_no_repeats(result)
@@ -348,14 +355,14 @@ fn Board.listed_in(self, period: Size) -> List<Placement> {
     }
   }
 
-  placements.sort_by(part => @amounts[part.amount].home != period)
+  placements.sort_by(placement => @amounts[placement.amount].home != period)
   placements
 }
 
 fn Board.plan(self) -> Plan {
   claim is_sound(result, @capacities, @amounts, @direction)
   claim result.spare == @rooms.values()
-  claim every part in result.unserved { @left[part.amount] > 0 }
+  claim every missed in result.unserved { @left[missed.amount] > 0 }
   claim every index, amount in @amounts {
     placed_of(result.placements, index) + @left[index] == amount.quantity
   }

@@ -35,32 +35,35 @@ fn Ceilings.of_capacities(capacities: [Int]) -> Ceilings {
 fn Board.survey(self) -> Ceilings {
   claim result.most_freed.size == @capacities.size
 
-  var parts = @placements()
-  proof totals_add_up(parts, @amounts, @left)
+  var placements = @placements()
+  proof totals_add_up(placements, @amounts, @left)
 
   // Only a whole move adds to a period's spare room, and by less than its quantity. That can let
   // smaller work move in its turn, so the largest goes first. With `sort_by_int`, an importer
   // couldn't prove `must not panic`.
-  parts.sort_by(part => -part.quantity)
+  placements.sort_by(placement => -placement.quantity)
   var most_spare = copy @rooms, loads = List<Load>()
-  for at, part in parts {
+  for at, placement in placements {
     invariant most_spare.values().size == @capacities.size
     invariant every each in loads { each.fits(@capacities.size) }
-    invariant loads.sum(each => each.quantity) == total_of(parts[..at])
+    invariant loads.sum(each => each.quantity) == total_of(placements[..at])
 
-    exit = @exit_of(part.amount)
-    here = Span.of(part.period)
+    exit = @exit_of(placement.amount)
+    here = Span.of(placement.period)
     can_move = exit.is_open(here, most_spare)
-    if can_move and most_spare.at(part.period) < exit.need - 1 {
-      most_spare.set(part.period, exit.need - 1)
+    if can_move and most_spare.at(placement.period) < exit.need - 1 {
+      most_spare.set(placement.period, exit.need - 1)
     }
 
-    loads.push(Load { span: if can_move { exit.reach } else { here }, quantity: part.quantity })
+    loads.push(Load {
+      span: if can_move { exit.reach } else { here },
+      quantity: placement.quantity,
+    })
   }
 
   // The loads are the placed work, so their total fits in an Int.
-  prove total_of(parts) <= Int.max_value() by { prove @left.sum() >= 0 }
-  prove loads.sum(each => each.quantity) == total_of(parts)
+  prove total_of(placements) <= Int.max_value() by { prove @left.sum() >= 0 }
+  prove loads.sum(each => each.quantity) == total_of(placements)
   loads.sort_by(each => each.span.start)
   Ceilings { most_freed: least_slack(@capacities, loads, @stretch_ends()), most_spare }
 }

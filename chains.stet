@@ -112,7 +112,7 @@ fn Board.find_chain(self, helped: Size, freed: Size) -> Search {
     step = steps[at]
     spec was_seen = seen
     spec step_count = steps.size
-    while @last_to_leave(step.period, helped, seen) is some(part) {
+    while @last_to_leave(step.period, helped, seen) is some(leaving) {
       decreases @capacities.size - seen.end + seen.start
       invariant seen.start <= was_seen.start and was_seen.end <= seen.end <= @capacities.size
       invariant at < steps.size
@@ -122,25 +122,32 @@ fn Board.find_chain(self, helped: Size, freed: Size) -> Search {
       invariant @is_tree(steps, helped, freed)
       invariant @has_steps_for(seen, steps, freed) and @has_followed(steps, at, seen, helped)
 
-      most = min(step.quantity, part.quantity)
-      if @first_room(part.amount, seen) is some(to) {
+      most = min(step.quantity, leaving.quantity)
+      if @first_room(leaving.amount, seen) is some(to) {
         carried = min(most, @rooms.at(to))
-        quantity = if @amounts[part.amount].is_divisible { carried } else { part.quantity }
-        last = Move { amount: part.amount, from: step.period, to, quantity, made_way_for: helped }
+        quantity = if @amounts[leaving.amount].is_divisible { carried } else { leaving.quantity }
+        last = Move {
+          amount: leaving.amount,
+          from: step.period,
+          to,
+          quantity,
+          made_way_for: helped,
+        }
+
         return :chain(@chain_back(last, steps, at, carried))
       }
 
       // Work that can't be split would have found room.
-      prove @amounts[part.amount].is_divisible
-      periods = @own_order(part.amount, seen)
+      prove @amounts[leaving.amount].is_divisible
+      periods = @own_order(leaving.amount, seen)
       steps.append(periods.map(period => Step {
         period,
         before: at,
-        amount: part.amount,
+        amount: leaving.amount,
         quantity: most,
       }))
 
-      seen = seen.joined(@reaches[part.amount])
+      seen = seen.joined(@reaches[leaving.amount])
     }
 
     at += 1
@@ -152,11 +159,11 @@ fn Board.find_chain(self, helped: Size, freed: Size) -> Search {
 // The placement that's last in rank of those that could move from a period to one not yet seen.
 fn Board.last_to_leave(self, period: Size, helped: Size, seen: Span) -> Placement? {
   proved require period < @capacities.size and helped < @amounts.size
-  claim if result is some(part) {
-    @allows(part.amount, period, part.quantity)
-      and part.quantity == @held(part.amount, period)
-      and part.amount != helped
-      and not @setting.exits[@ranks[part.amount]].is_shut(seen, @rooms.values())
+  claim if result is some(leaving) {
+    @allows(leaving.amount, period, leaving.quantity)
+      and leaving.quantity == @held(leaving.amount, period)
+      and leaving.amount != helped
+      and not @setting.exits[@ranks[leaving.amount]].is_shut(seen, @rooms.values())
   } else {
     @keeps_within(seen, period, helped)
   }

@@ -13,7 +13,9 @@ type Draft {
 }
   claim is_valid_input(@capacities, @amounts)
   claim @left.size == @amounts.size and @rooms.values().size == @capacities.size
-  claim every part in @placements { is_allowed(part, @amounts, @capacities.size, @direction) }
+  claim every placement in @placements {
+    is_allowed(placement, @amounts, @capacities.size, @direction)
+  }
   claim every index, amount in @amounts {
     @left[index] >= 0
       and placed_of(@placements, index) + @left[index] == amount.quantity
@@ -22,14 +24,16 @@ type Draft {
   claim every period, room in @rooms.values() {
     room >= 0 and load(@placements, period) + room == @capacities[period]
   }
-  claim every part in @placements {
-    is_best_left(part.amount, part.period, @capacities, @amounts, @direction, @placements)
+  claim every placement in @placements {
+    is_best_left(placement.amount, placement.period, @capacities, @amounts, @direction, @placements)
   }
   // A placement uses up its amount or its period, so the two never meet again.
-  claim every part in @placements { @left[part.amount] == 0 or @rooms.values()[part.period] == 0 }
+  claim every placement in @placements {
+    @left[placement.amount] == 0 or @rooms.values()[placement.period] == 0
+  }
   claim has_no_repeats(@placements)
   claim is_ranked_in_each_period(@placements, @amounts, @direction)
-  claim @placements.sum(part => part.quantity) + @left.sum()
+  claim @placements.sum(placement => placement.quantity) + @left.sum()
     == @amounts.sum(amount => amount.quantity)
 
 // A later state of the same draft, in which nothing has been taken back.
@@ -62,10 +66,11 @@ spec fn Draft.is_done(self, index: Int, side: Side) -> Bool {
 
 // Nothing that should come after this amount has been placed yet, in this pass or a later one.
 spec fn Draft.is_turn_of(self, index: Int, is_spilling: Bool) -> Bool {
-  every part in @placements {
-    is_no_later = part.amount == index or goes_before(part.amount, index, @amounts, @direction)
-    @amounts.get(part.amount) is some(rival)
-      and if part.period == rival.home {
+  every placement in @placements {
+    is_no_later =
+      placement.amount == index or goes_before(placement.amount, index, @amounts, @direction)
+    @amounts.get(placement.amount) is some(rival)
+      and if placement.period == rival.home {
         is_spilling or is_no_later
       } else {
         is_spilling and is_no_later
@@ -95,7 +100,7 @@ fn Draft.new(capacities: [Int], amounts: [Amount], direction: Direction) -> Draf
 
 fn Draft.fill_homes(edit self, order: [Size]) {
   proved require @placements.is_empty() and is_serving_order(order, @amounts, @direction)
-  claim every part in @placements { part.period == @amounts[part.amount].home }
+  claim every placement in @placements { placement.period == @amounts[placement.amount].home }
   claim @follows(old self)
   claim every index in order { @is_done(index, :home) }
 
@@ -110,7 +115,10 @@ fn Draft.fill_homes(edit self, order: [Size]) {
 fn Draft.spill_excess(edit self, order: [Size]) {
   proved require is_serving_order(order, @amounts, @direction)
   proved require every index in order { @is_done(index, :home) }
-  proved require every part in @placements { part.period == @amounts[part.amount].home }
+  proved require every placement in @placements {
+    placement.period == @amounts[placement.amount].home
+  }
+
   claim @follows(old self)
   claim every index in order { @is_done(index, :earlier) and @is_done(index, :later) }
 

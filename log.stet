@@ -9,7 +9,7 @@ type Log {
   newly_served: List<NewlyServed> = [],
 }
   claim can_be_carried_out(@spilled, @capacities, @moves, @newly_served)
-  claim every part in @newly_served { part.quantity > 0 and part.moves_before <= @moves.size }
+  claim every gain in @newly_served { gain.quantity > 0 and gain.moves_before <= @moves.size }
 
 spec fn Log.held(self, index: Int, period: Int) -> Int {
   held_after(@spilled, @moves, @newly_served, index, period)
@@ -39,7 +39,7 @@ spec fn Log.leads_to(self, board: Board) -> Bool {
 // Each part is of a real amount. Each move is a return, or else is for an amount that has gained.
 spec fn Log.has_no_vain_step(self, amounts: [Amount], direction: Direction) -> Bool {
   opaque
-  (every part in @newly_served { part.amount < amounts.size }) and every move in @moves {
+  (every gain in @newly_served { gain.amount < amounts.size }) and every move in @moves {
     if move.made_way_for == move.amount {
       is_return(move, amounts, direction)
     } else {
@@ -57,9 +57,9 @@ fn Log.add_moves(edit self, moves: [Move]) {
 }
 
 // Notes that unserved work takes room now, after the moves so far.
-fn Log.add_part(edit self, index: Size, period: Size, quantity: Int) {
+fn Log.add_gain(edit self, index: Size, period: Size, quantity: Int) {
   proved require period < @capacities.size and 0 < quantity <= @spare(period)
-  claim every part in @newly_served { part.amount == index or (old @newly_served).has(part) }
+  claim every gain in @newly_served { gain.amount == index or (old @newly_served).has(gain) }
   claim @moves == old @moves and @spilled == old @spilled and @capacities == old @capacities
   claim every other: Int {
     gain_of(@newly_served, other)

@@ -121,7 +121,7 @@ pub fn spill(capacities: [Int], amounts: [Amount], direction: Direction) -> Plan
   }
 
   claim if succeeds {
-    every part in result.unserved { part.amount < amounts.size and part.quantity > 0 }
+    every missed in result.unserved { missed.amount < amounts.size and missed.quantity > 0 }
   }
 
   // An amount has at most one placement in a period, and at most one entry in `unserved`.
@@ -138,15 +138,17 @@ pub fn spill(capacities: [Int], amounts: [Amount], direction: Direction) -> Plan
 
   // Nothing moves beyond its limits, or is split without leave.
   claim if succeeds {
-    every part in result.placements { is_allowed(part, amounts, capacities.size, direction) }
+    every placement in result.placements {
+      is_allowed(placement, amounts, capacities.size, direction)
+    }
   }
 
   // Nothing is turned away while there's room for it.
   claim if succeeds {
-    every part in result.unserved {
+    every missed in result.unserved {
       every period, room in result.spare {
-        if can_reach(amounts[part.amount], period, direction) {
-          not is_enough(room, amounts[part.amount])
+        if can_reach(amounts[missed.amount], period, direction) {
+          not is_enough(room, amounts[missed.amount])
         }
       }
     }
@@ -155,26 +157,28 @@ pub fn spill(capacities: [Int], amounts: [Amount], direction: Direction) -> Plan
   // Nobody jumps the queue: an amount is only turned away, or moved from its home, by work that has
   // a better right to the room.
   claim if succeeds {
-    every part in result.unserved {
+    every missed in result.unserved {
       every period in 0..capacities.size {
-        if can_reach(amounts[part.amount], period, direction) {
-          is_crowded_out(part.amount, period, capacities, amounts, direction, result.placements)
+        if can_reach(amounts[missed.amount], period, direction) {
+          is_crowded_out(missed.amount, period, capacities, amounts, direction, result.placements)
         }
       }
     }
   }
 
   claim if succeeds {
-    every part in result.placements {
-      is_home_or_crowded_out(part, capacities, amounts, direction, result.placements)
+    every placement in result.placements {
+      is_home_or_crowded_out(placement, capacities, amounts, direction, result.placements)
     }
   }
 
   // A spilled amount gets the nearest period that it isn't crowded out of, on the first side before
   // the second.
   claim if succeeds {
-    every part in result.placements {
-      is_best_left(part.amount, part.period, capacities, amounts, direction, result.placements)
+    every placement in result.placements {
+      is_best_left(
+        placement.amount, placement.period, capacities, amounts, direction, result.placements,
+      )
     }
   }
 
@@ -192,7 +196,7 @@ pub fn spill(capacities: [Int], amounts: [Amount], direction: Direction) -> Plan
   }
 
   claim if succeeds {
-    every part in result.unserved { has_true_expiry(part, amounts, capacities.size, direction) }
+    every missed in result.unserved { has_true_expiry(missed, amounts, capacities.size, direction) }
   }
 
   check_input(capacities, amounts)
@@ -232,10 +236,10 @@ pub fn make_way(capacities: [Int], amounts: [Amount], direction: Direction) -> R
 
   // Nothing is turned away while there's room for it.
   claim if succeeds {
-    every part in result.plan.unserved {
+    every missed in result.plan.unserved {
       every period, room in result.plan.spare {
-        if can_reach(amounts[part.amount], period, direction) {
-          not is_enough(room, amounts[part.amount])
+        if can_reach(amounts[missed.amount], period, direction) {
+          not is_enough(room, amounts[missed.amount])
         }
       }
     }
@@ -243,7 +247,9 @@ pub fn make_way(capacities: [Int], amounts: [Amount], direction: Direction) -> R
 
   // No placement would fit whole into the spare room of a period that its amount would rather have.
   claim if succeeds {
-    every part in result.plan.placements { is_settled(part, result.plan.spare, amounts, direction) }
+    every placement in result.plan.placements {
+      is_settled(placement, result.plan.spare, amounts, direction)
+    }
   }
 
   // Making way costs nobody their work.
@@ -270,7 +276,7 @@ pub fn make_way(capacities: [Int], amounts: [Amount], direction: Direction) -> R
   }
 
   claim if succeeds {
-    every part in result.newly_served { part.amount < amounts.size }
+    every gain in result.newly_served { gain.amount < amounts.size }
   }
 
   // That leaves exactly the plan's placements.
@@ -331,8 +337,10 @@ pub fn make_way(capacities: [Int], amounts: [Amount], direction: Direction) -> R
     }
   }
 
-  prove every part in plan.placements { is_settled(part, plan.spare, amounts, direction) } by {
-    joined_parts_stay_settled(last_step, plan.placements, part)
+  prove every placement in plan.placements {
+    is_settled(placement, plan.spare, amounts, direction)
+  } by {
+    joined_parts_stay_settled(last_step, plan.placements, placement)
   }
 
   prove every other: List<Placement> {
@@ -371,5 +379,5 @@ fn check_input(capacities: [Int], amounts: [Amount]) fails Problem {
 fn by_period(placements: [Placement]) -> List<Placement> {
   claim is_permutation(result, placements)
 
-  placements.sorted_by(part => part.period)
+  placements.sorted_by(placement => placement.period)
 }

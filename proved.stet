@@ -14,15 +14,15 @@ pub spec fn held_by_lesser(
   urgent: Amount,
   period: Int,
 ) -> Int {
-  placements.sum(part => {
-    gives_way = amounts.get(part.amount) is some(rival)
+  placements.sum(placement => {
+    gives_way = amounts.get(placement.amount) is some(rival)
       and if period == urgent.home {
         rival.home != period or rival.priority < urgent.priority
       } else {
         rival.home != period and rival.priority < urgent.priority
       }
 
-    if part.period == period and gives_way { part.quantity } else { 0 }
+    if placement.period == period and gives_way { placement.quantity } else { 0 }
   })
 }
 
@@ -90,30 +90,30 @@ pub proof fn only_excess_is_spilled(
 ) {
   require period < capacities.size and demand(amounts, period) <= capacities[period]
   claim if spill(capacities, amounts, direction) returns plan {
-    (every part in plan.placements {
-      if amounts[part.amount].home == period { part.period == period }
-    }) and every part in plan.unserved { amounts[part.amount].home != period }
+    (every placement in plan.placements {
+      if amounts[placement.amount].home == period { placement.period == period }
+    }) and every missed in plan.unserved { amounts[missed.amount].home != period }
   }
 
   if spill(capacities, amounts, direction) returns plan {
     parts_add_up_to_demand(plan, amounts, period, amounts.size)
-    prove every at, part in plan.placements {
-      if amounts[part.amount].home == period { part.period == period }
+    prove every at, placement in plan.placements {
+      if amounts[placement.amount].home == period { placement.period == period }
     } by {
       rest = plan.placements.without(at)
-      prove load_ahead(rest, period, part.amount, amounts, direction)
+      prove load_ahead(rest, period, placement.amount, amounts, direction)
         <= placed_from(rest, amounts, period)
       prove unserved_from(plan.unserved, amounts, period) >= 0
     }
 
-    prove every part in plan.unserved { amounts[part.amount].home != period } by {
-      prove if amounts[part.amount].home == period {
-        load_ahead(plan.placements, period, part.amount, amounts, direction)
+    prove every missed in plan.unserved { amounts[missed.amount].home != period } by {
+      prove if amounts[missed.amount].home == period {
+        load_ahead(plan.placements, period, missed.amount, amounts, direction)
           <= placed_from(plan.placements, amounts, period)
       }
 
-      prove if amounts[part.amount].home == period {
-        part.quantity <= unserved_from(plan.unserved, amounts, period)
+      prove if amounts[missed.amount].home == period {
+        missed.quantity <= unserved_from(plan.unserved, amounts, period)
       }
     }
   }
@@ -155,10 +155,12 @@ pub proof fn work_is_not_left_past_room(
   direction: Direction,
 ) {
   claim if make_way(capacities, amounts, direction) returns rescue {
-    every part in rescue.plan.placements {
+    every placement in rescue.plan.placements {
       every period, room in rescue.plan.spare {
-        home = amounts[part.amount].home
-        if home <= period < part.period or part.period < period <= home { room < part.quantity }
+        home = amounts[placement.amount].home
+        if home <= period < placement.period or placement.period < period <= home {
+          room < placement.quantity
+        }
       }
     }
   }
@@ -187,7 +189,7 @@ proof fn crowded_out_for_good(
   amounts: [Amount],
   direction: Direction,
 ) {
-  require every part in plan.placements { part.quantity > 0 }
+  require every placement in plan.placements { placement.quantity > 0 }
   require plan.spare.size == capacities.size
   require every period, capacity in capacities {
     load(plan.placements, period) + plan.spare[period] == capacity
@@ -208,11 +210,19 @@ proof fn crowded_out_for_good(
 
 // How much of a period's own work is placed, in any period.
 spec fn placed_from(placements: [Placement], amounts: [Amount], period: Int) -> Int {
-  placements.sum(part => if amounts.get(part.amount)?.home == period { part.quantity } else { 0 })
+  placements.sum(placement => if amounts.get(placement.amount)?.home == period {
+    placement.quantity
+  } else {
+    0
+  })
 }
 
 spec fn unserved_from(unserved: [Unserved], amounts: [Amount], period: Int) -> Int {
-  unserved.sum(part => if amounts.get(part.amount)?.home == period { part.quantity } else { 0 })
+  unserved.sum(missed => if amounts.get(missed.amount)?.home == period {
+    missed.quantity
+  } else {
+    0
+  })
 }
 
 // The parts of each amount add up, and so do those of a period's amounts among the first few.

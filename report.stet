@@ -12,12 +12,12 @@ fn list_unserved(
   proved require left.size == amounts.size and every quantity in left { quantity >= 0 }
   proved require every amount in amounts { is_valid_amount(amount, period_count) }
   claim every index, quantity in left { unserved_of(result, index) == quantity }
-  claim result.sum(part => part.quantity) == left.sum()
+  claim result.sum(missed => missed.quantity) == left.sum()
   claim is_in_amount_order(result)
-  claim every part in result {
-    has_true_expiry(part, amounts, period_count, direction)
-      and part.quantity == left[part.amount]
-      and part.quantity > 0
+  claim every missed in result {
+    has_true_expiry(missed, amounts, period_count, direction)
+      and missed.quantity == left[missed.amount]
+      and missed.quantity > 0
   }
 
   var unserved = List<Unserved>()
@@ -52,11 +52,15 @@ fn backlog_of(
   period_count: Size,
 ) -> List<Int> {
   proved require every amount in amounts { is_valid_amount(amount, period_count) }
-  proved require every part in placements { is_allowed(part, amounts, period_count, direction) }
-  proved require placements.sum(part => part.quantity) + unserved.sum(part => part.quantity)
+  proved require every placement in placements {
+    is_allowed(placement, amounts, period_count, direction)
+  }
+
+  proved require placements.sum(placement => placement.quantity)
+      + unserved.sum(missed => missed.quantity)
     <= Int.max_value()
-  proved require every part in unserved {
-    part.quantity > 0 and has_true_expiry(part, amounts, period_count, direction)
+  proved require every missed in unserved {
+    missed.quantity > 0 and has_true_expiry(missed, amounts, period_count, direction)
   }
 
   claim result.size == period_count
@@ -65,24 +69,28 @@ fn backlog_of(
   }
 
   var waits = List<Wait>()
-  for at, part in placements {
+  for at, placement in placements {
     // The waits hold no more than the plan does, so their total fits in an Int.
     invariant waits.sum(wait => wait.quantity) == placements[..at].sum(each => each.quantity)
     invariant every period in 0..period_count {
       backlog.total_after(waits, period) == served_after(placements[..at], period, amounts)
     }
 
-    waits.push(Wait { quantity: part.quantity, start: amounts[part.amount].home, end: part.period })
+    waits.push(Wait {
+      quantity: placement.quantity,
+      start: amounts[placement.amount].home,
+      end: placement.period,
+    })
   }
 
-  for at, part in unserved {
+  for at, missed in unserved {
     invariant every period in 0..period_count {
       backlog.total_after(waits, period)
         == waiting_after(period, amounts, direction, placements, unserved[..at])
     }
 
-    end = part.expired_after else period_count
-    waits.push(Wait { quantity: part.quantity, start: amounts[part.amount].home, end })
+    end = missed.expired_after else period_count
+    waits.push(Wait { quantity: missed.quantity, start: amounts[missed.amount].home, end })
   }
 
   backlog.totals(waits, period_count)

@@ -291,7 +291,7 @@ fn Returns.serve(edit self, index: Size) {
     @left[index] -= quantity
     @rooms.subtract(period, quantity)
     @parts.push(Placement { amount: index, period, quantity })
-    @log.add_part(index, period, quantity)
+    @log.add_gain(index, period, quantity)
   }
 }
 

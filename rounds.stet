@@ -252,7 +252,7 @@ fn Board.serve(
   quantity = min(@rooms.at(period), @left[index])
   proof moves_can_be_listed(log, start, moves)
   log.add_moves(moves)
-  log.add_part(index, period, quantity)
+  log.add_gain(index, period, quantity)
   prove gain_of(log.newly_served, index) > 0 by {
     prove gain_of((old log).newly_served, index) >= 0
   }

@@ -38,16 +38,16 @@ pub spec fn is_first_fault(problem: Problem, capacities: [Int], amounts: [Amount
 
 // How much of an amount is placed, in all periods together.
 pub spec fn placed_of(placements: [Placement], amount: Int) -> Int {
-  placements.sum(part => if part.amount == amount { part.quantity } else { 0 })
+  placements.sum(placement => if placement.amount == amount { placement.quantity } else { 0 })
 }
 
 pub spec fn unserved_of(unserved: [Unserved], amount: Int) -> Int {
-  unserved.sum(part => if part.amount == amount { part.quantity } else { 0 })
+  unserved.sum(missed => if missed.amount == amount { missed.quantity } else { 0 })
 }
 
 // How much is placed in a period.
 pub spec fn load(placements: [Placement], period: Int) -> Int {
-  placements.sum(part => if part.period == period { part.quantity } else { 0 })
+  placements.sum(placement => if placement.period == period { placement.quantity } else { 0 })
 }
 
 // No two placements have both the same amount and the same period.
@@ -152,9 +152,9 @@ pub spec fn load_ahead(
   amounts: [Amount],
   direction: Direction,
 ) -> Int {
-  placements.sum(part => {
-    counts = part.amount == index or is_ahead(part, index, amounts, direction)
-    if part.period == period and counts { part.quantity } else { 0 }
+  placements.sum(placement => {
+    counts = placement.amount == index or is_ahead(placement, index, amounts, direction)
+    if placement.period == period and counts { placement.quantity } else { 0 }
   })
 }
 
@@ -224,11 +224,13 @@ pub spec fn waiting_after(
 }
 
 pub spec fn served_after(placements: [Placement], period: Int, amounts: [Amount]) -> Int {
-  placements.sum(part => if is_due(amounts, part.amount, period) and period < part.period {
-    part.quantity
-  } else {
-    0
-  })
+  placements.sum(
+    placement => if is_due(amounts, placement.amount, period) and period < placement.period {
+      placement.quantity
+    } else {
+      0
+    }
+  )
 }
 
 pub spec fn alive_after(
@@ -237,10 +239,10 @@ pub spec fn alive_after(
   amounts: [Amount],
   direction: Direction,
 ) -> Int {
-  unserved.sum(part => {
-    is_alive = is_due(amounts, part.amount, period)
-      and can_reach(amounts[part.amount], period + 1, direction)
-    if is_alive { part.quantity } else { 0 }
+  unserved.sum(missed => {
+    is_alive = is_due(amounts, missed.amount, period)
+      and can_reach(amounts[missed.amount], period + 1, direction)
+    if is_alive { missed.quantity } else { 0 }
   })
 }
 
@@ -262,12 +264,14 @@ pub spec fn has_true_expiry(
     and not can_reach(amount, last + 1, direction)
 }
 
-pub spec fn total_of(placements: [Placement]) -> Int { placements.sum(part => part.quantity) }
+pub spec fn total_of(placements: [Placement]) -> Int {
+  placements.sum(placement => placement.quantity)
+}
 
 // How much of an amount is placed in one period.
 pub spec fn placed_at(placements: [Placement], amount: Int, period: Int) -> Int {
-  placements.sum(part => if part.amount == amount and part.period == period {
-    part.quantity
+  placements.sum(placement => if placement.amount == amount and placement.period == period {
+    placement.quantity
   } else {
     0
   })
@@ -290,7 +294,7 @@ pub spec fn load_moved_in(moves: [Move], period: Int) -> Int {
 }
 
 pub spec fn gain_of(parts: [NewlyServed], amount: Int) -> Int {
-  parts.sum(part => if part.amount == amount { part.quantity } else { 0 })
+  parts.sum(gain => if gain.amount == amount { gain.quantity } else { 0 })
 }
 
 // How much of an amount is in a period, once some steps have been carried out on a plan.
@@ -303,8 +307,8 @@ pub spec fn held_after(
 ) -> Int {
   placed_at(start, amount, period)
     + moved_in(moves, amount, period)
-    + parts.sum(part => if part.amount == amount and part.period == period {
-      part.quantity
+    + parts.sum(gain => if gain.amount == amount and gain.period == period {
+      gain.quantity
     } else {
       0
     })
@@ -319,7 +323,7 @@ pub spec fn load_after(
 ) -> Int {
   load(start, period)
     + load_moved_in(moves, period)
-    + parts.sum(part => if part.period == period { part.quantity } else { 0 })
+    + parts.sum(gain => if gain.period == period { gain.quantity } else { 0 })
 }
 
 // The moves are made in order, and each part is placed as soon as its `moves_before` have been. No
@@ -332,11 +336,11 @@ pub spec fn can_be_carried_out(
 ) -> Bool {
   decreases moves.size + parts.size
 
-  if parts.last() is some(part) and part.moves_before == moves.size {
+  if parts.last() is some(gain) and gain.moves_before == moves.size {
     return can_be_carried_out(start, capacities, moves, parts[..parts.size - 1])
-      and part.quantity > 0
-      and part.period < capacities.size
-      and load_after(start, moves, parts, part.period) <= capacities[part.period]
+      and gain.quantity > 0
+      and gain.period < capacities.size
+      and load_after(start, moves, parts, gain.period) <= capacities[gain.period]
   }
 
   move = moves.last() else return parts.is_empty()
@@ -385,13 +389,15 @@ pub spec fn is_sound(
     and (every period, room in plan.spare {
       room >= 0 and load(plan.placements, period) + room == capacities[period]
     })
-    and (every part in plan.placements { is_allowed(part, amounts, capacities.size, direction) })
+    and (every placement in plan.placements {
+      is_allowed(placement, amounts, capacities.size, direction)
+    })
     and has_no_repeats(plan.placements)
     and is_in_period_order(plan.placements)
     and is_ranked_in_each_period(plan.placements, amounts, direction)
     and is_in_amount_order(plan.unserved)
-    and (every part in plan.unserved {
-      part.quantity > 0 and has_true_expiry(part, amounts, capacities.size, direction)
+    and (every missed in plan.unserved {
+      missed.quantity > 0 and has_true_expiry(missed, amounts, capacities.size, direction)
     })
     and plan.backlog.size == capacities.size
     and every period, total in plan.backlog {
@@ -410,7 +416,7 @@ pub spec fn is_possible(
   amounts: [Amount],
   direction: Direction,
 ) -> Bool {
-  (every part in placements { is_allowed(part, amounts, capacities.size, direction) })
+  (every placement in placements { is_allowed(placement, amounts, capacities.size, direction) })
     and (every index, amount in amounts { placed_of(placements, index) <= amount.quantity })
     and every period, capacity in capacities { load(placements, period) <= capacity }
 }

@@ -17,18 +17,18 @@ fn main() {
 
   plan = overflow.spill(hours, orders, :later_then_earlier)
 
-  for part in plan.placements {
-    Console.print("week {part.period}: {part.quantity} h of {names[part.amount]}")
+  for placement in plan.placements {
+    Console.print("week {placement.period}: {placement.quantity} h of {names[placement.amount]}")
   }
 
-  for part in plan.unserved {
-    fate = if part.expired_after is some(week) {
+  for missed in plan.unserved {
+    fate = if missed.expired_after is some(week) {
       "expired after week {week}"
     } else {
       "still waiting"
     }
 
-    Console.print("unserved: {part.quantity} h of {names[part.amount]}, {fate}")
+    Console.print("unserved: {missed.quantity} h of {names[missed.amount]}, {fate}")
   }
 
   Console.print("backlog: {plan.backlog}")

@@ -14,7 +14,8 @@ proof fn held_is_within_totals(board: Board, index: Size, period: Size) {
 
 // The parts of each amount add up, and so do those of all of them.
 proof fn totals_add_up(placements: [Placement], amounts: [Amount], left: [Int]) {
-  require left.size == amounts.size and every part in placements { part.amount < amounts.size }
+  require left.size == amounts.size
+    and every placement in placements { placement.amount < amounts.size }
   require every index, amount in amounts {
     placed_of(placements, index) + left[index] == amount.quantity
   }
@@ -22,7 +23,7 @@ proof fn totals_add_up(placements: [Placement], amounts: [Amount], left: [Int]) 
   claim total_of(placements) + left.sum() == amounts.sum(amount => amount.quantity)
 
   prove every count in 0..=amounts.size {
-    placements.sum(part => if part.amount < count { part.quantity } else { 0 })
+    placements.sum(placement => if placement.amount < count { placement.quantity } else { 0 })
         + left[..count].sum()
       == amounts[..count].sum(amount => amount.quantity)
   }

@@ -13,8 +13,8 @@ proof fn none_serves_more(rounds: Rounds, placements: [Placement], other: [Place
 
   require are_all_divisible(board.amounts) and rounds.knows_dead_ends(nobody)
   require every index in 0..amount_count { rounds.is_done(index) }
-  require every part in placements {
-    is_allowed(part, board.amounts, period_count, board.direction)
+  require every placement in placements {
+    is_allowed(placement, board.amounts, period_count, board.direction)
   }
 
   require every index, amount in board.amounts {
@@ -40,12 +40,12 @@ proof fn none_serves_more(rounds: Rounds, placements: [Placement], other: [Place
   free = range_list(0, amount_count)
     .map(index => 0 <= index < amount_count and not rounds.is_shut_in(index))
 
-  prove every part in placements { dead_ends[part.period] != free[part.amount] } by {
-    prove placed_at(placements, part.amount, part.period) >= part.quantity
-    prove board.held(part.amount, part.period) > 0
+  prove every placement in placements { dead_ends[placement.period] != free[placement.amount] } by {
+    prove placed_at(placements, placement.amount, placement.period) >= placement.quantity
+    prove board.held(placement.amount, placement.period) > 0
   }
 
-  prove every part in other { dead_ends[part.period] or free[part.amount] }
+  prove every placement in other { dead_ends[placement.period] or free[placement.amount] }
   prove total_of(placements) == load_in(placements, dead_ends) + served_of(placements, free)
   prove total_of(other) <= load_in(other, dead_ends) + served_of(other, free)
   loads_add_up(other, placements, dead_ends)
@@ -54,8 +54,8 @@ proof fn none_serves_more(rounds: Rounds, placements: [Placement], other: [Place
 
 // A plan that serves each amount as much as another does serves as much in total.
 proof fn serves_no_less(less: [Placement], more: [Placement], amount_count: Size) {
-  require every part in less { part.amount < amount_count }
-  require every part in more { part.amount < amount_count }
+  require every placement in less { placement.amount < amount_count }
+  require every placement in more { placement.amount < amount_count }
   require every index in 0..amount_count { placed_of(less, index) <= placed_of(more, index) }
   claim total_of(less) <= total_of(more)
 
@@ -65,12 +65,20 @@ proof fn serves_no_less(less: [Placement], more: [Placement], amount_count: Size
 
 // How much is placed in the chosen periods.
 spec fn load_in(placements: [Placement], is_chosen: [Bool]) -> Int {
-  placements.sum(part => if is_chosen.get(part.period) == true { part.quantity } else { 0 })
+  placements.sum(placement => if is_chosen.get(placement.period) == true {
+    placement.quantity
+  } else {
+    0
+  })
 }
 
 // How much is placed of the chosen amounts.
 spec fn served_of(placements: [Placement], is_chosen: [Bool]) -> Int {
-  placements.sum(part => if is_chosen.get(part.amount) == true { part.quantity } else { 0 })
+  placements.sum(placement => if is_chosen.get(placement.amount) == true {
+    placement.quantity
+  } else {
+    0
+  })
 }
 
 proof fn loads_add_up(less: [Placement], more: [Placement], is_chosen: [Bool]) {
