@@ -9,7 +9,7 @@ fn Amount.whole_reach(self, direction: Direction, period_count: Size) -> Span {
 
   first: Side = if direction is :later { :home } else { :earlier }
   last: Side = if direction is :earlier { :home } else { :later }
-  Span { start: @reach(first, period_count).0, end: @reach(last, period_count).1 }
+  Span { start: @reach(first, period_count).start, end: @reach(last, period_count).end }
 }
 
 spec fn is_reach(span: Span, amount: Amount, direction: Direction, period_count: Int) -> Bool {

@@ -123,7 +123,8 @@ fn Board.find_chain(self, helped: Size, freed: Size) -> Search {
       invariant @has_steps_for(seen, steps, freed) and @has_followed(steps, at, seen, helped)
 
       most = min(step.quantity, leaving.quantity)
-      if @first_room(leaving.amount, seen) is some(to) {
+      unseen = @own_order(leaving.amount).outside(seen)
+      if unseen.first_with(@amounts[leaving.amount].smallest_part(), @rooms) is some(to) {
         carried = min(most, @rooms.at(to))
         quantity = if @amounts[leaving.amount].is_divisible { carried } else { leaving.quantity }
         last = Move {
@@ -139,13 +140,8 @@ fn Board.find_chain(self, helped: Size, freed: Size) -> Search {
 
       // Work that can't be split would have found room.
       prove @amounts[leaving.amount].is_divisible
-      periods = @own_order(leaving.amount, seen)
-      steps.append(periods.map(period => Step {
-        period,
-        before: at,
-        amount: leaving.amount,
-        quantity: most,
-      }))
+      steps.append(unseen.periods()
+        .map(period => Step { period, before: at, amount: leaving.amount, quantity: most }))
 
       seen = seen.joined(@reaches[leaving.amount])
     }
@@ -198,73 +194,4 @@ fn Board.chain_back(self, last: Move, steps: [Step], end: Size, quantity: Int) -
   }
 
   chain
-}
-
-// The first period in an amount's own order that has room for any of it, apart from those skipped.
-fn Board.first_room(self, index: Size, skipped: Span) -> Size? {
-  proved require index < @amounts.size and @amounts[index].quantity > 0
-  spec reach = @reaches[index]
-  claim if result is some(period) {
-    reach.start <= period < reach.end
-      and not (skipped.start <= period < skipped.end)
-      and is_enough(@rooms.values()[period], @amounts[index])
-  } else {
-    every period in reach.start..reach.end {
-      skipped.start <= period < skipped.end
-        or not is_enough(@rooms.values()[period], @amounts[index])
-    }
-  }
-
-  amount = @amounts[index]
-  needed = amount.smallest_part()
-  (earlier, later) = @sides(index)
-  match @direction {
-    :later | :later_then_earlier => {
-      later.first_with(needed, skipped, @rooms) else earlier.last_with(needed, skipped, @rooms)
-    }
-    :earlier | :earlier_then_later => {
-      earlier.last_with(needed, skipped, @rooms) else later.first_with(needed, skipped, @rooms)
-    }
-  }
-}
-
-// The periods in an amount's reach, in the order that it tries them, apart from those skipped.
-fn Board.own_order(self, index: Size, skipped: Span) -> List<Size> {
-  proved require index < @amounts.size and skipped.start <= skipped.end
-  spec reach = @reaches[index]
-  claim every period in result {
-    reach.start <= period < reach.end and not (skipped.start <= period < skipped.end)
-  }
-
-  claim every period in reach.start..reach.end {
-    skipped.start <= period < skipped.end or result.has(period)
-  }
-
-  claim every j in 0..result.size {
-    every i in 0..j { result[i] != result[j] }
-  }
-
-  var periods = @reaches[index].without(skipped)
-  spec rising = periods
-  (earlier, _) = @sides(index)
-  cut = periods.partition_point(period => period < earlier.end)
-  match @direction {
-    :later | :later_then_earlier => {
-      periods[cut..].reverse()
-      periods.reverse()
-    }
-    :earlier | :earlier_then_later => periods[..cut].reverse()
-  }
-
-  prove is_permutation(periods, rising)
-  periods
-}
-
-// An amount's reach as an earlier and a later side, with its home on the one that it tries first.
-fn Board.sides(self, index: Size) -> (Span, Span) {
-  proved require index < @amounts.size
-
-  home = @amounts[index].home
-  middle = if @direction is :later | :later_then_earlier { home } else { home + 1 }
-  (Span { ..@reaches[index], end: middle }, Span { ..@reaches[index], start: middle })
 }

@@ -168,18 +168,18 @@ fn Draft.fill(edit self, index: Size, side: Side) {
   claim @is_turn_of(index, side is not :home)
 
   amount = @amounts[index]
-  (start, end) = amount.reach(side, @capacities.size)
+  reach = amount.reach(side, @capacities.size)
   while @left[index] > 0 {
     decreases @left[index]
     invariant @follows(old self) and @is_turn_of(index, side is not :home)
 
-    prove every period in start..end {
+    prove every period in reach.start..reach.end {
       load_ahead(@placements, period, index, @amounts, @direction) == load(@placements, period)
     }
 
     nearest = match side {
-      :earlier => @rooms.last_at_least(amount.smallest_part(), start, end)
-      :home | :later => @rooms.first_at_least(amount.smallest_part(), start, end)
+      :earlier => @rooms.last_at_least(amount.smallest_part(), reach.start, reach.end)
+      :home | :later => @rooms.first_at_least(amount.smallest_part(), reach.start, reach.end)
     }
 
     period = nearest else return
@@ -208,14 +208,14 @@ fn Amount.smallest_part(self) -> Int {
   if @is_divisible { 1 } else { @quantity }
 }
 
-// The periods that it may use on one side, as the start and the end of a range.
-fn Amount.reach(self, side: Side, period_count: Size) -> (Size, Size) {
+// The periods that it may use on one side.
+fn Amount.reach(self, side: Side, period_count: Size) -> Span {
   proved require is_valid_amount(self, period_count)
 
   match side {
-    :earlier => (@home - min(@max_early, @home), @home)
-    :home => (@home, @home + 1)
-    :later => (@home + 1, @home + 1 + min(@max_late, period_count - @home - 1))
+    :earlier => Span { start: @home - min(@max_early, @home), end: @home }
+    :home => Span.of(@home)
+    :later => Span { start: @home + 1, end: @home + 1 + min(@max_late, period_count - @home - 1) }
   }
 }
 

@@ -7,7 +7,7 @@
 
 pub module
 
-part board, ceilings, chains, exits, freeing, log, returns, rounds, shelf
+part board, ceilings, chains, exits, freeing, log, own_order, returns, rounds, shelf
 part draft, report, rules, spans
 part proofs/books, proofs/most, proofs/settled, proofs/shelves
 

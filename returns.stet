@@ -140,23 +140,10 @@ fn Returns.rest(self, at: Size, edit agenda: Agenda) {
 fn Board.turn_of(self, part: Placement) -> Turn {
   proved require part.amount < @amounts.size
 
-  (@ranks[part.amount], @amounts[part.amount].place_in_order(part.period, @direction))
+  (@ranks[part.amount], @own_order(part.amount).place_of(part.period))
 }
 
-// A lower one is tried first: home, and then the nearest, on the first side before the second.
-fn Amount.place_in_order(self, period: Size, direction: Direction) -> (Bool, Int) {
-  proved require @home >= 0
-
-  is_second_side = match direction {
-    :later | :later_then_earlier => period < @home
-    :earlier | :earlier_then_later => period > @home
-  }
-
-  (is_second_side, (period - @home).abs())
-}
-
-// The periods that a part would rather have. Those are the nearer ones on its own side, its home,
-// and from the second side, all of the first. There are none if it has joined another part.
+// The periods that a part would rather have. There are none if it has joined another part.
 fn Board.wanted_by(self, part: Placement) -> Span {
   require part.amount < @amounts.size
   claim result.start == @first_wanted(part)
@@ -166,16 +153,11 @@ fn Board.wanted_by(self, part: Placement) -> Span {
     }
   }
 
-  home = @amounts[part.amount].home
-  reach = @reaches[part.amount]
-  if part.period == home or part.quantity == 0 {
-    Span { start: home, end: home }
-  } else if part.period > home {
-    start = if @direction is :earlier_then_later { reach.start } else { home }
-    Span { start, end: part.period }
+  order = @own_order(part.amount)
+  if part.period == order.home or part.quantity == 0 {
+    Span { start: order.home, end: order.home }
   } else {
-    end = if @direction is :later_then_earlier { reach.end } else { home + 1 }
-    Span { start: part.period + 1, end }
+    order.before(part.period).span
   }
 }
 
@@ -190,35 +172,10 @@ fn Returns.better_period(self, part: Placement) -> Size? {
     @is_settled(part)
   }
 
-  wanted = @start.wanted_by(part)
-  if wanted.start < wanted.end { @best_period(part.amount, part.quantity, wanted) } else { none }
-}
+  order = @start.own_order(part.amount)
+  if part.period == order.home or part.quantity == 0 { return none }
 
-// The first period in an amount's own order that has this much room, of a span around its home.
-fn Returns.best_period(self, index: Size, room: Int, span: Span) -> Size? {
-  proved require index < @start.amounts.size and room > 0
-  spec amount = @start.amounts[index]
-  spec reach = @start.reaches[index]
-  proved require reach.start <= span.start <= amount.home < span.end <= reach.end
-  claim if result is some(best) {
-    span.start <= best < span.end and @rooms.values()[best] >= room
-  }
-
-  claim every period in span.start..span.end {
-    @rooms.values()[period] < room
-      or (result is some(best) and not prefers(amount, period, best, @start.direction))
-  }
-
-  home = @start.amounts[index].home
-  match @start.direction {
-    :later | :later_then_earlier => {
-      @rooms.first_at_least(room, home, span.end) else @rooms.last_at_least(room, span.start, home)
-    }
-    :earlier | :earlier_then_later => {
-      @rooms.last_at_least(room, span.start, home + 1)
-        else @rooms.first_at_least(room, home, span.end)
-    }
-  }
+  order.before(part.period).first_with(part.quantity, @rooms)
 }
 
 // Moves all of a part, and joins it to any that its amount already has there.
@@ -286,7 +243,7 @@ fn Returns.serve(edit self, index: Size) {
     invariant @follows(old self)
 
     needed = @start.amounts[index].smallest_part()
-    period = @best_period(index, needed, @start.reaches[index]) else return
+    period = @start.own_order(index).first_with(needed, @rooms) else return
     quantity = min(@left[index], @rooms.at(period))
     @left[index] -= quantity
     @rooms.subtract(period, quantity)

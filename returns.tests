@@ -13,12 +13,10 @@ fn Board.scatter(edit self, edit rng: random.Rng) {
   }
 }
 
-fn Board.choices(self, index: Size) -> List<Size> { @own_order(index, Span { start: 0, end: 0 }) }
-
 fn Board.plain_pass(edit self, edit moves: List<Move>) -> Bool {
   move_count = moves.size
   for index in copy @order {
-    choices = @choices(index)
+    choices = @own_order(index).periods()
     for at, from in choices {
       quantity = @listed_in(from).first_where(part => part.amount == index)?.quantity else continue
       to = choices[..at].first_where(period => @rooms.at(period) >= quantity) else continue
@@ -34,7 +32,7 @@ fn Board.plain_pass(edit self, edit moves: List<Move>) -> Bool {
 fn Board.serve_plainly(edit self, moves_before: Size) -> List<NewlyServed> {
   var parts = List<NewlyServed>()
   for index in copy @order {
-    for period in @choices(index) {
+    for period in @own_order(index).periods() {
       if @left[index] > 0 and @rooms.at(period) >= @amounts[index].smallest_part() {
         quantity = min(@left[index], @rooms.at(period))
         @put(index, period, quantity)

@@ -116,7 +116,7 @@ fn Rounds.take_turn(edit self, index: Size) -> Bool {
   if @board.left[index] == 0 { return false }
 
   var has_served = false
-  periods = @board.own_order(index, Span { start: 0, end: 0 })
+  periods = @board.own_order(index).periods()
   for at, period in periods {
     invariant if (old self).knows_dead_ends(nobody) { @knows_dead_ends(index) }
     invariant @follows(old self) and @board.left[index] > 0

@@ -36,7 +36,7 @@ spec fn Span.is_found(self, found: Size?, room: Int, skipped: Span, spare: [Int]
 }
 
 // The first of its periods that has this much room, apart from those skipped.
-fn Span.first_with(self, room: Int, skipped: Span, rooms: MaxTree) -> Size? {
+inline fn Span.first_with(self, room: Int, skipped: Span, rooms: MaxTree) -> Size? {
   proved require room > 0 and @end <= rooms.values().size
   claim @is_found(result, room, skipped, rooms.values())
 
@@ -45,7 +45,7 @@ fn Span.first_with(self, room: Int, skipped: Span, rooms: MaxTree) -> Size? {
 }
 
 // The last of its periods that has this much room, apart from those skipped.
-fn Span.last_with(self, room: Int, skipped: Span, rooms: MaxTree) -> Size? {
+inline fn Span.last_with(self, room: Int, skipped: Span, rooms: MaxTree) -> Size? {
   proved require room > 0 and @end <= rooms.values().size
   claim @is_found(result, room, skipped, rooms.values())
 
