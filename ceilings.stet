@@ -72,6 +72,12 @@ spec fn Load.fits(self, period_count: Int) -> Bool {
   @span.start < @span.end <= period_count and @quantity > 0
 }
 
+fn Ceilings.rule_out(self, period: Size, needed: Int) -> Bool {
+  proved require period < @most_freed.size
+
+  @most_freed[period] < needed
+}
+
 // Whether they still hold once an amount has been served in a period. They may not if it could move
 // on, and leave more spare room there than was foreseen.
 fn Ceilings.allow(self, exit: Exit, period: Size) -> Bool {
@@ -143,11 +149,4 @@ fn Board.stretch_ends(self) -> List<Size> {
   }
 
   ends
-}
-
-// Roughly how long a survey takes, counted in moves.
-fn Board.survey_cost(self) -> i128 {
-  var spans = i128(0)
-  for start, end in @stretch_ends() { spans += end - start }
-  spans / 64 + @amounts.size + @capacities.size
 }

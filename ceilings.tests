@@ -20,12 +20,16 @@ fn draw_input(edit rng: random.Rng, divisible_in_4: Int) -> Input {
   Input { capacities, amounts }
 }
 
-fn rounds_of(capacities: [Int], amounts: [Amount], direction: Direction) -> Rounds {
+fn revision_of(capacities: [Int], amounts: [Amount], direction: Direction) -> Revision {
   from capacities, amounts
 
-  spilled = spill(capacities, amounts, direction).placements
-  board = Board.new(capacities, amounts, direction, serving_order(amounts, direction), spilled)
-  Rounds.new(board, Log { spilled: proof_only(spilled), capacities: proof_only(capacities) })
+  Revision.new(capacities, amounts, direction, spill(capacities, amounts, direction).placements)
+}
+
+fn Revision.played_with(self, surveyor: Surveyor) -> Revision {
+  var revision = copy self, shortcuts = Shortcuts { surveyor }
+  revision.play_rounds(edit shortcuts)
+  revision
 }
 
 // The room that chains free in a period, for an amount that isn't placed and never has enough.
@@ -45,13 +49,14 @@ test "no period gets more room than its ceiling, however the rounds go on" (
   for _ in 0..10 {
     input = draw_input(edit rng, rng.below(4))
     amounts = input.amounts + [giant]
-    var rounds = rounds_of(input.capacities, amounts, direction)
-    rounds.ceilings = rounds.board.survey()
-    rounds.until_survey = Int.max_value()
-    for index in copy rounds.board.order {
-      _ = rounds.take_turn(index)
-      for period, ceiling in rounds.ceilings.most_freed {
-        expect rounds.board.most_freed(period) <= ceiling
+    var revision = revision_of(input.capacities, amounts, direction)
+    var shortcuts = Shortcuts.new(revision.board)
+    shortcuts.surveyor.ceilings = revision.board.survey()
+    shortcuts.surveyor.until_survey = Int.max_value()
+    for index in copy revision.board.order {
+      _ = revision.take_turn(index, edit shortcuts)
+      for period, ceiling in shortcuts.surveyor.ceilings.most_freed {
+        expect revision.board.most_freed(period) <= ceiling
       }
     }
   }
@@ -61,7 +66,7 @@ test "if all is divisible, each period can get just its ceiling" (seed: u32, dir
   var rng = random.new(seed)
   input = draw_input(edit rng, 4)
   amounts = input.amounts + [giant]
-  board = rounds_of(input.capacities, amounts, direction).board
+  board = revision_of(input.capacities, amounts, direction).board
   for period, ceiling in board.survey().most_freed { expect board.most_freed(period) == ceiling }
 }
 
@@ -69,11 +74,10 @@ test "a survey after every failure changes no step" (seed: u32, direction: Direc
   var rng = random.new(seed)
   for _ in 0..20 {
     input = draw_input(edit rng, rng.below(4))
-    start = rounds_of(input.capacities, input.amounts, direction)
-    var always = Rounds { ..start, survey_cost: 0, until_survey: 0 }
-    var without = Rounds { ..start, until_survey: Int.max_value() }
-    always.play()
-    without.play()
+    start = revision_of(input.capacities, input.amounts, direction)
+    surveyor = Surveyor.new(start.board)
+    always = start.played_with(Surveyor { ..surveyor, survey_cost: 0, until_survey: 0 })
+    without = start.played_with(Surveyor { ..surveyor, until_survey: Int.max_value() })
     expect always.log.moves == without.log.moves
     expect always.log.newly_served == without.log.newly_served
   }
@@ -92,9 +96,8 @@ test "ceilings are dropped if newly served work could open room that they don't 
   ]
 
   capacities: List<Int> = [3, 5, 8, 13]
-  var rounds = rounds_of(capacities, amounts, :later)
-  rounds.ceilings = rounds.board.survey()
-  expect rounds.ceilings.most_freed[0] == 0
-  rounds.play()
-  expect rounds.board.left.all(quantity => quantity == 0)
+  start = revision_of(capacities, amounts, :later)
+  surveyor = Surveyor { ..Surveyor.new(start.board), ceilings: start.board.survey() }
+  expect surveyor.ceilings.most_freed[0] == 0
+  expect start.played_with(surveyor).board.left.all(quantity => quantity == 0)
 }

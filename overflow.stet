@@ -7,8 +7,9 @@
 
 pub module
 
-part board, ceilings, chains, exits, freeing, log, own_order, returns, rounds, shelf
 part draft, report, rules, spans
+part board, chains, exits, freeing, log, own_order, returns, revision, rounds, shelf
+part ceilings, dead_ends, shortcuts, surveyor
 part proofs/books, proofs/most, proofs/settled, proofs/shelves
 
 must not panic
@@ -313,13 +314,11 @@ pub fn make_way(capacities: [Int], amounts: [Amount], direction: Direction) -> R
   }
 
   start = spill(capacities, amounts, direction)
-  order = serving_order(amounts, direction)
-  board = Board.new(capacities, amounts, direction, order, start.placements)
-  log = Log { spilled: proof_only(start.placements), capacities: proof_only(capacities) }
-  var rounds = Rounds.new(board, log)
-  rounds.play()
-  spec played = rounds
-  var last_step = Returns.new(rounds.board, rounds.log)
+  var revision = Revision.new(capacities, amounts, direction, start.placements)
+  var shortcuts = Shortcuts.new(revision.board)
+  revision.play_rounds(edit shortcuts)
+  spec played = revision.board
+  var last_step = Returns.new(revision.board, revision.log)
   spec before_returns = last_step.parts
   last_step.play()
   last_step.serve_leftovers()
@@ -348,7 +347,7 @@ pub fn make_way(capacities: [Int], amounts: [Amount], direction: Direction) -> R
       total_of(other) <= total_of(plan.placements)
     }
   } by {
-    none_serves_more(played, before_returns, other)
+    none_serves_more(played, shortcuts, before_returns, other)
     serves_no_less(before_returns, plan.placements, amounts.size)
   }
 

@@ -6,13 +6,17 @@
 
 part of overflow
 
-proof fn none_serves_more(rounds: Rounds, placements: [Placement], other: [Placement]) {
-  spec board = rounds.board
+proof fn none_serves_more(
+  board: Board,
+  shortcuts: Shortcuts,
+  placements: [Placement],
+  other: [Placement],
+) {
   spec period_count = board.capacities.size
   spec amount_count = board.amounts.size
 
-  require are_all_divisible(board.amounts) and rounds.knows_dead_ends(nobody)
-  require every index in 0..amount_count { rounds.is_done(index) }
+  require are_all_divisible(board.amounts) and shortcuts.dead_ends.hold_for(board, none)
+  require every index in 0..amount_count { shortcuts.is_done(board, index) }
   require every placement in placements {
     is_allowed(placement, board.amounts, period_count, board.direction)
   }
@@ -36,9 +40,9 @@ proof fn none_serves_more(rounds: Rounds, placements: [Placement], other: [Place
   claim total_of(other) <= total_of(placements)
 
   dead_ends = range_list(0, period_count)
-    .map(period => 0 <= period < period_count and rounds.most_room.has(period))
+    .map(period => 0 <= period < period_count and shortcuts.dead_ends.most_room.has(period))
   free = range_list(0, amount_count)
-    .map(index => 0 <= index < amount_count and not rounds.is_shut_in(index))
+    .map(index => 0 <= index < amount_count and not shortcuts.dead_ends.shut_in(board, index))
 
   prove every placement in placements { dead_ends[placement.period] != free[placement.amount] } by {
     prove placed_at(placements, placement.amount, placement.period) >= placement.quantity
