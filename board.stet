@@ -199,6 +199,13 @@ fn Board.new(
   board
 }
 
+fn Board.quantity_in(self, index: Size, period: Size) -> Int {
+  proved require index < @amounts.size and period < @capacities.size
+  claim result == @held(index, period)
+
+  @periods[period].quantity_of(@ranks[index])
+}
+
 fn Board.entry(self, index: Size, quantity: Int) -> Entry {
   proved require index < @amounts.size
 

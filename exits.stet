@@ -117,7 +117,9 @@ fn admit_sides(edit exits: List<Exit>, exit: Exit, period: Size) {
     }
   }
 
+  // Nearly all are covered already, and testing for that here saves a call on each level of a
+  // shelf.
   (earlier, later) = exit.sides(period)
-  admit(edit exits, earlier)
-  admit(edit exits, later)
+  if not exits.any(each => each.covers(earlier)) { admit(edit exits, earlier) }
+  if not exits.any(each => each.covers(later)) { admit(edit exits, later) }
 }

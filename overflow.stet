@@ -318,28 +318,20 @@ pub fn make_way(capacities: [Int], amounts: [Amount], direction: Direction) -> R
   var shortcuts = Shortcuts.new(revision.board)
   revision.play_rounds(edit shortcuts)
   spec played = revision.board
-  var last_step = Returns.new(revision.board, revision.log)
-  spec before_returns = last_step.parts
-  last_step.play()
-  last_step.serve_leftovers()
-  plan = last_step.board().plan()
-  prove last_step.log.spilled == start.placements
+  revision.make_returns()
+  revision.serve_leftovers()
+  plan = revision.board.plan()
+  prove revision.log.spilled == start.placements
   prove every index in 0..amounts.size {
     placed_of(plan.placements, index)
-      == placed_of(start.placements, index) + gain_of(last_step.log.newly_served, index)
+      == placed_of(start.placements, index) + gain_of(revision.log.newly_served, index)
   }
 
-  prove every index in 0..amounts.size { gain_of(last_step.log.newly_served, index) >= 0 }
+  prove every index in 0..amounts.size { gain_of(revision.log.newly_served, index) >= 0 }
   prove every index in 0..amounts.size {
     every period in 0..capacities.size {
-      placed_at(plan.placements, index, period) == last_step.log.held(index, period)
+      placed_at(plan.placements, index, period) == revision.log.held(index, period)
     }
-  }
-
-  prove every placement in plan.placements {
-    is_settled(placement, plan.spare, amounts, direction)
-  } by {
-    joined_parts_stay_settled(last_step, plan.placements, placement)
   }
 
   prove every other: List<Placement> {
@@ -347,11 +339,11 @@ pub fn make_way(capacities: [Int], amounts: [Amount], direction: Direction) -> R
       total_of(other) <= total_of(plan.placements)
     }
   } by {
-    none_serves_more(played, shortcuts, before_returns, other)
-    serves_no_less(before_returns, plan.placements, amounts.size)
+    none_serves_more(played, shortcuts, played.placements(), other)
+    serves_no_less(played.placements(), plan.placements, amounts.size)
   }
 
-  Rescue { plan, moves: last_step.log.moves, newly_served: last_step.log.newly_served }
+  Rescue { plan, moves: revision.log.moves, newly_served: revision.log.newly_served }
 }
 
 fn check_input(capacities: [Int], amounts: [Amount]) fails Problem {

@@ -1,269 +1,178 @@
 // Brings placed work back to periods that it would rather have, where making way has left room.
+// These are steps 5 and 6 of making way in README.md.
 
 part of overflow
 
-// A finished board's work, while it returns. One move can open room for any number of returns, so
-// these change a flat list, and not a board's sorted ones, and search for room as `spill` does.
-type Returns {
-  start: read Board,
-
-  // One that has joined another keeps its position, with a quantity of 0.
-  parts: List<Placement>,
-
-  // Where the part for an amount and a period is in `parts`.
-  positions: Map<(Size, Size), Size>,
-  rooms: MaxTree,
-  left: List<Int>,
-  log: Log,
-}
-  claim @left.size == @start.amounts.size and @rooms.values().size == @start.capacities.size
-  claim every part in @parts { @start.can_hold(part) }
-  claim every key, at in @positions {
-    @parts.get(at) is some(part) and (part.amount, part.period) == key and part.quantity > 0
-  }
-  claim every index, amount in @start.amounts {
-    @left[index] >= 0
-      and placed_of(@parts, index) + @left[index] == amount.quantity
-      and (amount.is_divisible or @left[index] == 0 or @left[index] == amount.quantity)
-  }
-  claim every period, room in @rooms.values() {
-    room >= 0 and load(@parts, period) + room == @start.capacities[period]
-  }
-  claim every index in 0..@start.amounts.size {
-    every period in 0..@start.capacities.size {
-      placed_at(@parts, index, period) == @log.held(index, period)
-    }
-  }
-  claim @log.capacities == @start.capacities
-  claim every period, room in @rooms.values() { room == @log.spare(period) }
-  claim every index, amount in @start.amounts {
-    @log.served(index) + @left[index] == amount.quantity
-  }
-  claim @log.has_no_vain_step(@start.amounts, @start.direction)
-
-// A part is a placement that's allowed, or else was one until it joined another.
-spec fn Board.can_hold(self, part: Placement) -> Bool {
-  amount = @amounts.get(part.amount) else return false
-  part.period < @capacities.size
-    and can_reach(amount, part.period, @direction)
-    and part.quantity >= 0
-    and (amount.is_divisible or part.quantity == 0 or part.quantity == amount.quantity)
-}
-
-spec fn Board.wants(self, part: Placement, period: Int) -> Bool {
-  amount = @amounts.get(part.amount) else return false
-  part.quantity > 0
-    and 0 <= period < @capacities.size
-    and can_reach(amount, period, @direction)
-    and prefers(amount, period, part.period, @direction)
-}
-
-// No period that a part wants has room for it.
-spec fn Returns.is_settled(self, part: Placement) -> Bool {
-  every period, room in @rooms.values() {
-    if @start.wants(part, period) { room < part.quantity }
-  }
-}
-
-fn Returns.new(start: Board, take log: Log) -> Returns {
-  proved require log.leads_to(start) and log.has_no_vain_step(start.amounts, start.direction)
-  claim result.log.spilled == (old log).spilled
-  claim identical(result.start, start) and result.left == start.left
-  claim result.rooms.values() == start.rooms.values() and start.is_by_first_wanted(result.parts)
-  claim every part in result.parts { start.allows(part.amount, part.period, part.quantity) }
-  claim every index in 0..start.amounts.size {
-    every period in 0..start.capacities.size {
-      placed_at(result.parts, index, period) == start.held(index, period)
-    }
-  }
-
-  placements = start.placements()
-  prove every part in placements { start.can_hold(part) }
-  parts = placements.sorted_by(part => start.wanted_by(part).start)
-
-  var positions = Map<(Size, Size), Size>()
-  for at, part in parts {
-    invariant every key, done in positions {
-      done < parts.size and (parts[done].amount, parts[done].period) == key
-    }
-
-    positions[(part.amount, part.period)] = at
-  }
-
-  Returns { start, parts, positions, rooms: start.rooms, left: start.left, log }
-}
-
-fn Returns.play(edit self) {
-  proved require @start.is_by_first_wanted(@parts)
-  claim every part in @parts { @is_settled(part) }
+// The amounts take turns by rank to return, in passes, until a pass moves nothing.
+fn Revision.make_returns(edit self) {
+  claim @board.is_settled()
 
   // A return costs nobody their work.
-  claim identical(@start, old @start) and @left == old @left
-  claim @log.spilled == old @log.spilled
+  claim @follows(old self) and @board.left == old @board.left
 
-  var agenda = Agenda.new(@parts.map(part => @start.wanted_by(part).start))
-  for at, part in @parts {
-    invariant @fits(agenda) and every done in 0..at { @is_watched(done, agenda) }
+  // The agenda's items, each as it was when it last had a turn. One that needs no more turns
+  // keeps its position, with a quantity of 0.
+  var watched = @board.away_from_home()
+  var agenda = Agenda.new(watched.map(placement => @board.wanted_by(placement).start))
+  for at, placement in watched {
+    invariant @board.fits(watched, agenda)
+    invariant every done in 0..at { @board.is_watched(watched[done], done, agenda) }
 
-    if @better_period(part) is none {
-      @rest(at, edit agenda)
+    if @board.better_period(placement) is none {
+      @board.rest(placement, at, edit agenda)
     } else {
-      agenda.call(at, @start.turn_of(part))
+      agenda.call(at, @board.turn_of(placement))
     }
   }
 
   loop {
-    decreases (@regret(), agenda.due_count())
-    invariant @fits(agenda) and every each in 0..@parts.size { @is_watched(each, agenda) }
+    decreases (@board.total_regret(watched), agenda.due_count())
+    invariant @follows(old self) and @board.left == old @board.left
+    invariant @board.is_covered_by(watched) and @board.fits(watched, agenda)
+    invariant every each, placement in watched { @board.is_watched(placement, each, agenda) }
 
     at = agenda.next() else return
-    if @better_period(@parts[at]) is some(to) {
-      agenda.wake(@parts[at].period)
-      @bring_back(at, to)
+    if @board.find_return(edit watched[at]) is some(to) {
+      agenda.wake(watched[at].period)
+      watched[at] = @bring_back(watched[at], to)
     }
 
-    @rest(at, edit agenda)
+    @board.rest(watched[at], at, edit agenda)
   }
 }
 
-// Has a part sleep until room opens in a period that it would rather have.
-fn Returns.rest(self, at: Size, edit agenda: Agenda) {
-  proved require at < @parts.size and @fits(agenda) and @is_settled(@parts[at])
-  claim @is_watched(at, agenda)
+// The placements that could return, in the order that an agenda needs.
+fn Board.away_from_home(self) -> List<Placement> {
+  claim @is_covered_by(result) and every placement in result { @can_watch(placement) }
+  claim every j in 0..result.size {
+    every i in 0..j { @first_wanted(result[i]) <= @first_wanted(result[j]) }
+  }
+
+  var away = @placements()
+  away.retain(placement => placement.period != @amounts[placement.amount].home)
+  away.sort_by(placement => @wanted_by(placement).start)
+  away
+}
+
+// Has an item sleep until room opens in a period that it would rather have.
+fn Board.rest(self, placement: Placement, at: Size, edit agenda: Agenda) {
+  proved require @can_watch(placement) and @has_no_room_to_return(placement)
+  proved require at < agenda.starts.size and @starts_in_time(placement, agenda.starts[at])
+  claim @is_watched(placement, at, agenda)
   claim agenda.remembers(old agenda, at) and agenda.due_count() == (old agenda).due_count()
 
-  wanted = @start.wanted_by(@parts[at])
-  if wanted.start < wanted.end { agenda.sleep(at, @start.turn_of(@parts[at]), wanted.end) }
+  wanted = @wanted_by(placement)
+  if wanted.start < wanted.end { agenda.sleep(at, @turn_of(placement), wanted.end) }
 }
 
 // By rank, and then in the amount's own order of periods.
-fn Board.turn_of(self, part: Placement) -> Turn {
-  proved require part.amount < @amounts.size
+fn Board.turn_of(self, placement: Placement) -> Turn {
+  proved require placement.amount < @amounts.size
 
-  (@ranks[part.amount], @own_order(part.amount).place_of(part.period))
+  (@ranks[placement.amount], @own_order(placement.amount).place_of(placement.period))
 }
 
-// The periods that a part would rather have. There are none if it has joined another part.
-fn Board.wanted_by(self, part: Placement) -> Span {
-  require part.amount < @amounts.size
-  claim result.start == @first_wanted(part)
-  claim if @can_hold(part) {
-    every period in 0..@capacities.size {
-      (result.start <= period < result.end) == @wants(part, period)
+// The periods that a placement would rather have. One with a quantity of 0 wants none.
+fn Board.wanted_by(self, placement: Placement) -> Span {
+  require placement.amount < @amounts.size
+  claim if @can_watch(placement) {
+    result.start == @first_wanted(placement) and every period in 0..@capacities.size {
+      (result.start <= period < result.end) == @wants(placement, period)
     }
   }
 
-  order = @own_order(part.amount)
-  if part.period == order.home or part.quantity == 0 {
+  order = @own_order(placement.amount)
+  if placement.period == order.home or placement.quantity == 0 {
     Span { start: order.home, end: order.home }
   } else {
-    order.before(part.period).span
+    order.before(placement.period).span
   }
 }
 
-// The period that a part should return to, if there is one.
-fn Returns.better_period(self, part: Placement) -> Size? {
-  proved require @start.can_hold(part)
+// The first period that a placement would rather have, and that has room for all of it.
+fn Board.better_period(self, placement: Placement) -> Size? {
+  proved require @can_watch(placement)
   claim if result is some(to) {
-    @start.wants(part, to)
-      and @rooms.values()[to] >= part.quantity
-      and @is_settled(Placement { ..part, period: to })
+    @is_best_return(placement, to)
   } else {
-    @is_settled(part)
+    @has_no_room_to_return(placement)
   }
 
-  order = @start.own_order(part.amount)
-  if part.period == order.home or part.quantity == 0 { return none }
+  order = @own_order(placement.amount)
+  if placement.period == order.home or placement.quantity == 0 { return none }
 
-  order.before(part.period).first_with(part.quantity, @rooms)
+  order.before(placement.period).first_with(placement.quantity, @rooms)
 }
 
-// Moves all of a part, and joins it to any that its amount already has there.
-fn Returns.bring_back(edit self, at: Size, to: Size) {
-  proved require at < @parts.size
-  spec part = old @parts[at]
-  proved require @start.wants(@parts[at], to) and @parts[at].quantity <= @rooms.values()[to]
-  claim identical(@start, old @start) and @left == old @left and @parts.size == old @parts.size
-  claim @regret() < (old self).regret() and @log.spilled == old @log.spilled
-  claim @parts[at].quantity == 0 or @parts[at] == Placement { ..part, period: to }
-  claim every other, before in old @parts {
-    other == at
-      or @parts[other] == before
-      or (before.quantity > 0
-        and @parts[other].amount == before.amount
-        and @parts[other].period == before.period
-        and @parts[other].quantity >= before.quantity)
+// The period that an item should return to, if there is one. It may have grown since its last turn,
+// as other work joined it. But most turns find no room even for what it was, and then there's no
+// need to look it up on its shelf.
+fn Board.find_return(self, edit placement: Placement) -> Size? {
+  proved require @can_watch(placement)
+  spec held = @held((old placement).amount, (old placement).period)
+  claim placement == old placement
+    or ((old placement).quantity > 0 and placement == Placement { ..old placement, quantity: held })
+  claim if result is some(to) {
+    placement.quantity == held and @is_best_return(placement, to)
+  } else {
+    @has_no_room_to_return(placement)
   }
 
-  claim every period, room in @rooms.values() {
-    period == part.period or room <= (old @rooms).values()[period]
-  }
+  to = try @better_period(placement)
+  quantity = @quantity_in(placement.amount, placement.period)
+  if quantity == placement.quantity { return to }
 
-  Placement { amount, period: from, quantity } = @parts[at]
-  prove quantity <= load(@parts, from)
-  prove quantity <= placed_at(@parts, amount, from)
+  placement.quantity = quantity
+  @better_period(placement)
+}
+
+// Moves all of a placement. Returns it as it now is, but with a quantity of 0 if it's home or has
+// joined another, since then it needs no more turns of its own.
+fn Revision.bring_back(edit self, placement: Placement, to: Size) -> Placement {
+  proved require @board.can_watch(placement) and @board.is_best_return(placement, to)
+  proved require placement.quantity == @board.held(placement.amount, placement.period)
+  claim @follows(old self) and @board.is_after(old @board, return_of(placement, to))
+  claim result.amount == placement.amount and result.period == to
+  spec is_alone = to != (old @board).amounts[placement.amount].home
+    and (old @board).held(placement.amount, to) == 0
+  claim result.quantity == if is_alone { placement.quantity } else { 0 }
+
+  Placement { amount, period: from, quantity } = placement
+  is_done = to == @board.amounts[amount].home or @board.quantity_in(amount, to) > 0
   move = Move { amount, from, to, quantity, made_way_for: amount }
   proof move_can_be_listed(@log, [], move)
   @log.add_moves([move])
-  @rooms.subtract(to, quantity)
-  @rooms.set(from, @rooms.at(from) + quantity)
-
-  _ = @positions.swap_remove((amount, from))
-  if @positions.get((amount, to)) is some(other) {
-    @parts[at].quantity = 0
-    prove @parts[other].quantity <= placed_of(@parts, amount)
-    @parts[other].quantity += quantity
-  } else {
-    @parts[at].period = to
-    @positions[(amount, to)] = at
-  }
+  @board.make(move)
+  Placement { amount, period: to, quantity: if is_done { 0 } else { quantity } }
 }
 
 // Returns can empty a period that no chain could, and nothing may be turned away while there's room
 // for it. This only takes room, so it gives no other work a reason to return.
-fn Returns.serve_leftovers(edit self) {
-  proved require every part in @parts { @is_settled(part) }
-  claim @follows(old self)
-  claim every index in 0..@start.amounts.size { @has_no_room_for(index) }
+fn Revision.serve_leftovers(edit self) {
+  proved require @board.is_settled()
+  claim @has_only_served_since(old self)
+  claim every index in 0..@board.amounts.size { @board.has_no_room_for(index) }
 
-  for rank in 0..@start.order.size {
-    invariant @follows(old self) and every done in @start.order[..rank] { @has_no_room_for(done) }
+  for rank in 0..@board.order.size {
+    invariant @has_only_served_since(old self)
+    invariant every done in @board.order[..rank] { @board.has_no_room_for(done) }
 
-    @serve(@start.order[rank])
+    @serve_leftover(@board.order[rank])
   }
 }
 
 // Places as much of what's left of an amount as there's room for, in its own order of periods.
-fn Returns.serve(edit self, index: Size) {
-  proved require index < @start.amounts.size and every part in @parts { @is_settled(part) }
-  claim @follows(old self) and @has_no_room_for(index)
+fn Revision.serve_leftover(edit self, index: Size) {
+  proved require index < @board.amounts.size and @board.is_settled()
+  claim @has_only_served_since(old self) and @board.has_no_room_for(index)
 
-  while @left[index] > 0 {
-    decreases @left[index]
-    invariant @follows(old self)
+  while @board.left[index] > 0 {
+    decreases @board.left[index]
+    invariant @has_only_served_since(old self)
 
-    needed = @start.amounts[index].smallest_part()
-    period = @start.own_order(index).first_with(needed, @rooms) else return
-    quantity = min(@left[index], @rooms.at(period))
-    @left[index] -= quantity
-    @rooms.subtract(period, quantity)
-    @parts.push(Placement { amount: index, period, quantity })
-    @log.add_gain(index, period, quantity)
+    needed = @board.amounts[index].smallest_part()
+    period = @board.own_order(index).first_with(needed, @board.rooms) else return
+    spec before = @board
+    @board.serve(index, period, [], edit @log, proof_only(before))
   }
-}
-
-// Where the work now stands.
-fn Returns.board(self) -> Board {
-  claim result.capacities == @start.capacities
-    and result.amounts == @start.amounts
-    and result.direction == @start.direction
-  claim result.left == @left and result.rooms.values() == @rooms.values()
-  claim every index in 0..@start.amounts.size {
-    every period in 0..@start.capacities.size {
-      result.held(index, period) == placed_at(@parts, index, period)
-    }
-  }
-
-  placements = @parts.filter(part => part.quantity > 0)
-  Board.new(@start.capacities, @start.amounts, @start.direction, @start.order, placements)
 }

@@ -18,7 +18,7 @@ fn Board.plain_pass(edit self, edit moves: List<Move>) -> Bool {
   for index in copy @order {
     choices = @own_order(index).periods()
     for at, from in choices {
-      quantity = @listed_in(from).first_where(part => part.amount == index)?.quantity else continue
+      quantity = @listed_in(from).first_where(each => each.amount == index)?.quantity else continue
       to = choices[..at].first_where(period => @rooms.at(period) >= quantity) else continue
       move = Move { amount: index, from, to, quantity, made_way_for: index }
       @make(move)
@@ -30,18 +30,18 @@ fn Board.plain_pass(edit self, edit moves: List<Move>) -> Bool {
 }
 
 fn Board.serve_plainly(edit self, moves_before: Size) -> List<NewlyServed> {
-  var parts = List<NewlyServed>()
+  var gains = List<NewlyServed>()
   for index in copy @order {
     for period in @own_order(index).periods() {
       if @left[index] > 0 and @rooms.at(period) >= @amounts[index].smallest_part() {
         quantity = min(@left[index], @rooms.at(period))
         @put(index, period, quantity)
-        parts.push(NewlyServed { amount: index, period, quantity, moves_before })
+        gains.push(NewlyServed { amount: index, period, quantity, moves_before })
       }
     }
   }
 
-  parts
+  gains
 }
 
 test "scattered work returns as it does in plain passes" (seed: u32, direction: Direction) {
@@ -64,13 +64,13 @@ test "scattered work returns as it does in plain passes" (seed: u32, direction: 
 
     var plain = copy start, moves = List<Move>()
     while plain.plain_pass(edit moves) {}
-    parts = plain.serve_plainly(moves.size)
+    gains = plain.serve_plainly(moves.size)
 
     log = Log { spilled: proof_only(start.placements()), capacities: proof_only(capacities) }
-    var returns = Returns.new(start, log)
-    returns.play()
-    returns.serve_leftovers()
-    expect returns.log.moves == moves and returns.log.newly_served == parts
-    expect returns.board().plan() == plain.plan()
+    var revision = Revision { board: start, log }
+    revision.make_returns()
+    revision.serve_leftovers()
+    expect revision.log.moves == moves and revision.log.newly_served == gains
+    expect revision.board.plan() == plain.plan()
   }
 }

@@ -82,6 +82,10 @@ spec fn Shelf.held(self, rank: Int) -> Int {
   }
 }
 
+spec fn Shelf.listing(self) -> [Entry] {
+  if @halves.size == 2 { @halves[0].listing() + @halves[1].listing() } else { @row }
+}
+
 spec fn Shelf.total(self) -> Int {
   if @halves.size == 2 { @halves[0].total() + @halves[1].total() } else { total_in(@row) }
 }
@@ -96,6 +100,22 @@ spec fn Shelf.has_gained(self, before: Shelf, rank: Size, quantity: Int) -> Bool
     and every other: Int {
       @held(other) == before.held(other) + if other == rank { quantity } else { 0 }
     }
+}
+
+// How much it holds of the amount with this rank.
+fn Shelf.quantity_of(self, rank: Size, depth: Depth = 0) -> Int {
+  proved require depth == @depth
+  claim result == @held(rank)
+  decreases deepest - depth
+
+  if @halves.is_empty() {
+    at = @row.partition_point(entry => entry.rank < rank)
+    return if at < @row.size and @row[at].rank == rank { @row[at].quantity } else { 0 }
+  }
+
+  proof held_is_within_shelf(@halves[0], rank)
+  proof held_is_within_shelf(@halves[1], rank)
+  @halves[Int(rank >= @halves[1].ranks.start)].quantity_of(rank, depth + 1)
 }
 
 // Adds an entry, and joins it to any that has its rank.
@@ -297,15 +317,25 @@ fn Shelf.last_to_leave(self, helped: Size, seen: Span, rooms: MaxTree, depth: De
     else @halves[0].last_to_leave(helped, seen, rooms, depth + 1)
 }
 
-fn Shelf.entries(self, depth: Depth = 0) -> List<Entry> {
-  proved require depth == @depth
+fn Shelf.entries(self) -> List<Entry> {
   claim is_row(result, @ranks, @setting) and total_in(result) == @total()
   claim every rank: Int { held_in(result, rank) == @held(rank) }
+
+  var entries = List<Entry>()
+  @list_into(edit entries)
+  proof listing_is_row(self)
+  entries
+}
+
+fn Shelf.list_into(self, edit entries: List<Entry>, depth: Depth = 0) {
+  proved require depth == @depth
+  claim entries == old entries + @listing()
   decreases deepest - depth
 
   if @halves.is_empty() {
-    @row
+    entries.extend(@row)
   } else {
-    @halves[0].entries(depth + 1) + @halves[1].entries(depth + 1)
+    @halves[0].list_into(edit entries, depth + 1)
+    @halves[1].list_into(edit entries, depth + 1)
   }
 }

@@ -38,6 +38,7 @@ test "a shelf holds and finds what a plain list does" (seed: u32) {
       held[rank] -= quantity
     }
 
+    expect shelf.quantity_of(rank) == held[rank]
     if step % 20 != 0 { continue }
 
     entries = List

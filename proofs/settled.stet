@@ -1,92 +1,134 @@
-// Shows that the returns come to an end, and that no work could return once they have.
+// The terms that show that the returns come to an end, and that no work could return once they
+// have.
 
 part of overflow
 
-// How bad a part's period is for it. Each return makes this smaller.
-spec fn Board.regret(self, part: Placement) -> Int {
-  amount = @amounts.get(part.amount) else return 0
-  if part.quantity == 0 { return 0 }
-
-  is_second_side = (@direction is :later_then_earlier and part.period < amount.home)
-    or (@direction is :earlier_then_later and part.period > amount.home)
-  (part.period - amount.home).abs() + if is_second_side { @capacities.size } else { 0 }
+// No placement would fit whole into a period that its amount would rather have.
+spec fn Board.is_settled(self) -> Bool {
+  every index, amount in @amounts {
+    every period in 0..@capacities.size {
+      every better, room in @rooms.values() {
+        if @held(index, period) > 0
+            and can_reach(amount, better, @direction)
+            and prefers(amount, better, period, @direction) {
+          room < @held(index, period)
+        }
+      }
+    }
+  }
 }
 
-spec fn Returns.regret(self) -> Int {
+// An agenda's item is of a real amount, and within its reach.
+spec fn Board.can_watch(self, placement: Placement) -> Bool {
+  amount = @amounts.get(placement.amount) else return false
+  placement.period < @capacities.size
+    and can_reach(amount, placement.period, @direction)
+    and placement.quantity >= 0
+}
+
+spec fn Board.wants(self, placement: Placement, period: Int) -> Bool {
+  amount = @amounts.get(placement.amount) else return false
+  placement.quantity > 0
+    and 0 <= period < @capacities.size
+    and can_reach(amount, period, @direction)
+    and prefers(amount, period, placement.period, @direction)
+}
+
+spec fn Board.has_no_room_to_return(self, placement: Placement) -> Bool {
+  every period, room in @rooms.values() {
+    if @wants(placement, period) { room < placement.quantity }
+  }
+}
+
+spec fn Board.is_best_return(self, placement: Placement, to: Size) -> Bool {
+  @wants(placement, to)
+    and @rooms.values()[to] >= placement.quantity
+    and @has_no_room_to_return(Placement { ..placement, period: to })
+}
+
+spec fn return_of(placement: Placement, to: Size) -> Move {
+  amount = placement.amount
+  Move { amount, from: placement.period, to, quantity: placement.quantity, made_way_for: amount }
+}
+
+// How bad a placement's period is for it. Each return makes this smaller.
+spec fn Board.regret(self, placement: Placement) -> Int {
+  amount = @amounts.get(placement.amount) else return 0
+  if placement.quantity == 0 { return 0 }
+
+  is_second_side = (@direction is :later_then_earlier and placement.period < amount.home)
+    or (@direction is :earlier_then_later and placement.period > amount.home)
+  (placement.period - amount.home).abs() + if is_second_side { @capacities.size } else { 0 }
+}
+
+spec fn Board.total_regret(self, watched: [Placement]) -> Int {
   claim result >= 0
 
-  @parts.sum(part => @start.regret(part))
+  watched.sum(placement => @regret(placement))
 }
 
-// The first period that a part wants, or else its home.
-spec fn Board.first_wanted(self, part: Placement) -> Int {
-  amount = @amounts.get(part.amount) else return 0
-  if part.quantity == 0 { return amount.home }
+// The first period that a placement wants, or else its home.
+spec fn Board.first_wanted(self, placement: Placement) -> Int {
+  amount = @amounts.get(placement.amount) else return 0
+  if placement.quantity == 0 { return amount.home }
 
-  if part.period < amount.home {
-    part.period + 1
-  } else if part.period > amount.home and @direction is :earlier_then_later {
+  if placement.period < amount.home {
+    placement.period + 1
+  } else if placement.period > amount.home and @direction is :earlier_then_later {
     max(amount.home - amount.max_early, 0)
   } else {
     amount.home
   }
 }
 
-// The order that an agenda needs.
-spec fn Board.is_by_first_wanted(self, parts: [Placement]) -> Bool {
-  every j in 0..parts.size {
-    every i in 0..j { @first_wanted(parts[i]) <= @first_wanted(parts[j]) }
-  }
-}
-
-// The agenda has a span for each part, which starts no later than the periods that it wants.
-spec fn Returns.fits(self, agenda: Agenda) -> Bool {
-  agenda.starts.size == @parts.size and every at, part in @parts {
-    every period in 0..@start.capacities.size {
-      if @start.wants(part, period) { agenda.starts[at] <= period }
+// Each placement that's away from home has an item, which is no larger than it is.
+spec fn Board.is_covered_by(self, watched: [Placement]) -> Bool {
+  every index, amount in @amounts {
+    every period in 0..@capacities.size {
+      if @held(index, period) > 0 and period != amount.home {
+        any item in watched {
+          item.amount == index
+            and item.period == period
+            and 0 < item.quantity <= @held(index, period)
+        }
+      }
     }
   }
 }
 
-// A part has a turn coming, or else can't return now and will be woken before it could.
-spec fn Returns.is_watched(self, at: Int, agenda: Agenda) -> Bool {
-  part = @parts.get(at) else return false
+spec fn Board.starts_in_time(self, placement: Placement, start: Int) -> Bool {
+  every period in 0..@capacities.size {
+    if @wants(placement, period) { start <= period }
+  }
+}
+
+// The agenda has a span for each item, which starts no later than the periods that it wants.
+spec fn Board.fits(self, watched: [Placement], agenda: Agenda) -> Bool {
+  agenda.starts.size == watched.size and every at, placement in watched {
+    @can_watch(placement) and @starts_in_time(placement, agenda.starts[at])
+  }
+}
+
+// An item has a turn coming, or else can't return now and will be woken before it could.
+spec fn Board.is_watched(self, placement: Placement, at: Int, agenda: Agenda) -> Bool {
   agenda.is_due(at) or every period, room in @rooms.values() {
-    if @start.wants(part, period) { room < part.quantity and agenda.waits_for(at, period) }
+    if @wants(placement, period) { room < placement.quantity and agenda.waits_for(at, period) }
   }
 }
 
 // A later state, in which room has only been taken, and still nothing could return.
-spec fn Returns.follows(self, before: Returns) -> Bool {
-  identical(@start, before.start)
-    and @log.spilled == before.log.spilled
-    and (every index, quantity in @left { quantity <= before.left[index] })
-    and (every period, room in @rooms.values() { room <= before.rooms.values()[period] })
-    and every part in @parts { @is_settled(part) }
+spec fn Revision.has_only_served_since(self, before: Revision) -> Bool {
+  @follows(before)
+    and (every index, quantity in @board.left { quantity <= before.board.left[index] })
+    and (every period, room in @board.rooms.values() {
+      room <= before.board.rooms.values()[period]
+    })
+    and @board.is_settled()
 }
 
-spec fn Returns.has_no_room_for(self, index: Int) -> Bool {
-  amount = @start.amounts.get(index) else return false
+spec fn Board.has_no_room_for(self, index: Int) -> Bool {
+  amount = @amounts.get(index) else return false
   @left[index] == 0 or every period, room in @rooms.values() {
-    if can_reach(amount, period, @start.direction) { not is_enough(room, amount) }
-  }
-}
-
-// A placement is no smaller than any part that went into it, so it can't fit where they don't.
-proof fn joined_parts_stay_settled(state: Returns, placements: [Placement], joined: Placement) {
-  spec board = state.start
-
-  require every part in state.parts { state.is_settled(part) }
-  require has_no_repeats(placements) and placements.has(joined) and joined.quantity > 0
-  require placed_at(placements, joined.amount, joined.period)
-    == placed_at(state.parts, joined.amount, joined.period)
-
-  claim is_settled(joined, state.rooms.values(), board.amounts, board.direction)
-
-  prove placed_at(placements, joined.amount, joined.period) == joined.quantity
-
-  // Some part went into it, and that one is settled.
-  prove any part in state.parts {
-    part.amount == joined.amount and part.period == joined.period and part.quantity > 0
+    if can_reach(amount, period, @direction) { not is_enough(room, amount) }
   }
 }
