@@ -287,7 +287,15 @@ fn Board.make(edit self, move: Move) {
   @put(move.amount, move.to, move.quantity)
 }
 
+// Each placement is all that the board has of its amount in its period.
+spec fn Board.is_listed_by(self, placements: [Placement]) -> Bool {
+  every placement in placements {
+    placement.quantity == @held(placement.amount, placement.period)
+  }
+}
+
 fn Board.placements(self) -> List<Placement> {
+  claim @is_listed_by(result)
   claim every placement in result {
     is_allowed(placement, @amounts, @capacities.size, @direction)
   }
@@ -306,6 +314,7 @@ fn Board.placements(self) -> List<Placement> {
 
   var all = List<Placement>()
   for period in 0..@periods.size {
+    invariant @is_listed_by(all)
     invariant every placement in all {
       placement.period < period and is_allowed(placement, @amounts, @capacities.size, @direction)
     }
@@ -329,6 +338,7 @@ fn Board.placements(self) -> List<Placement> {
 // A period's placements, with its own amounts before the spilled ones.
 fn Board.listed_in(self, period: Size) -> List<Placement> {
   proved require period < @capacities.size
+  claim @is_listed_by(result)
   claim every placement in result {
     placement.period == period and is_allowed(placement, @amounts, @capacities.size, @direction)
   }
@@ -368,7 +378,7 @@ fn Board.listed_in(self, period: Size) -> List<Placement> {
 
 fn Board.plan(self) -> Plan {
   claim is_sound(result, @capacities, @amounts, @direction)
-  claim result.spare == @rooms.values()
+  claim result.spare == @rooms.values() and @is_listed_by(result.placements)
   claim every missed in result.unserved { @left[missed.amount] > 0 }
   claim every index, amount in @amounts {
     placed_of(result.placements, index) + @left[index] == amount.quantity

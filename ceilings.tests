@@ -23,7 +23,8 @@ fn draw_input(edit rng: random.Rng, divisible_in_4: Int) -> Input {
 fn revision_of(capacities: [Int], amounts: [Amount], direction: Direction) -> Revision {
   from capacities, amounts
 
-  Revision.new(capacities, amounts, direction, spill(capacities, amounts, direction).placements)
+  spilled = spill(capacities, amounts, direction).placements
+  Revision.new(capacities, amounts, direction, serving_order(amounts, direction), spilled)
 }
 
 fn Revision.played_with(self, surveyor: Surveyor) -> Revision {

@@ -91,6 +91,46 @@ spec fn side_of(amount: Amount, period: Int) -> Side {
 // Where a period is, as seen from an amount's home.
 type Side = earlier | home | later
 
+// The plan of `spill`, for input that has been checked. `order` has the amounts by rank.
+fn spill_in_order(
+  capacities: [Int],
+  amounts: [Amount],
+  direction: Direction,
+  order: [Size],
+) -> Plan {
+  proved require is_valid_input(capacities, amounts) and is_serving_order(order, amounts, direction)
+  proved require every index in 0..amounts.size { order.has(index) }
+  claim is_sound(result, capacities, amounts, direction)
+  claim turns_nothing_away(result, amounts, direction)
+  claim keeps_the_queue(result, capacities, amounts, direction)
+
+  var draft = Draft.new(capacities, amounts, direction)
+  draft.fill_homes(order)
+  draft.spill_excess(order)
+  prove every index in 0..amounts.size { draft.is_done(index, :home) }
+  prove every index in 0..amounts.size {
+    draft.is_done(index, :earlier) and draft.is_done(index, :later)
+  }
+
+  placements = by_period(draft.placements)
+  prove every index in 0..amounts.size {
+    every period in 0..capacities.size {
+      load_ahead(placements, period, index, amounts, direction)
+        == load_ahead(draft.placements, period, index, amounts, direction)
+    }
+  }
+
+  unserved = list_unserved(draft.left, amounts, direction, capacities.size)
+  backlog = backlog_of(draft.placements, unserved, amounts, direction, capacities.size)
+  Plan { placements, backlog, unserved, spare: draft.rooms.list() }
+}
+
+fn by_period(placements: [Placement]) -> List<Placement> {
+  claim is_permutation(result, placements)
+
+  placements.sorted_by(placement => placement.period)
+}
+
 fn Draft.new(capacities: [Int], amounts: [Amount], direction: Direction) -> Draft {
   proved require is_valid_input(capacities, amounts)
 

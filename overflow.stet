@@ -114,114 +114,16 @@ pub fn spill(capacities: [Int], amounts: [Amount], direction: Direction) -> Plan
   claim succeeds == is_valid_input(capacities, amounts)
   claim if fails problem { is_first_fault(problem, capacities, amounts) }
 
-  // No unit is lost or made up.
-  claim if succeeds {
-    every index, amount in amounts {
-      placed_of(result.placements, index) + unserved_of(result.unserved, index) == amount.quantity
-    }
-  }
+  // No unit is lost, no capacity or limit is passed, and the lists and the backlog are in order.
+  claim if succeeds { is_sound(result, capacities, amounts, direction) }
+  claim if succeeds { turns_nothing_away(result, amounts, direction) }
 
-  claim if succeeds {
-    every missed in result.unserved { missed.amount < amounts.size and missed.quantity > 0 }
-  }
-
-  // An amount has at most one placement in a period, and at most one entry in `unserved`.
-  claim if succeeds { has_no_repeats(result.placements) }
-  claim if succeeds { is_in_amount_order(result.unserved) }
-
-  // No period is given more than its capacity, and the rest of that is spare.
-  claim if succeeds {
-    result.spare.size == capacities.size and every period, capacity in capacities {
-      load(result.placements, period) <= capacity
-        and load(result.placements, period) + result.spare[period] == capacity
-    }
-  }
-
-  // Nothing moves beyond its limits, or is split without leave.
-  claim if succeeds {
-    every placement in result.placements {
-      is_allowed(placement, amounts, capacities.size, direction)
-    }
-  }
-
-  // Nothing is turned away while there's room for it.
-  claim if succeeds {
-    every missed in result.unserved {
-      every period, room in result.spare {
-        if can_reach(amounts[missed.amount], period, direction) {
-          not is_enough(room, amounts[missed.amount])
-        }
-      }
-    }
-  }
-
-  // Nobody jumps the queue: an amount is only turned away, or moved from its home, by work that has
-  // a better right to the room.
-  claim if succeeds {
-    every missed in result.unserved {
-      every period in 0..capacities.size {
-        if can_reach(amounts[missed.amount], period, direction) {
-          is_crowded_out(missed.amount, period, capacities, amounts, direction, result.placements)
-        }
-      }
-    }
-  }
-
-  claim if succeeds {
-    every placement in result.placements {
-      is_home_or_crowded_out(placement, capacities, amounts, direction, result.placements)
-    }
-  }
-
-  // A spilled amount gets the nearest period that it isn't crowded out of, on the first side before
-  // the second.
-  claim if succeeds {
-    every placement in result.placements {
-      is_best_left(
-        placement.amount, placement.period, capacities, amounts, direction, result.placements,
-      )
-    }
-  }
-
-  // The placements are in order of period, and then of their right to it.
-  claim if succeeds { is_in_period_order(result.placements) }
-  claim if succeeds {
-    is_ranked_in_each_period(result.placements, amounts, direction)
-  }
-
-  // The backlog is exactly the work that's due, and is neither done nor expired.
-  claim if succeeds {
-    result.backlog.size == capacities.size and every period, total in result.backlog {
-      total == waiting_after(period, amounts, direction, result.placements, result.unserved)
-    }
-  }
-
-  claim if succeeds {
-    every missed in result.unserved { has_true_expiry(missed, amounts, capacities.size, direction) }
-  }
+  // Nobody jumps the queue: an amount is only turned away, or sent past a period that it would
+  // rather have, by work that has a better right to the room.
+  claim if succeeds { keeps_the_queue(result, capacities, amounts, direction) }
 
   check_input(capacities, amounts)
-
-  order = serving_order(amounts, direction)
-  var draft = Draft.new(capacities, amounts, direction)
-  draft.fill_homes(order)
-  draft.spill_excess(order)
-  prove every index in 0..amounts.size { draft.is_done(index, :home) }
-  prove every index in 0..amounts.size {
-    draft.is_done(index, :earlier) and draft.is_done(index, :later)
-  }
-
-  placements = by_period(draft.placements)
-  prove every index in 0..amounts.size {
-    every period in 0..capacities.size {
-      load_ahead(placements, period, index, amounts, direction)
-        == load_ahead(draft.placements, period, index, amounts, direction)
-    }
-  }
-
-  unserved = list_unserved(draft.left, amounts, direction, capacities.size)
-  backlog = backlog_of(draft.placements, unserved, amounts, direction, capacities.size)
-  Plan { placements, backlog, unserved, spare: draft.rooms.list() }
+  spill_in_order(capacities, amounts, direction, serving_order(amounts, direction))
 }
 
 // Starts from the plan of `spill`, and moves placed work so that unserved work can have its room.
@@ -232,19 +134,9 @@ pub fn make_way(capacities: [Int], amounts: [Amount], direction: Direction) -> R
   claim succeeds == is_valid_input(capacities, amounts)
   claim if fails problem { is_first_fault(problem, capacities, amounts) }
 
-  // No unit is lost, no limit is passed, and the plan has the form that `spill` gives it.
+  // As for `spill`, but work may jump the queue.
   claim if succeeds { is_sound(result.plan, capacities, amounts, direction) }
-
-  // Nothing is turned away while there's room for it.
-  claim if succeeds {
-    every missed in result.plan.unserved {
-      every period, room in result.plan.spare {
-        if can_reach(amounts[missed.amount], period, direction) {
-          not is_enough(room, amounts[missed.amount])
-        }
-      }
-    }
-  }
+  claim if succeeds { turns_nothing_away(result.plan, amounts, direction) }
 
   // No placement would fit whole into the spare room of a period that its amount would rather have.
   claim if succeeds {
@@ -313,37 +205,16 @@ pub fn make_way(capacities: [Int], amounts: [Amount], direction: Direction) -> R
     }
   }
 
-  start = spill(capacities, amounts, direction)
-  var revision = Revision.new(capacities, amounts, direction, start.placements)
+  check_input(capacities, amounts)
+  order = serving_order(amounts, direction)
+  spilled = spill_in_order(capacities, amounts, direction, order).placements
+
+  var revision = Revision.new(capacities, amounts, direction, order, spilled)
   var shortcuts = Shortcuts.new(revision.board)
   revision.play_rounds(edit shortcuts)
-  spec played = revision.board
   revision.make_returns()
   revision.serve_leftovers()
-  plan = revision.board.plan()
-  prove revision.log.spilled == start.placements
-  prove every index in 0..amounts.size {
-    placed_of(plan.placements, index)
-      == placed_of(start.placements, index) + gain_of(revision.log.newly_served, index)
-  }
-
-  prove every index in 0..amounts.size { gain_of(revision.log.newly_served, index) >= 0 }
-  prove every index in 0..amounts.size {
-    every period in 0..capacities.size {
-      placed_at(plan.placements, index, period) == revision.log.held(index, period)
-    }
-  }
-
-  prove every other: List<Placement> {
-    if are_all_divisible(amounts) and is_possible(other, capacities, amounts, direction) {
-      total_of(other) <= total_of(plan.placements)
-    }
-  } by {
-    none_serves_more(played, shortcuts, played.placements(), other)
-    serves_no_less(played.placements(), plan.placements, amounts.size)
-  }
-
-  Rescue { plan, moves: revision.log.moves, newly_served: revision.log.newly_served }
+  revision.into_rescue()
 }
 
 fn check_input(capacities: [Int], amounts: [Amount]) fails Problem {
@@ -365,10 +236,4 @@ fn check_input(capacities: [Int], amounts: [Amount]) fails Problem {
   for amount in amounts {
     total = total.checked_add(amount.quantity) else fail :total_too_large
   }
-}
-
-fn by_period(placements: [Placement]) -> List<Placement> {
-  claim is_permutation(result, placements)
-
-  placements.sorted_by(placement => placement.period)
 }

@@ -76,6 +76,19 @@ pub proof fn urgent_work_is_not_sent_further(
   }
 }
 
+// Work only leaves its home if it's crowded out. A caller's own claims may rely on this.
+pub proof fn work_leaves_home_only_if_crowded_out(
+  capacities: [Int],
+  amounts: [Amount],
+  direction: Direction,
+) {
+  claim if spill(capacities, amounts, direction) returns plan {
+    every placement in plan.placements {
+      overflow.is_home_or_crowded_out(placement, capacities, amounts, direction, plan.placements)
+    }
+  }
+}
+
 // How much work has a period as its home.
 pub spec fn demand(amounts: [Amount], period: Int) -> Int {
   amounts.sum(amount => if amount.home == period { amount.quantity } else { 0 })

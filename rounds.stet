@@ -13,8 +13,7 @@ data Failure { period: Size, room: Int, moves: List<Move>, searched: Span }
 fn Revision.play_rounds(edit self, edit shortcuts: Shortcuts) {
   proved require shortcuts.fit(@board) and shortcuts.dead_ends.most_room.size == 0
   claim @follows(old self)
-  claim every index in 0..@board.amounts.size { shortcuts.is_done(@board, index) }
-  claim shortcuts.dead_ends.hold_for(@board, none)
+  claim if are_all_divisible(@board.amounts) { @board.serves_the_most() }
 
   loop {
     decreases @board.lacking()
@@ -31,8 +30,10 @@ fn Revision.play_rounds(edit self, edit shortcuts: Shortcuts) {
       if @take_turn(@board.order[rank], edit shortcuts) { has_served = true }
     }
 
-    if not has_served { return }
+    if not has_served { break }
   }
+
+  proof nothing_serves_more(@board, shortcuts)
 }
 
 // An amount tries each period in its own order, for as long as it lacks anything. Returns whether

@@ -173,6 +173,8 @@ pub spec fn is_crowded_out(
   not is_enough(capacity - load_ahead(placements, period, index, amounts, direction), amount)
 }
 
+// This follows from `is_best_left`, as proved.stet shows. It's here for callers whose claims name
+// it.
 pub spec fn is_home_or_crowded_out(
   part: Placement,
   capacities: [Int],
@@ -375,7 +377,9 @@ pub spec fn is_settled(
   }
 }
 
-// A plan keeps its books, its limits and its form, as the claims on `spill` describe them.
+// A plan keeps its books, its limits and its form. Each amount's parts add up to it, and each
+// period's load and spare to its capacity. Nothing moves beyond its limits, or is split without
+// leave. The lists are in order and have no repeats, and the expiries and the backlog are true.
 pub spec fn is_sound(
   plan: Plan,
   capacities: [Int],
@@ -402,6 +406,35 @@ pub spec fn is_sound(
     and plan.backlog.size == capacities.size
     and every period, total in plan.backlog {
       total == waiting_after(period, amounts, direction, plan.placements, plan.unserved)
+    }
+}
+
+// Nothing is unserved while a period in its reach has room for it.
+pub spec fn turns_nothing_away(plan: Plan, amounts: [Amount], direction: Direction) -> Bool {
+  every missed in plan.unserved {
+    amounts.get(missed.amount) is some(amount) and every period, room in plan.spare {
+      if can_reach(amount, period, direction) { not is_enough(room, amount) }
+    }
+  }
+}
+
+// Unserved work is crowded out of all of its reach, and placed work out of each period that it
+// would rather have.
+pub spec fn keeps_the_queue(
+  plan: Plan,
+  capacities: [Int],
+  amounts: [Amount],
+  direction: Direction,
+) -> Bool {
+  (every missed in plan.unserved {
+    amounts.get(missed.amount) is some(amount) and every period in 0..capacities.size {
+      if can_reach(amount, period, direction) {
+        is_crowded_out(missed.amount, period, capacities, amounts, direction, plan.placements)
+      }
+    }
+  })
+    and every each in plan.placements {
+      is_best_left(each.amount, each.period, capacities, amounts, direction, plan.placements)
     }
 }
 

@@ -6,6 +6,31 @@
 
 part of overflow
 
+spec fn Board.total_served(self) -> Int { @amounts.sum(amount => amount.quantity) - @lacking() }
+
+spec fn Board.serves_the_most(self) -> Bool {
+  every other: List<Placement> {
+    if is_possible(other, @capacities, @amounts, @direction) { total_of(other) <= @total_served() }
+  }
+}
+
+proof fn nothing_serves_more(board: Board, shortcuts: Shortcuts) {
+  require shortcuts.dead_ends.hold_for(board, none)
+  require every index in 0..board.amounts.size { shortcuts.is_done(board, index) }
+  claim if are_all_divisible(board.amounts) { board.serves_the_most() }
+
+  placements = board.placements()
+  totals_add_up(placements, board.amounts, board.left)
+  prove every other: List<Placement> {
+    if are_all_divisible(board.amounts)
+        and is_possible(other, board.capacities, board.amounts, board.direction) {
+      total_of(other) <= total_of(placements)
+    }
+  } by {
+    none_serves_more(board, shortcuts, placements, other)
+  }
+}
+
 proof fn none_serves_more(
   board: Board,
   shortcuts: Shortcuts,
@@ -54,17 +79,6 @@ proof fn none_serves_more(
   prove total_of(other) <= load_in(other, dead_ends) + served_of(other, free)
   loads_add_up(other, placements, dead_ends)
   parts_add_up(other, placements, free)
-}
-
-// A plan that serves each amount as much as another does serves as much in total.
-proof fn serves_no_less(less: [Placement], more: [Placement], amount_count: Size) {
-  require every placement in less { placement.amount < amount_count }
-  require every placement in more { placement.amount < amount_count }
-  require every index in 0..amount_count { placed_of(less, index) <= placed_of(more, index) }
-  claim total_of(less) <= total_of(more)
-
-  everyone = range_list(0, amount_count).map(_ => true)
-  parts_add_up(less, more, everyone)
 }
 
 // How much is placed in the chosen periods.

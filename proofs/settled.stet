@@ -119,6 +119,7 @@ spec fn Board.is_watched(self, placement: Placement, at: Int, agenda: Agenda) ->
 // A later state, in which room has only been taken, and still nothing could return.
 spec fn Revision.has_only_served_since(self, before: Revision) -> Bool {
   @follows(before)
+    and @board.lacking() <= before.board.lacking()
     and (every index, quantity in @board.left { quantity <= before.board.left[index] })
     and (every period, room in @board.rooms.values() {
       room <= before.board.rooms.values()[period]
