@@ -49,7 +49,9 @@ fn Board.away_from_home(self) -> List<Placement> {
   }
 
   var away = @placements()
+  proof placements_cover_the_board(self, away)
   away.retain(placement => placement.period != @amounts[placement.amount].home)
+  prove @is_covered_by(away)
   away.sort_by(placement => @wanted_by(placement).start)
   away
 }

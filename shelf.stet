@@ -322,12 +322,12 @@ fn Shelf.entries(self) -> List<Entry> {
   claim every rank: Int { held_in(result, rank) == @held(rank) }
 
   var entries = List<Entry>()
-  @list_into(edit entries)
+  @list_into(edit entries, @depth)
   proof listing_is_row(self)
   entries
 }
 
-fn Shelf.list_into(self, edit entries: List<Entry>, depth: Depth = 0) {
+fn Shelf.list_into(self, edit entries: List<Entry>, depth: Depth) {
   proved require depth == @depth
   claim entries == old entries + @listing()
   decreases deepest - depth

@@ -19,7 +19,8 @@ proof fn nothing_serves_more(board: Board, shortcuts: Shortcuts) {
   require every index in 0..board.amounts.size { shortcuts.is_done(board, index) }
   claim if are_all_divisible(board.amounts) { board.serves_the_most() }
 
-  placements = board.placements()
+  placements = board.listing(board.capacities.size)
+  listing_is_true(board, board.capacities.size)
   totals_add_up(placements, board.amounts, board.left)
   prove every other: List<Placement> {
     if are_all_divisible(board.amounts)
@@ -54,12 +55,7 @@ proof fn none_serves_more(
     load(placements, period) + room == board.capacities[period]
   }
 
-  require every index in 0..amount_count {
-    every period in 0..period_count {
-      placed_at(placements, index, period) == board.held(index, period)
-    }
-  }
-
+  require every placement in placements { board.held(placement.amount, placement.period) > 0 }
   require is_possible(other, board.capacities, board.amounts, board.direction)
 
   claim total_of(other) <= total_of(placements)
@@ -69,10 +65,7 @@ proof fn none_serves_more(
   free = range_list(0, amount_count)
     .map(index => 0 <= index < amount_count and not shortcuts.dead_ends.shut_in(board, index))
 
-  prove every placement in placements { dead_ends[placement.period] != free[placement.amount] } by {
-    prove placed_at(placements, placement.amount, placement.period) >= placement.quantity
-    prove board.held(placement.amount, placement.period) > 0
-  }
+  prove every placement in placements { dead_ends[placement.period] != free[placement.amount] }
 
   prove every placement in other { dead_ends[placement.period] or free[placement.amount] }
   prove total_of(placements) == load_in(placements, dead_ends) + served_of(placements, free)

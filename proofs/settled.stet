@@ -133,3 +133,24 @@ spec fn Board.has_no_room_for(self, index: Int) -> Bool {
     if can_reach(amount, period, @direction) { not is_enough(room, amount) }
   }
 }
+
+proof fn placements_cover_the_board(board: Board, placements: [Placement]) {
+  require board.is_listed_by(placements)
+  require every index in 0..board.amounts.size {
+    every period in 0..board.capacities.size {
+      placed_at(placements, index, period) == board.held(index, period)
+    }
+  }
+
+  claim board.is_covered_by(placements)
+
+  prove every index in 0..board.amounts.size {
+    every period in 0..board.capacities.size {
+      if board.held(index, period) > 0 {
+        any each in placements { each.amount == index and each.period == period }
+      }
+    }
+  } by {
+    prove placed_at(placements, index, period) == board.held(index, period)
+  }
+}
