@@ -48,16 +48,13 @@ pub spec fn Agenda.waits_for(self, item: Int, period: Int) -> Bool {
 }
 
 // Every item but one is still due if it was, and otherwise still waits for all that it did.
-pub spec fn Agenda.remembers(self, before: Agenda, but: Int) -> Bool {
+pub spec fn Agenda.remembers(self, before: Agenda, but: Size?) -> Bool {
   @starts == before.starts and every item in 0..@starts.size {
-    item == but
+    but == item
       or @is_due(item)
       or (not before.is_due(item) and @ends.values()[item] == before.ends.values()[item])
   }
 }
-
-// For `remembers`, if no item is left out.
-pub const nobody = -1
 
 // At first no item is due, and none is asleep.
 pub fn Agenda.new(take starts: List<Size>) -> Agenda {
@@ -71,7 +68,7 @@ pub fn Agenda.new(take starts: List<Size>) -> Agenda {
 // Gives an item a turn in the next pass.
 pub fn Agenda.call(edit self, item: Size, turn: Turn) {
   proved require item < @starts.size
-  claim @is_due(item) and @remembers(old self, nobody)
+  claim @is_due(item) and @remembers(old self, none)
 
   @next_pass.push(Call { turn, item })
 }
@@ -88,7 +85,7 @@ pub fn Agenda.sleep(edit self, item: Size, turn: Turn, end: Size) {
 
 // Gives a turn to each item that waits for a period, in this pass if that's still to come.
 pub fn Agenda.wake(edit self, period: Size) {
-  claim @remembers(old self, nobody)
+  claim @remembers(old self, none)
   claim every item in 0..@starts.size { not @waits_for(item, period) }
 
   started = @starts.partition_point(start => start <= period)

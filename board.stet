@@ -143,7 +143,7 @@ fn Board.new(
       ranks[done] < order.size and order[ranks[done]] == done
     }
 
-    // An importer that says `must not panic` needs this step.
+    // Importers need this step. See test/importer.sh.
     prove index < amounts.size
     ranks[index] = rank
   }

@@ -39,8 +39,8 @@ fn Board.survey(self) -> Ceilings {
   proof totals_add_up(placements, @amounts, @left)
 
   // Only a whole move adds to a period's spare room, and by less than its quantity. That can let
-  // smaller work move in its turn, so the largest goes first. With `sort_by_int`, an importer
-  // couldn't prove `must not panic`.
+  // smaller work move in its turn, so the largest goes first. It isn't `sort_by_int`, for the
+  // sake of importers. See test/importer.sh.
   placements.sort_by(placement => -placement.quantity)
   var most_spare = copy @rooms, loads = List<Load>()
   for at, placement in placements {
