@@ -1,5 +1,5 @@
-// Plans that the slow model can check are too small to split a shelf, so this compares one with a
-// plain list. It also checks that no exit stays listed once it's gone, which only affects speed.
+// Compares a shelf with a plain list, through far more splits and exits than the slow model's plans
+// lead to. It also checks that no exit stays listed once it's gone, which only affects speed.
 import random
 
 fn draw_span_around(period: Size, period_count: Size, edit rng: random.Rng) -> Span {

@@ -1,6 +1,7 @@
 // Makes way where a few moves lead to 100,000 returns. It would take minutes if each pass looked at
 // all placements, or if each return went through all of the periods in its amount's reach.
 import overflow { Amount }
+import ./support/timed
 
 const count = 100_000
 
@@ -10,13 +11,9 @@ fn blocker(quantity: Int, home: Int, max_late: Int, priority: Int) -> List<Amoun
 }
 
 fn time(name: Str, capacities: [Int], amounts: [Amount]) {
-  started = Clock.monotonic()
-  rescue = overflow.make_way(capacities, amounts, :later)
-  elapsed = Clock.monotonic() - started
-  returns = rescue.moves.count(move => move.made_way_for == move.amount)
-  Console.print("{name}: {returns} returns in {elapsed}")
+  moves = timed.make_way(name, capacities, amounts, :later, 10s).moves
+  returns = moves.count(move => move.made_way_for == move.amount)
   if returns != count { panic("the wrong work returned") }
-  if elapsed > 10s { panic("returns are far slower than they should be") }
 }
 
 // All of them go from one period to another.

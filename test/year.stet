@@ -2,6 +2,7 @@
 // spare room is at the year's ends, so chains are long, and many whole amounts try them in vain.
 import overflow { Amount, Direction }
 import random
+import ./support/timed
 
 fn draw_amounts(largest: Int, whole_in_10: Int) -> List<Amount> {
   var rng = random.new(1)
@@ -26,12 +27,9 @@ fn main() {
       share = amounts.sum(amount => amount.quantity) / weights.sum() * 10 / 11
       capacities = weights.map(weight => weight * share)
       for direction in Direction.all {
-        started = Clock.monotonic()
-        rescue = overflow.make_way(capacities, amounts, direction)
-        elapsed = Clock.monotonic() - started
-        Console.print("{direction.name}: {rescue.moves.size} moves in {elapsed}")
+        name = "up to {largest}, {10 * whole_in_10}% whole"
+        rescue = timed.make_way(name, capacities, amounts, direction, 10s)
         if rescue.moves.is_empty() { panic("nothing was rescued") }
-        if elapsed > 10s { panic("making way is far slower than it should be") }
       }
     }
   }
