@@ -1,22 +1,23 @@
 // Small plans seldom waste enough for a survey to be due, so these make them on purpose.
 import random
+import ./tests/draw { Mix }
 
 data Input { capacities: List<Int>, amounts: List<Amount> }
 
 fn draw_input(edit rng: random.Rng, divisible_in_4: Int) -> Input {
   period_count = 2 + rng.below(10)
   unit = [4, 12, 1 << 54][rng.below(3)]
-  limit = 2 + rng.below(3)
-  capacities = List.filled_by(period_count, _ => Int(rng.below(3 * unit)))
-  amounts = List.filled_by(period_count * (2 + rng.below(3)), _ => Amount {
-    quantity: rng.below(unit * (1 + rng.below(2))),
-    home: rng.below(period_count),
-    priority: rng.below(3),
-    max_early: rng.below(limit),
-    max_late: rng.below(limit),
-    is_divisible: rng.below(4) < divisible_in_4,
-  })
+  capacities = draw.capacities(period_count, 3 * unit, edit rng)
+  mix = Mix {
+    most_quantity: 2 * unit - 1,
+    most_limit: 1 + rng.below(3),
+    divisible_in_100: 25 * divisible_in_4,
+  }
 
+  var amounts = draw.amounts(period_count * (2 + rng.below(3)), period_count, mix, edit rng)
+
+  // Small quantities are the commoner.
+  for edit amount in amounts { amount.quantity /= 1 + rng.below(2) }
   Input { capacities, amounts }
 }
 

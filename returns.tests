@@ -1,6 +1,7 @@
 // The rounds seldom leave a plan in which parts join and then return again, or overtake each other.
 // So this starts from work that's scattered at random, and compares with plain passes over a board.
 import random
+import ./tests/draw { Mix }
 
 fn Board.scatter(edit self, edit rng: random.Rng) {
   for _ in 0..4 * @amounts.size {
@@ -48,16 +49,9 @@ test "scattered work returns as it does in plain passes" (seed: u32, direction: 
   var rng = random.new(seed)
   for _ in 0..10 {
     period_count = 2 + rng.below(20)
-    limit = 2 + rng.below(period_count)
-    capacities = List.filled_by(period_count, _ => Int(rng.below(10)))
-    amounts = List.filled_by(1 + rng.below(period_count), _ => Amount {
-      quantity: rng.below(10),
-      home: rng.below(period_count),
-      priority: rng.below(3),
-      max_early: rng.below(limit),
-      max_late: rng.below(limit),
-      is_divisible: rng.below(3) > 0,
-    })
+    capacities = draw.capacities(period_count, 10, edit rng)
+    mix = Mix { most_quantity: 9, most_limit: 1 + rng.below(period_count), divisible_in_100: 67 }
+    amounts = draw.amounts(1 + rng.below(period_count), period_count, mix, edit rng)
 
     var start = Board.new(capacities, amounts, direction, serving_order(amounts, direction), [])
     start.scatter(edit rng)

@@ -1,8 +1,14 @@
 // Tries `make_way` on drawn plans, and compares it with its slow model.
 import overflow { Amount, Direction }
 import random
+import ./draw { Mix }
 import ./models/slow_make_way
 import ./models/slow_spill { can_reach }
+
+fn expect_as_model(capacities: [Int], amounts: [Amount], direction: Direction) {
+  expect overflow.make_way(capacities, amounts, direction)
+    == slow_make_way.make_way(capacities, amounts, direction)
+}
 
 // Generated values seldom leave both unserved work and room that only a chain can get at.
 test "rescues in nearly full plans match the model" (seed: u32, direction: Direction) {
@@ -10,20 +16,19 @@ test "rescues in nearly full plans match the model" (seed: u32, direction: Direc
   for _ in 0..20 {
     period_count = 2 + rng.below(8)
     unit = [3, 8, 1 << 56][rng.below(3)]
-    divisible_in_4 = rng.below(5)
-    limit = 2 + rng.below(3)
-    capacities = List.filled_by(period_count, _ => Int(rng.below(3 * unit)))
-    amounts = List.filled_by(period_count * (2 + rng.below(3)), _ => Amount {
-      quantity: rng.below(unit + 1),
-      home: rng.below(period_count),
-      priority: rng.below(3),
-      max_early: rng.below(limit),
-      max_late: if rng.below(20) == 0 { overflow.unlimited } else { rng.below(limit) },
-      is_divisible: rng.below(4) < divisible_in_4,
-    })
+    capacities = draw.capacities(period_count, 3 * unit, edit rng)
+    mix = Mix {
+      most_quantity: unit,
+      most_limit: 1 + rng.below(3),
+      divisible_in_100: 25 * rng.below(5),
+    }
 
-    expect overflow.make_way(capacities, amounts, direction)
-      == slow_make_way.make_way(capacities, amounts, direction)
+    var amounts = draw.amounts(period_count * (2 + rng.below(3)), period_count, mix, edit rng)
+    for edit amount in amounts {
+      if rng.below(20) == 0 { amount.max_late = overflow.unlimited }
+    }
+
+    expect_as_model(capacities, amounts, direction)
   }
 }
 
@@ -34,18 +39,16 @@ test "plans with many returns match the model" (seed: u32, direction: Direction)
   for _ in 0..20 {
     period_count = 4 + rng.below(9)
     unit = [2, 5, 1 << 50][rng.below(3)]
-    divisible_in_4 = rng.below(3)
-    limit = 2 + rng.below(5)
-    var capacities = List.filled_by(period_count, _ => Int(rng.below(3 * unit)))
-    var amounts = List.filled_by(period_count * (1 + rng.below(2)), _ => Amount {
-      quantity: 1 + rng.below(2 * unit),
-      home: rng.below(period_count),
-      priority: rng.below(4),
-      max_early: rng.below(limit),
-      max_late: rng.below(limit),
-      is_divisible: rng.below(4) < divisible_in_4,
-    })
+    mix = Mix {
+      least_quantity: 1,
+      most_quantity: 2 * unit,
+      priority_count: 4,
+      most_limit: 1 + rng.below(5),
+      divisible_in_100: 25 * rng.below(3),
+    }
 
+    var capacities = draw.capacities(period_count, 3 * unit, edit rng)
+    var amounts = draw.amounts(period_count * (1 + rng.below(2)), period_count, mix, edit rng)
     far = overflow.unlimited
     for _ in 0..3 {
       home = rng.below(period_count)
@@ -56,8 +59,7 @@ test "plans with many returns match the model" (seed: u32, direction: Direction)
       amounts.push(Amount { quantity: 1, home })
     }
 
-    expect overflow.make_way(capacities, amounts, direction)
-      == slow_make_way.make_way(capacities, amounts, direction)
+    expect_as_model(capacities, amounts, direction)
   }
 }
 
@@ -76,8 +78,7 @@ test "a dead end is searched again once the plan has changed, even within a turn
     Amount { quantity: 7, home: 0, priority: 2, max_early: 1, max_late: 1 },
   ]
 
-  expect overflow.make_way(capacities, amounts, :later_then_earlier)
-    == slow_make_way.make_way(capacities, amounts, :later_then_earlier)
+  expect_as_model(capacities, amounts, :later_then_earlier)
 }
 
 // No plan can serve more than the capacity of some periods and all the work that can avoid them.
@@ -86,15 +87,9 @@ test "if all is divisible, the total served meets a bound on every plan" (
   direction: Direction,
 ) {
   var rng = random.new(seed)
-  capacities = List.filled_by(6, _ => Int(rng.below(16)))
-  amounts = List.filled_by(12, _ => Amount {
-    quantity: rng.below(8),
-    home: rng.below(6),
-    priority: rng.below(9),
-    max_early: rng.below(3),
-    max_late: rng.below(3),
-    is_divisible: true,
-  })
+  capacities = draw.capacities(6, 16, edit rng)
+  mix = Mix { most_quantity: 7, priority_count: 9, most_limit: 2, divisible_in_100: 100 }
+  amounts = draw.amounts(12, 6, mix, edit rng)
 
   periods = [0, 1, 2, 3, 4, 5]
   bounds = List.filled_by(1 << 6, mask => {
@@ -112,20 +107,15 @@ test "if all is divisible, the total served meets a bound on every plan" (
 // These hold too many placements for one row of a shelf.
 test "crowded periods match the model" {
   direction = each(Direction.all)
-  divisible_in_2 = each(0..=2)
+  divisible_in_100 = each(0, 50, 100)
   var rng = random.new(each(1..3))
-  amounts = List.filled_by(300, _ => Amount {
-    quantity: 1 + rng.below(12),
-    home: [0, 0, 1, 1, 1, 3, 3, 3][rng.below(8)],
-    priority: rng.below(3),
-    max_early: rng.below(3),
-    max_late: rng.below(3),
-    is_divisible: rng.below(2) < divisible_in_2,
-  })
+  mix = Mix { least_quantity: 1, most_quantity: 12, most_limit: 2, divisible_in_100 }
+  homes = [0, 0, 1, 1, 1, 3, 3, 3]
+  amounts = draw.amounts(300, homes.size, mix, edit rng)
+    .map(amount => Amount { ..amount, home: homes[amount.home] })
 
   capacities = List.filled(4, 450)
-  expect overflow.make_way(capacities, amounts, direction)
-    == slow_make_way.make_way(capacities, amounts, direction)
+  expect_as_model(capacities, amounts, direction)
 }
 
 // One of a few numbers that are far apart, or a close neighbor, so that some tie and some nearly
@@ -139,7 +129,7 @@ test "plans with huge limits and priorities match the model" {
   var rng = random.new(each(1..50))
   limits = [2, 1002, 1 << 32, 1 << 62, overflow.unlimited]
   priorities = [each(Int.min_value() + 2, 1), Int.max_value()]
-  capacities = List.filled_by(5, _ => Int(rng.below(20)))
+  capacities = draw.capacities(5, 20, edit rng)
   amounts = List.filled_by(40, _ => Amount {
     quantity: rng.below(5),
     home: rng.below(capacities.size),
@@ -151,6 +141,5 @@ test "plans with huge limits and priorities match the model" {
 
   expect overflow.spill(capacities, amounts, direction)
     == slow_spill.spill(capacities, amounts, direction)
-  expect overflow.make_way(capacities, amounts, direction)
-    == slow_make_way.make_way(capacities, amounts, direction)
+  expect_as_model(capacities, amounts, direction)
 }

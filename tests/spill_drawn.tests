@@ -1,6 +1,7 @@
 // Tries `spill` on drawn plans, and compares it with its slow model.
 import overflow { Amount, Direction }
 import random
+import ./draw { Mix }
 import ./models/slow_spill
 
 type Few = Int where 0 <= it <= 6
@@ -32,15 +33,8 @@ test "long plans with little room match the model" {
   var rng = random.new(each(1..4))
   capacities =
     List.filled_by(period_count, _ => if rng.below(8) == 0 { Int(rng.below(12)) } else { 0 })
-  amounts = List.filled_by(60, _ => Amount {
-    quantity: rng.below(9),
-    home: rng.below(period_count),
-    priority: rng.below(3),
-    max_early: rng.below(period_count + 1),
-    max_late: rng.below(period_count + 1),
-    is_divisible: rng.below(2) == 0,
-  })
-
+  mix = Mix { most_quantity: 8, most_limit: period_count, divisible_in_100: 50 }
+  amounts = draw.amounts(60, period_count, mix, edit rng)
   expect overflow.spill(capacities, amounts, direction)
     == slow_spill.spill(capacities, amounts, direction)
 }
