@@ -26,8 +26,8 @@ stet new "$work/app" tool empty
 cd "$work/app"
 stet add "$package" local/overflow
 
-# Each example is followed by what it prints.
-for example in 1 3; do
+# The first block sets up a program, as above. Each example is followed by what it prints.
+for example in 2 4; do
   { printf 'must not panic\nmust terminate\n\n'; block "$example"; } > src/main.stet
   stet release
 
