@@ -47,7 +47,8 @@ pub spec fn Agenda.waits_for(self, item: Int, period: Int) -> Bool {
   0 <= item < @starts.size and @starts[item] <= period < @ends.values()[item]
 }
 
-// Every item but one is still due if it was, and otherwise still waits for all that it did.
+// Every item, but for any that's left out, is still due if it was, and otherwise still waits for
+// all that it did.
 pub spec fn Agenda.remembers(self, before: Agenda, but: Size?) -> Bool {
   @starts == before.starts and every item in 0..@starts.size {
     but == item

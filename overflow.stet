@@ -7,9 +7,17 @@
 
 pub module
 
-part draft, report, rules, spans
-part board, chains, exits, freeing, log, own_order, returns, revision, rounds, shelf
-part ceilings, dead_ends, shortcuts, surveyor
+// The terms that the claims below are written in.
+part rules
+
+// How `spill` works, and what both calls share.
+part draft, report, spans
+
+// The steps of `make_way`, what they work on, and the shortcuts that speed up its rounds.
+part rounds, freeing, chains, returns
+part revision, board, log, own_order, shelf, exits
+part shortcuts, dead_ends, ceilings, surveyor
+
 part proofs/books, proofs/most, proofs/settled, proofs/shelves
 
 must not panic
