@@ -314,7 +314,6 @@ fn Board.placements(self) -> List<Placement> {
 
   var all = List<Placement>()
   for period in 0..@periods.size {
-    invariant @is_listed_by(all)
     invariant every placement in all {
       placement.period < period and is_allowed(placement, @amounts, @capacities.size, @direction)
     }

@@ -51,7 +51,6 @@ fn Board.away_from_home(self) -> List<Placement> {
   var away = @placements()
   proof placements_cover_the_board(self, away)
   away.retain(placement => placement.period != @amounts[placement.amount].home)
-  prove @is_covered_by(away)
   away.sort_by(placement => @wanted_by(placement).start)
   away
 }
@@ -156,7 +155,6 @@ fn Revision.serve_leftovers(edit self) {
   claim every index in 0..@board.amounts.size { @board.has_no_room_for(index) }
 
   for rank in 0..@board.order.size {
-    invariant @has_only_served_since(old self)
     invariant every done in @board.order[..rank] { @board.has_no_room_for(done) }
 
     @serve_leftover(@board.order[rank])

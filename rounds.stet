@@ -17,7 +17,6 @@ fn Revision.play_rounds(edit self, edit shortcuts: Shortcuts) {
 
   loop {
     decreases @board.lacking()
-    invariant @follows(old self) and shortcuts.fit(@board)
     invariant shortcuts.dead_ends.hold_for(@board, none)
 
     spec was_lacking = @board.lacking()

@@ -34,8 +34,6 @@ proof fn one_more_move(start: Board, before: Board, after: Board, moves: [Move],
     and before.allows_move(move)
     and after.is_after(before, move)
   claim after.comes_from(start, moves + [move])
-
-  prove (moves + [move])[..moves.size] == moves
 }
 
 proof fn last_move_can_be_undone(start: Board, board: Board, moves: [Move]) {

@@ -68,6 +68,9 @@ proof fn none_serves_more(
   prove every placement in placements { dead_ends[placement.period] != free[placement.amount] }
 
   prove every placement in other { dead_ends[placement.period] or free[placement.amount] }
+
+  // Each of our placements counts on just one of those lists, and each of the other's on at least
+  // one.
   prove total_of(placements) == load_in(placements, dead_ends) + served_of(placements, free)
   prove total_of(other) <= load_in(other, dead_ends) + served_of(other, free)
   loads_add_up(other, placements, dead_ends)
@@ -102,8 +105,6 @@ proof fn loads_add_up(less: [Placement], more: [Placement], is_chosen: [Bool]) {
   if is_chosen.size > 0 {
     last = is_chosen.size - 1
     loads_add_up(less, more, is_chosen[..last])
-    prove load_in(less, is_chosen)
-      == load_in(less, is_chosen[..last]) + if is_chosen[last] { load(less, last) } else { 0 }
 
     // The last period adds its load to both sides.
     prove load_in(more, is_chosen)
@@ -121,9 +122,6 @@ proof fn parts_add_up(less: [Placement], more: [Placement], is_chosen: [Bool]) {
   if is_chosen.size > 0 {
     last = is_chosen.size - 1
     parts_add_up(less, more, is_chosen[..last])
-    prove served_of(less, is_chosen)
-      == served_of(less, is_chosen[..last])
-        + if is_chosen[last] { placed_of(less, last) } else { 0 }
 
     // The last amount adds its parts to both sides.
     prove served_of(more, is_chosen)

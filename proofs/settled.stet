@@ -143,14 +143,4 @@ proof fn placements_cover_the_board(board: Board, placements: [Placement]) {
   }
 
   claim board.is_covered_by(placements)
-
-  prove every index in 0..board.amounts.size {
-    every period in 0..board.capacities.size {
-      if board.held(index, period) > 0 {
-        any each in placements { each.amount == index and each.period == period }
-      }
-    }
-  } by {
-    prove placed_at(placements, index, period) == board.held(index, period)
-  }
 }

@@ -92,9 +92,5 @@ proof fn period_listing_is_true(board: Board, period: Size) {
 
   prove every index in 0..board.amounts.size {
     placed_of(placements, index) == held_in(entries, board.ranks[index])
-  } by {
-    prove every entry in entries {
-      (board.order[entry.rank] == index) == (entry.rank == board.ranks[index])
-    }
   }
 }
